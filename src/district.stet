@@ -1,0 +1,32 @@
+// What the foundation knows of a district: its villages, the paths between places, and the venues.
+
+pub type PlaceId = index of District.places
+pub type VillageId = index of District.villages
+pub type PathId = index of District.paths
+pub type VenueId = index of District.venues
+
+pub type Capacity = u32 where it >= 1
+
+pub data District {
+  // The name of every village, and of every junction that a path mentions.
+  places: List<Text>,
+  villages: List<Village>,
+  paths: List<Link>,
+  venues: List<Venue>,
+}
+
+pub data Village { place: PlaceId, demand: u32, is_priority: Bool }
+
+// A footpath or a road, which takes the same time in both directions.
+pub data Link { from: PlaceId, to: PlaceId, minutes: u32, kind: LinkKind }
+pub type LinkKind = footpath | road
+
+pub data Venue {
+  name: Text,
+  place: PlaceId,
+  has_power: Bool,
+  has_signal: Bool,
+  capacity: Capacity,  // people a day
+}
+
+pub fn Venue.is_usable(self) -> Bool { @has_power and @has_signal }

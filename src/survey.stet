@@ -1,0 +1,154 @@
+// Reads a district from the three CSV sheets of a survey, and refuses anything doubtful.
+import csv
+import unicode
+import ./district { Capacity, District, Link, LinkKind, PlaceId, Venue, Village }
+
+pub table Sheet | file_name: Str {
+  villages      | "villages.csv"
+  paths         | "paths.csv"
+  venues        | "venues.csv"
+}
+
+pub data Mistake { sheet: Sheet, line: Int, message: Text }
+
+// Returns the district that these three texts describe. Fails with the first Mistake in them.
+pub fn read_district(villages: Str, paths: Str, venues: Str) -> District {
+  var survey = Survey {}
+  each_row(:villages, villages, ["name", "demand", "priority"], row => survey.add_village(row))
+  each_row(:paths, paths, ["from", "to", "minutes", "kind"], row => survey.add_path(row))
+  venue_columns: List<Str> = ["name", "place", "power", "signal", "capacity"]
+  each_row(:venues, venues, venue_columns, row => survey.add_venue(row))
+  take survey.district
+}
+
+// Returns the places that the survey mentions just once, at the end of a path. Such a path leads
+// nowhere, so the name is probably a misspelling.
+pub fn dead_ends(district: District) -> List<Text> {
+  var mentions = SideTable<PlaceId, Int>.filled(district.places, 0)
+  for village in district.villages { mentions[village.place] += 2 }
+  for venue in district.venues { mentions[venue.place] += 1 }
+  for path in district.paths {
+    mentions[path.from] += 1
+    mentions[path.to] += 1
+  }
+
+  var names = List<Text>()
+  for place: PlaceId, name in district.places {
+    if mentions[place] == 1 { names.push(name) }
+  }
+
+  names
+}
+
+// The district so far. Names are looked up by their `unicode.name_key`.
+type Survey {
+  district: District = District { places: [], villages: [], paths: [], venues: [] },
+  places: Map<Text, PlaceId> = Map(),
+  venues: Set<(Text, PlaceId)> = Set(),
+}
+
+fn Survey.find_or_add_place(edit self, name: Str) -> PlaceId {
+  key = unicode.name_key(name)
+  if @places.get(key) is some(place) { return place }
+  place = PlaceId(@district.places.size)
+  @district.places.push(name)
+  @places[key] = place
+  place
+}
+
+fn Survey.add_village(edit self, row: Row) {
+  name = row.name("name")
+  if @places.has(unicode.name_key(name)) {
+    fail row.mistake("the village \"{name}\" is listed twice. Give each village its own name")
+  }
+
+  demand = row.number("demand", least: 0)
+  is_priority = not row.cell("priority").is_empty() and row.yes_or_no("priority")
+  place = @find_or_add_place(name)
+  @district.villages.push(Village { place, demand, is_priority })
+}
+
+fn Survey.add_path(edit self, row: Row) {
+  from = @find_or_add_place(row.name("from"))
+  to = @find_or_add_place(row.name("to"))
+  if from == to {
+    fail row.mistake("the path starts and ends at the same place")
+  }
+
+  minutes = row.number("minutes", least: 0)
+  kind = LinkKind.from_name(row.cell("kind").lower_ascii())
+    else fail row.wrong_cell("kind", "footpath or road")
+  @district.paths.push(Link { from, to, minutes, kind })
+}
+
+fn Survey.add_venue(edit self, row: Row) {
+  name = row.name("name")
+  place_name = row.name("place")
+  place = @places.get(unicode.name_key(place_name))
+    else fail row.mistake("the place \"{place_name}\" is neither a village nor on any path")
+  key = (unicode.name_key(name), place)
+  if @venues.has(key) {
+    fail row.mistake("the venue \"{name}\" at \"{place_name}\" is listed twice")
+  }
+
+  @venues.add(key)
+  @district.venues.push(Venue {
+    name,
+    place,
+    has_power: row.yes_or_no("power"),
+    has_signal: row.yes_or_no("signal"),
+    capacity: Capacity(row.number("capacity", least: 1)),
+  })
+}
+
+// The current row of a sheet whose header has been checked.
+type Row { sheet: Sheet, reader: read csv.Reader }
+
+fn each_row(sheet: Sheet, text: Str, columns: [Str], handle: fn(Row) fails Mistake) {
+  {
+    var reader = csv.named_reader(text, ',')
+    reader.rename_columns(name => unicode.name_key(name))
+    for column in columns {
+      if not reader.names.any(name => name == column) {
+        fail Mistake { sheet, line: reader.line, message: "there's no column named {column}" }
+      }
+    }
+
+    while reader.next() {
+      // A spreadsheet saves a blank row as a line of commas.
+      if not reader.row.all(cell => cell.is_blank()) { handle(Row { sheet, reader }) }
+    }
+  } catch csv.ParseError(e) {
+    fail Mistake { sheet, line: e.line, message: "{e.kind.message()}" }
+  }
+}
+
+fn Row.mistake(self, message: Str) -> Mistake {
+  Mistake { sheet: @sheet, line: @reader.line, message }
+}
+
+fn Row.wrong_cell(self, column: Str, expected: Str) -> Mistake {
+  @mistake("{column} must be {expected}, not \"{@cell(column)}\"")
+}
+
+fn Row.cell(self, column: Str) -> Str {
+  unicode.trim(@reader.get(column) else panic("each_row checks the header"))
+}
+
+fn Row.name(self, column: Str) -> Str {
+  name = @cell(column)
+  if name.is_empty() { fail @mistake("{column} is blank") }
+  name
+}
+
+fn Row.number(self, column: Str, least: u32) -> u32 {
+  if @cell(column).to_int() is some(whole) and u32.of(whole) is some(number) and number >= least {
+    return number
+  }
+
+  fail @wrong_cell(column, "a whole number from {least} to {u32.max_value()}")
+}
+
+fn Row.yes_or_no(self, column: Str) -> Bool {
+  @cell(column).to_bool() else fail @wrong_cell(column, "yes or no")
+}

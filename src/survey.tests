@@ -1,0 +1,89 @@
+import ./samples { district_of }
+
+fn complaint(villages: [Str], paths: [Str] = [], venues: [Str] = []) -> Text {
+  _ = district_of(villages, paths, venues) catch e { return "{e.sheet.name} {e.line}: {e.message}" }
+
+  "accepted"
+}
+
+test "reads a spreadsheet's export, whatever its case, spaces and order of columns" {
+  district = read_district(
+    "\u{feff}Demand, Name ,Priority,Block\r\n120, Amba ,YES,x\r\n,,,\r\n0,सोनपुर,,x\r\n",
+    "from,to,minutes,kind\nAMBA,\"Ford, north\",25,Footpath\n",
+    "name,place,power,signal,capacity\nSchool,\"ford, north\",yes,no,80\n",
+  )
+  expect district.places == ["Amba", "सोनपुर", "Ford, north"]
+  expect district.villages == [
+    Village { place: PlaceId(0), demand: 120, is_priority: true },
+    Village { place: PlaceId(1), demand: 0, is_priority: false },
+  ]
+  expect district.paths == [Link { from: PlaceId(0), to: PlaceId(2), minutes: 25, kind: :footpath }]
+  expect district.venues == [
+    Venue { name: "School", place: PlaceId(2), has_power: true, has_signal: false, capacity: 80 },
+  ]
+}
+
+test "a misspelled priority column is refused, so that priorities can't be lost" {
+  expect read_district("name,demand,priorty\nAmba,1,yes\n", "", "") fails Mistake {
+    sheet: :villages,
+    line: 1,
+    message: "there's no column named priority",
+  }
+}
+
+test "refuses a village that would be counted twice" {
+  expect complaint(["Amba,1,", " amba,2,"])
+    == `villages 3: the village "amba" is listed twice. Give each village its own name`
+}
+
+test "refuses a number that's out of range or isn't whole" {
+  number = each("-1", "4294967296", "1.5", "many", "")
+  expect complaint(["Amba,{number},"])
+    == "villages 2: demand must be a whole number from 0 to 4294967295, not \"{number}\""
+  expect complaint([], ["A,B,{number},road"])
+    == "paths 2: minutes must be a whole number from 0 to 4294967295, not \"{number}\""
+}
+
+test "refuses other mistakes, with their sheet and line" {
+  expect complaint([",1,"]) == "villages 2: name is blank"
+  expect complaint(["A,1,high"]) == `villages 2: priority must be yes or no, not "high"`
+  expect complaint(["A,1,", "B,1"]).starts_with("villages 3: ")
+  expect complaint([], ["A,a,5,road"]) == "paths 2: the path starts and ends at the same place"
+  expect complaint([], ["A,B,5,boat"]) == `paths 2: kind must be footpath or road, not "boat"`
+  expect complaint(["A,1,"], [], ["Hall,B,yes,yes,5"])
+    == `venues 2: the place "B" is neither a village nor on any path`
+  expect complaint(["A,1,"], [], ["Hall,A,,yes,5"]) == `venues 2: power must be yes or no, not ""`
+  expect complaint(["A,1,"], [], ["Hall,A,yes,yes,0"])
+    == `venues 2: capacity must be a whole number from 1 to 4294967295, not "0"`
+  expect complaint(["A,1,"], [], ["Hall,A,yes,yes,5", "hall,A,no,no,9"])
+    == `venues 3: the venue "hall" at "A" is listed twice`
+}
+
+test "venues in different places may share a name" {
+  expect complaint(["A,1,", "B,1,"], [], ["Hall,A,yes,yes,5", "Hall,B,yes,yes,5"]) == "accepted"
+}
+
+test "a dead end is a name that only one path mentions" {
+  district = district_of(
+    ["Amba,1,", "Alone,1,"],
+    ["Amba,Ford,5,road", "Ford,Market,5,road", "Ford,Ambaa,5,road"],
+    ["Hall,Market,yes,yes,5"],
+  )
+  expect dead_ends(district) == ["Ambaa"]
+}
+
+test "a damaged sheet is read or refused, and never panics" (position: u16, new_byte: Ascii?) {
+  var sheets: List<List<u8>> = [
+    "name,demand,priority\nAmba,12,yes\n\"B\",3,\n".bytes,
+    "from,to,minutes,kind\nAmba,B,25,road\n".bytes,
+    "name,place,power,signal,capacity\nHall,B,yes,no,80\n".bytes,
+  ]
+  edit sheet = sheets[each(0..3)]
+  index = Int(position) % sheet.size
+  if new_byte is some(byte) { sheet[index] = byte } else { sheet.truncate(index) }
+  texts = sheets.map(bytes => bytes.utf8_lossy())
+  _ = read_district(texts[0], texts[1], texts[2]) catch mistake {
+    expect mistake.line >= 1
+    return
+  }
+}
