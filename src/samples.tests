@@ -1,5 +1,5 @@
 // Districts for the other modules' tests.
-import ./district { District }
+import ./district { District, Link, PlaceId, Venue, Village }
 import ./survey
 
 // Reads a district from the rows of its three sheets, without their headers.
@@ -9,4 +9,57 @@ pub fn district_of(villages: [Str], paths: [Str], venues: [Str]) -> District {
     "from,to,minutes,kind\n" + paths.join("\n"),
     "name,place,power,signal,capacity\n" + venues.join("\n"),
   )
+}
+
+// A generated district, with so few places that its paths and venues often meet. Each village takes
+// the next place, and the places that are left over are junctions.
+pub data Sketch { villages: SketchedVillages, paths: SketchedPaths, venues: SketchedVenues }
+
+const place_count = 7
+
+pub type Spot = Int where 0 <= it < place_count
+pub type Few = u32 where it <= 12
+pub type Lack = nothing | power | signal
+pub type SketchedVillages = List<(Few, Bool)> where it.size <= 6
+pub type SketchedPaths = List<(Spot, Spot, Few)> where it.size <= 12
+pub type SketchedVenues = List<(Spot, Few, Lack?)> where it.size <= 4
+
+pub fn Sketch.district(self) -> District {
+  var villages = List<Village>(), venues = List<Venue>()
+  for place, (demand, is_priority) in @villages {
+    villages.push(Village { place: PlaceId(place), demand, is_priority })
+  }
+
+  for number, (place, extra_seats, lack) in @venues {
+    venues.push(Venue {
+      name: "Hall {number}",
+      place: PlaceId(place),
+      has_power: lack != :power,
+      has_signal: lack != :signal,
+      capacity: 1 + extra_seats,
+    })
+  }
+
+  paths = @paths.map(((from, to, minutes)) => {
+    Link { from: PlaceId(from), to: PlaceId(to), minutes, kind: :footpath }
+  })
+
+  District { places: List.filled_by(place_count, place => "P{place}"), villages, paths, venues }
+}
+
+// The slow and obvious way to find a travel time: try every path until nothing gets shorter.
+pub fn plain_minutes(district: District, from: PlaceId, to: PlaceId) -> Int? {
+  var best = SideTable<PlaceId, Int?>.filled(district.places, none)
+  best[from] = 0
+  for _ in district.places {
+    for path in district.paths {
+      for (here, there) in [(path.from, path.to), (path.to, path.from)] {
+        so_far = best[here] else continue
+        minutes = so_far + path.minutes
+        best[there] = min(minutes, best[there] else minutes)
+      }
+    }
+  }
+
+  best[to]
 }
