@@ -30,3 +30,8 @@ pub data Venue {
 }
 
 pub fn Venue.is_usable(self) -> Bool { @has_power and @has_signal }
+
+// Returns none if the path doesn't touch this place.
+pub fn Link.other_end(self, place: PlaceId) -> PlaceId? {
+  if place == @from { @to } else if place == @to { @from } else { none }
+}

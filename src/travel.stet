@@ -82,6 +82,8 @@ pub fn Atlas.nearest(self, is_wanted: fn(Venue) -> Bool) -> SideTable<VillageId,
 // Searches outward from a venue as far as the limit, and leaves the ways it found in `search`.
 fn Atlas.explore(edit self, venue: VenueId, max_minutes: u32) -> List<Trip> {
   var trips = List<Trip>()
+
+  // allow(slow-guard): it checks the starts, and there's only one.
   @search.start([graph.Step { to: Int(@district.venues[venue].place), cost: 0 }])
   while @search.next() is some((place, minutes)) and minutes <= max_minutes {
     if @village_at[PlaceId(place)] is some(village) { trips.push(Trip { village, venue, minutes }) }

@@ -1,0 +1,153 @@
+// Checks a finished plan against the survey, without trusting the search that made it. The spec
+// functions state the rules, and an Approved plan is proved to keep them.
+import ./district { District, Link, PathId, PlaceId, Venue, VillageId }
+import ./plan { Camp, Journey, Limits, Plan, Visit }
+
+pub type Approved {
+  pub readonly district: District,
+  pub readonly limits: Limits,
+  pub readonly plan: Plan,
+  // How many people the plan serves from each village.
+  pub readonly served: SideTable<VillageId, Int>,
+}
+  // Everyone who comes to a camp has real paths that lead to it within the travel limit.
+  claim every camp in @plan.camps {
+    is_reached_by_all(@district, @plan, camp, @limits.max_minutes)
+  }
+  // Every camp has power and signal, and no day there has more people than the venue can serve.
+  claim every camp in @plan.camps { suits_its_venue(@district, camp) }
+  // No venue has two camps.
+  claim every at in 1..@plan.camps.size { @plan.camps[at - 1].venue < @plan.camps[at].venue }
+  // The camps' days fit in the budget.
+  claim @plan.camps.sum(camp => camp.days.size) <= @limits.team_days
+  // The count for each village is right, and is never more than its demand.
+  claim @served.items.size == @district.villages.size and every at, village in @district.villages {
+    @served.items[at] == people_from(at, @plan.camps) <= village.demand
+  }
+
+pub type Fault = out_of_reach | unsuitable_venue | venue_repeated | over_budget | counted_twice
+
+// Fails with a Fault if the plan breaks a rule.
+pub fn approve(take district: District, limits: Limits, take plan: Plan) -> Approved {
+  for at, camp in plan.camps {
+    check_journeys(district, plan, camp, limits.max_minutes)
+    check_venue(district, camp)
+    if at > 0 and plan.camps[at - 1].venue >= camp.venue { fail Fault.venue_repeated }
+  }
+
+  if plan.team_days() > limits.team_days { fail Fault.over_budget }
+  served = count_served(district, plan.camps)
+  for at, village in district.villages {
+    if served.items[at] > village.demand { fail Fault.counted_twice }
+  }
+
+  Approved { district, limits, plan, served }
+}
+
+// ## Travel
+
+spec fn is_reached_by_all(district: District, plan: Plan, camp: Camp, max_minutes: Int) -> Bool {
+  every day in camp.days {
+    every visit in day.visits {
+      plan.journeys.items.get(Int(visit.village)) is some(some(journey))
+        and journey.venue == camp.venue
+        and arrives_in_time(district, visit.village, journey, max_minutes)
+    }
+  }
+}
+
+spec fn arrives_in_time(
+  district: District,
+  village: VillageId,
+  journey: Journey,
+  max_minutes: Int,
+) -> Bool {
+  district.villages.get(Int(village)) is some(home)
+    and district.venues.get(Int(journey.venue)) is some(venue)
+    and walk(district.paths, home.place, journey.route) is some((end, minutes))
+    and end == venue.place
+    and minutes <= max_minutes
+}
+
+// Where a route ends and how long it takes, or none if one of its paths doesn't exist or doesn't
+// join the one before.
+spec fn walk(paths: [Link], start: PlaceId, route: [PathId]) -> (PlaceId, Int)? {
+  last = route.last() else return (start, 0)
+  (here, minutes) = try walk(paths, start, route[..route.size - 1])
+  path = try paths.get(Int(last))
+  if path.from == here { return (path.to, minutes + path.minutes) }
+  if path.to == here { return (path.from, minutes + path.minutes) }
+  none
+}
+
+fn check_journeys(district: District, plan: Plan, camp: Camp, max_minutes: u32) {
+  claim if succeeds { is_reached_by_all(district, plan, camp, max_minutes) }
+
+  for day in camp.days {
+    for visit in day.visits {
+      some(journey) = plan.journeys[visit.village] else fail Fault.out_of_reach
+      if journey.venue != camp.venue { fail Fault.out_of_reach }
+      check_route(district, visit.village, journey, max_minutes)
+    }
+  }
+}
+
+fn check_route(district: District, village: VillageId, journey: Journey, max_minutes: u32) {
+  claim if succeeds { arrives_in_time(district, village, journey, max_minutes) }
+
+  home = district.villages[village].place
+  var here = home, minutes = 0
+  for at, id in journey.route {
+    invariant walk(district.paths, home, journey.route[..at]) == some((here, minutes))
+
+    path = district.paths[id]
+    here = path.other_end(here) else fail Fault.out_of_reach
+    minutes += path.minutes
+  }
+
+  if here != district.venues[journey.venue].place or minutes > max_minutes {
+    fail Fault.out_of_reach
+  }
+}
+
+// ## Venues
+
+spec fn suits_its_venue(district: District, camp: Camp) -> Bool {
+  district.venues.get(Int(camp.venue)) is some(venue)
+    and venue.has_power
+    and venue.has_signal
+    and every day in camp.days { day.visits.sum(visit => Int(visit.people)) <= venue.capacity }
+}
+
+fn check_venue(district: District, camp: Camp) {
+  claim if succeeds { suits_its_venue(district, camp) }
+
+  venue = district.venues[camp.venue]
+  if not venue.is_usable() or camp.days.any(day => day.people() > venue.capacity) {
+    fail Fault.unsuitable_venue
+  }
+}
+
+// ## Counting people
+
+spec fn people_from(village: Int, camps: [Camp]) -> Int {
+  camps.sum(camp => camp.days.sum(day => people_among(village, day.visits)))
+}
+
+spec fn people_among(village: Int, visits: [Visit]) -> Int {
+  visits.sum(visit => if Int(visit.village) == village { Int(visit.people) } else { 0 })
+}
+
+fn count_served(district: District, camps: [Camp]) -> SideTable<VillageId, Int> {
+  claim result.items.size == district.villages.size
+  claim every village, count in result.items { count == people_from(village, camps) }
+
+  var served = SideTable<VillageId, Int>.filled(district.villages, 0)
+  for camp in camps {
+    for day in camp.days {
+      for visit in day.visits { served[visit.village] += visit.people }
+    }
+  }
+
+  served
+}
