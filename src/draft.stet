@@ -1,0 +1,231 @@
+// A plan in the making: how many days each venue has, and which camp each village is booked at.
+//
+// After any change, `settle` brings the draft back to a state in which:
+// - each camp seats all that it can of the people who could come, with priority people first;
+// - no camp has an empty day, and the days fit in the budget;
+// - no day is unspent, or spent on less than another day somewhere would serve.
+import sorted { SortedSet }
+import ./district { District, VenueId, VillageId }
+import ./seats { Headcount, Stretch, seated, stretch_around }
+import ./travel { Reach, Trip }
+
+pub data Booking { trip: Trip, people: Int }
+
+pub data Site {
+  // The trips that lead here, in the order that their villages are offered seats.
+  trips: List<Trip> = [],
+  days: Int = 0,
+  booked: Headcount = Headcount {},
+  // The people within reach whose village isn't booked at another camp.
+  pool: Headcount = Headcount {},
+  // What one more day and the last day are worth, as the draft's rankings have them.
+  next_day: Headcount = Headcount {},
+  last_day: Headcount = Headcount {},
+  is_unsettled: Bool = false,
+}
+
+pub data Totals { served: Headcount = Headcount {}, days: Int = 0, travel_minutes: i128 = 0 }
+
+pub type Draft {
+  pub readonly district: read District,
+  pub readonly reach: read Reach,
+  pub readonly budget: Int,
+  pub readonly sites: SideTable<VenueId, Site>,
+  pub readonly bookings: SideTable<VillageId, Booking?>,
+  pub readonly totals: Totals = Totals {},
+  // The venues by what one more day would serve, and the camps by what their last day serves.
+  next_days: SortedSet<(Headcount, VenueId)> = SortedSet.new(),
+  last_days: SortedSet<(Headcount, VenueId)> = SortedSet.new(),
+  unsettled: Deque<VenueId> = Deque(),
+}
+
+// Returns a draft that considers no village until it's admitted.
+pub fn Draft.new(district: District, reach: Reach, budget: u32) -> Draft {
+  var sites = SideTable<VenueId, Site>.filled(district.venues, Site {})
+  for trips in reach.items {
+    for trip in trips { sites[trip.venue].trips.push(trip) }
+  }
+
+  // Villages with the fewest other venues to go to come first.
+  for edit site in sites.items {
+    site.trips.sort_by(trip => (reach[trip.village].size, trip.minutes))
+  }
+
+  Draft { district, reach, budget, sites, bookings: SideTable.filled(district.villages, none) }
+}
+
+// Starts to consider the priority villages, or the others, and returns those that a camp could
+// serve. Call it once for each, and for the priority villages first.
+pub fn Draft.admit(edit self, is_priority: Bool) -> List<VillageId> {
+  var admitted = List<VillageId>()
+  for id: VillageId, village in @district.villages {
+    if village.is_priority != is_priority or village.demand == 0 or @reach[id].is_empty() {
+      continue
+    }
+
+    @add_to_pools(id, village.demand, except: none)
+    admitted.push(id)
+  }
+
+  @settle()
+  admitted
+}
+
+pub fn Draft.people_from(self, village: VillageId) -> Int { @bookings[village]?.people else 0 }
+
+pub fn Draft.seats(self, venue: VenueId) -> Int {
+  @sites[venue].days * @district.venues[venue].capacity
+}
+
+// Each step serves more people, or the same in fewer days, so this ends.
+pub fn Draft.settle(edit self) {
+  loop {
+    while @unsettled.pop_front() is some(venue) { @settle_site(venue) }
+    if not @move_days() { return }
+  }
+}
+
+// Gives days to the venue that would serve the most with them. If the budget has none left, they
+// come from the camp that would miss them least. Returns false if that would gain nothing.
+fn Draft.move_days(edit self) -> Bool {
+  (gain, best) = @next_days.last() else return false
+  wanted = @stretch(best, @sites[best].days).end - @sites[best].days
+  var days = min(wanted, @budget - @totals.days)
+  if days == 0 {
+    (loss, weakest) = @last_days.first() else return false
+    if loss >= gain { return false }
+    held = @sites[weakest].days
+    days = min(wanted, held - @stretch(weakest, held - 1).first)
+    @set_days(weakest, held - days)
+  }
+
+  @set_days(best, @sites[best].days + days)
+  true
+}
+
+fn Draft.stretch(self, venue: VenueId, day: Int) -> Stretch {
+  stretch_around(day, @sites[venue].pool, @district.venues[venue].capacity)
+}
+
+// Fills a camp's seats from its pool, drops its empty days, and ranks it afresh.
+fn Draft.settle_site(edit self, venue: VenueId) {
+  target = seated(@sites[venue].pool, @seats(venue))
+  for is_priority in [true, false] {
+    change = target.of(is_priority) - @sites[venue].booked.of(is_priority)
+    if change > 0 { @fill_seats(venue, is_priority, change) }
+    if change < 0 { @empty_seats(venue, is_priority, -change) }
+  }
+
+  days = target.total().ceil_div(@district.venues[venue].capacity)
+  if days < @sites[venue].days { @set_days(venue, days) }
+  @rank(venue)
+  @sites[venue].is_unsettled = false
+}
+
+// Completes the villages that are already booked here before it books new ones.
+fn Draft.fill_seats(edit self, venue: VenueId, is_priority: Bool, seats: Int) {
+  var left = seats
+  for booked_at in [some(venue), none] {
+    for at in 0..@sites[venue].trips.size {
+      trip = @sites[venue].trips[at]
+      village = @district.villages[trip.village]
+      if village.is_priority != is_priority or @camp_of(trip.village) != booked_at { continue }
+      booked = @people_from(trip.village)
+      more = min(left, village.demand - booked)
+      if more > 0 { @book(trip, booked + more) }
+      left -= more
+      if left == 0 { return }
+    }
+  }
+
+  panic("the pool has enough people for these seats")
+}
+
+// Takes seats from villages that are only served in part before it takes any from whole ones.
+fn Draft.empty_seats(edit self, venue: VenueId, is_priority: Bool, seats: Int) {
+  var left = seats
+  for is_whole in [false, true] {
+    for at in reverse 0..@sites[venue].trips.size {
+      trip = @sites[venue].trips[at]
+      village = @district.villages[trip.village]
+      if village.is_priority != is_priority or @camp_of(trip.village) != venue { continue }
+      booked = @people_from(trip.village)
+      if (booked == village.demand) != is_whole { continue }
+      fewer = min(left, booked)
+      @book(trip, booked - fewer)
+      left -= fewer
+      if left == 0 { return }
+    }
+  }
+
+  panic("this many people are booked here")
+}
+
+fn Draft.rank(edit self, venue: VenueId) {
+  days = @sites[venue].days
+  next_day = @stretch(venue, days).worth
+  last_day = if days == 0 { Headcount {} } else { @stretch(venue, days - 1).worth }
+  rerank(edit @next_days, venue, replace(edit @sites[venue].next_day, next_day), next_day)
+  rerank(edit @last_days, venue, replace(edit @sites[venue].last_day, last_day), last_day)
+}
+
+// A ranking leaves out the days that serve nobody.
+fn rerank(
+  edit ranking: SortedSet<(Headcount, VenueId)>,
+  venue: VenueId,
+  before: Headcount,
+  after: Headcount,
+) {
+  if before == after { return }
+  if before.total() > 0 { _ = ranking.remove((before, venue)) }
+  if after.total() > 0 { _ = ranking.add((after, venue)) }
+}
+
+// ## The changes that all others are made of
+
+pub fn Draft.camp_of(self, village: VillageId) -> VenueId? { @bookings[village]?.trip.venue }
+
+pub fn Draft.set_days(edit self, venue: VenueId, days: Int) {
+  @totals.days += days - replace(edit @sites[venue].days, days)
+  @unsettle(venue)
+}
+
+// Books this many of a village's people on this trip, in place of any booking that it has.
+pub fn Draft.book(edit self, trip: Trip, people: Int) {
+  @set_booking(trip.village, if people > 0 { Booking { trip, people } } else { none })
+}
+
+fn Draft.set_booking(edit self, village: VillageId, booking: Booking?) {
+  before = replace(edit @bookings[village], booking)
+  if before is some(dropped) { @count(dropped.trip, -dropped.people) }
+  if booking is some(added) { @count(added.trip, added.people) }
+
+  from = before?.trip.venue
+  to = booking?.trip.venue
+  if from == to { return }
+  demand = Int(@district.villages[village].demand)
+  if from is not none { @add_to_pools(village, demand, except: from) }
+  if to is not none { @add_to_pools(village, -demand, except: to) }
+}
+
+fn Draft.count(edit self, trip: Trip, people: Int) {
+  is_priority = @district.villages[trip.village].is_priority
+  @sites[trip.venue].booked.add(is_priority, people)
+  @totals.served.add(is_priority, people)
+  @totals.travel_minutes += i128(people) * trip.minutes
+  @unsettle(trip.venue)
+}
+
+fn Draft.add_to_pools(edit self, village: VillageId, people: Int, except: VenueId?) {
+  is_priority = @district.villages[village].is_priority
+  for at in 0..@reach[village].size {
+    venue = @reach[village][at].venue
+    if venue == except { continue }
+    @sites[venue].pool.add(is_priority, people)
+    @unsettle(venue)
+  }
+}
+
+fn Draft.unsettle(edit self, venue: VenueId) {
+  if not replace(edit @sites[venue].is_unsettled, true) { @unsettled.push_back(venue) }
+}
