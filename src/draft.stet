@@ -73,6 +73,10 @@ pub fn Draft.admit(edit self, is_priority: Bool) -> List<VillageId> {
 
 pub fn Draft.people_from(self, village: VillageId) -> Int { @bookings[village]?.people else 0 }
 
+pub fn Draft.guests(self, venue: VenueId) -> List<VillageId> {
+  @sites[venue].trips.map(trip => trip.village).filter(village => @camp_of(village) == venue)
+}
+
 pub fn Draft.seats(self, venue: VenueId) -> Int {
   @sites[venue].days * @district.venues[venue].capacity
 }

@@ -1,0 +1,38 @@
+// Makes a plan for a district, from choosing the venues to having the result checked.
+import ./audit { Approved }
+import ./district { District, VenueId }
+import ./draft { Draft }
+import ./plan { Camp, Journey, Limits, Plan, Visit }
+import ./timetable
+import ./travel { Atlas }
+
+pub fn make_plan(district: District, limits: Limits) -> Approved {
+  claim result.district == district and result.limits == limits
+
+  var atlas = Atlas(district)
+  reach = atlas.reach(limits.max_minutes)
+  var draft = Draft(district, reach, limits.team_days)
+  for is_priority in [true, false] { _ = draft.admit(is_priority) }
+
+  plan = write_out(draft, edit atlas, limits)
+  audit.approve(district, limits, plan) catch fault {
+    panic("the plan breaks a rule: {fault.name}")
+  }
+}
+
+// Turns bookings into each camp's days and each village's route.
+fn write_out(draft: Draft, edit atlas: Atlas, limits: Limits) -> Plan {
+  var plan = Plan { camps: [], journeys: SideTable.filled(draft.district.villages, none) }
+  for id: VenueId, venue in draft.district.venues {
+    villages = draft.guests(id)
+    if villages.is_empty() { continue }
+    for at, route in atlas.routes(villages, id, limits.max_minutes) {
+      plan.journeys[villages[at]] = Journey { venue: id, route }
+    }
+
+    guests = villages.map(village => Visit { village, people: u32(draft.people_from(village)) })
+    plan.camps.push(Camp { venue: id, days: timetable.assign_days(guests, venue.capacity) })
+  }
+
+  plan
+}
