@@ -5,9 +5,12 @@ import ./draft { Draft }
 import ./plan { Camp, Journey, Limits, Plan, Visit }
 import ./timetable
 import ./travel { Atlas }
+import ./unserved { Shortfall }
 
-pub fn make_plan(district: District, limits: Limits) -> Approved {
-  claim result.district == district and result.limits == limits
+pub data Outcome { approved: Approved, shortfalls: List<Shortfall> }
+
+pub fn make_plan(district: District, limits: Limits) -> Outcome {
+  claim result.approved.district == district and result.approved.limits == limits
 
   var atlas = Atlas(district)
   reach = atlas.reach(limits.max_minutes)
@@ -15,9 +18,11 @@ pub fn make_plan(district: District, limits: Limits) -> Approved {
   for is_priority in [true, false] { _ = draft.admit(is_priority) }
 
   plan = write_out(draft, edit atlas, limits)
-  audit.approve(district, limits, plan) catch fault {
+  approved = audit.approve(district, limits, plan) catch fault {
     panic("the plan breaks a rule: {fault.name}")
   }
+
+  Outcome { shortfalls: unserved.shortfalls(approved, atlas, reach), approved }
 }
 
 // Turns bookings into each camp's days and each village's route.

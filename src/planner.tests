@@ -8,7 +8,7 @@ test "a plan has each camp's days and each village's route" {
     ["Ford,Town,10,road", "Ford,Hill,20,footpath", "Far,Hill,1,footpath"],
     ["Shed,Hill,no,yes,50", "Hall,Town,yes,yes,10"],
   )
-  plan = make_plan(district, Limits { team_days: 5, max_minutes: 30 }).plan
+  plan = make_plan(district, Limits { team_days: 5, max_minutes: 30 }).approved.plan
   hall = VenueId(1)
   days: List<Day> = [
     Day { visits: [Visit { village: VillageId(0), people: 8 }] },
@@ -23,11 +23,13 @@ test "a plan has each camp's days and each village's route" {
 }
 
 test "an empty district has an empty plan" {
-  expect make_plan(district_of([], [], []), Limits { team_days: 5, max_minutes: 30 }).plan.camps
-    == []
+  expect make_plan(district_of([], [], []), Limits {
+    team_days: 5,
+    max_minutes: 30,
+  }).approved.plan.camps == []
 }
 
 test "every district's plan passes the audit" (sketch: Sketch, team_days: Few, max_minutes: Few) {
-  approved = make_plan(sketch.district(), Limits { team_days, max_minutes })
+  approved = make_plan(sketch.district(), Limits { team_days, max_minutes }).approved
   expect approved.plan.camps.all(camp => camp.days.all(day => day.people() > 0))
 }
