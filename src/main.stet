@@ -1,18 +1,27 @@
-// camp-sites FOLDER
+// camp-sites FOLDER --team-days DAYS --max-travel MINUTES
 //
-// Reads a district's survey, and says what it holds.
+// Reads a district's survey, and prints the camps to hold and the villages still unserved.
 import cli
 import io
 import system
 import ./district { District }
+import ./plan { Limits }
+import ./planner
+import ./report
 import ./survey { Sheet }
 
 // Chooses where help desks should stand, and for how long, so that villages can reach one.
 data Options {
   folder: cli.File,  // holds villages.csv, paths.csv and venues.csv
+  team_days: u32,    // the budget: one team at one venue for one day is a team day
+  max_travel: u32,   // the longest that anyone may travel to a camp, one way
 }
 
-Options is cli.Cli { folder as "FOLDER" }
+Options is cli.Cli {
+  folder as "FOLDER"
+  team_days as "--team-days DAYS"
+  max_travel as "--max-travel MINUTES"
+}
 
 type Failure = bad_survey(Text) | read_failed(Text) | write_failed(Text)
 
@@ -35,8 +44,10 @@ fn run(options: Options) {
     tell("warning: \"{name}\" is on one path, and has no village or venue. Is it misspelled?")
   }
 
-  report = "{district.villages.size} villages, {district.venues.size} venues\n"
-  io.with_stdout(add => add(report)) catch e {
+  limits = Limits { team_days: options.team_days, max_minutes: options.max_travel }
+  outcome = planner.make_plan(district, limits)
+  text = report.write(outcome.approved, outcome.shortfalls)
+  io.with_stdout(add => add(text)) catch e {
     fail Failure.write_failed("the output is incomplete: {e.text()}")
   }
 }

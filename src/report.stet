@@ -1,0 +1,132 @@
+// Words a plan for the people who'll carry it out.
+import printf
+import unicode
+import ./audit { Approved }
+import ./district { District, VenueId, VillageId }
+import ./plan { Camp, Journey }
+import ./travel { Trip }
+import ./unserved { Reason, Shortfall }
+
+pub fn write(approved: Approved, shortfalls: [Shortfall]) -> Text {
+  var sections: List<Text> = [summary(approved)]
+  for at, camp in approved.plan.camps { sections.push(camp_section(approved, at + 1, camp)) }
+  sections.push(unserved_section(approved.district, shortfalls))
+  sections.join("\n")
+}
+
+fn summary(approved: Approved) -> Text {
+  var text = "Served: {share_served(approved, priority_only: false)}\n"
+  if approved.district.villages.any(village => village.is_priority) {
+    text.add("Served from priority villages (*): {share_served(approved, priority_only: true)}\n")
+  }
+
+  camps = approved.plan.camps.size.with_noun("camp")
+  text.add("Team days: {approved.plan.team_days()} of {approved.limits.team_days}, at {camps}\n")
+  text.add("Travel limit: {approved.limits.max_minutes} min each way\n")
+  text
+}
+
+fn share_served(approved: Approved, priority_only: Bool) -> Text {
+  var served = 0, demand = 0
+  for id: VillageId, village in approved.district.villages {
+    if priority_only and not village.is_priority { continue }
+    served += approved.served[id]
+    demand += village.demand
+  }
+
+  "{served.with_commas()} of {count_of_people(demand)}"
+}
+
+fn camp_section(approved: Approved, number: Int, camp: Camp) -> Text {
+  district = approved.district
+  var rows: List<List<Text>> = [["Day", "Village", "People", "Minutes", "Route"]]
+  for date, day in camp.days {
+    for visit in day.visits {
+      journey = approved.plan.journeys[visit.village] else panic("the audit found a journey")
+      rows.push([
+        "{date + 1}",
+        village_label(district, visit.village),
+        "{visit.people}",
+        "{journey.minutes(district)}",
+        directions(district, visit.village, journey),
+      ])
+    }
+  }
+
+  days = camp.days.size.with_noun("day")
+  capacity = district.venues[camp.venue].capacity
+  heading = "Camp {number}: {venue_label(district, camp.venue)}. "
+    + "{days}, {count_of_people(camp.people())}, up to {capacity} a day"
+  printf.replace_control_chars(heading)
+    + "\n"
+    + unicode.format_table(rows, [:right, :left, :right, :right])
+}
+
+fn directions(district: District, village: VillageId, journey: Journey) -> Text {
+  if journey.route.is_empty() { return "in the village" }
+  var here = district.villages[village].place, legs = List<Text>()
+  for id in journey.route {
+    path = district.paths[id]
+    here = path.other_end(here) else panic("the audit followed this route")
+    legs.push("{path.kind.name} to {district.places[here]}")
+  }
+
+  legs.join(", ")
+}
+
+fn unserved_section(district: District, shortfalls: [Shortfall]) -> Text {
+  if shortfalls.is_empty() { return "Still unserved: nobody\n" }
+  var rows: List<List<Text>> = [["Village", "Unserved", "Demand", "Reason"]]
+  for shortfall in shortfalls.sorted_by(one => not district.villages[one.village].is_priority) {
+    rows.push([
+      village_label(district, shortfall.village),
+      "{shortfall.people}",
+      "{district.villages[shortfall.village].demand}",
+      explain(district, shortfall.reason),
+    ])
+  }
+
+  people = count_of_people(shortfalls.sum(shortfall => shortfall.people))
+  "Still unserved: {people} in {shortfalls.size.with_noun("village")}\n"
+    + unicode.format_table(rows, [:left, :right, :right])
+}
+
+fn explain(district: District, reason: Reason) -> Text {
+  match reason {
+    :own_camp_full(trip) => "out of team days: its camp, {trip_label(district, trip)}, is full"
+    :camps_full(trip) => {
+      "out of team days: every camp in reach is full, the nearest being {trip_label(district, trip)}"
+    }
+    :no_camp(trip) => "out of team days: it could use {trip_label(district, trip)}"
+    :unusable_venue(trip) => {
+      venue = district.venues[trip.venue]
+      lack = if venue.has_power {
+        "signal"
+      } else if venue.has_signal {
+        "power"
+      } else {
+        "power or signal"
+      }
+
+      "no usable venue in reach: {trip_label(district, trip)} has no {lack}"
+    }
+    :too_far(trip) => "too far: the nearest usable venue is {trip_label(district, trip)}"
+    :no_path => "no path leads to a venue with power and signal"
+  }
+}
+
+fn village_label(district: District, id: VillageId) -> Text {
+  village = district.villages[id]
+  "{district.places[village.place]}{if village.is_priority { " *" } else { "" }}"
+}
+
+fn venue_label(district: District, id: VenueId) -> Text {
+  venue = district.venues[id]
+  "{venue.name} at {district.places[venue.place]}"
+}
+
+fn trip_label(district: District, trip: Trip) -> Text {
+  "{venue_label(district, trip.venue)} ({trip.minutes} min)"
+}
+
+fn count_of_people(count: Int) -> Text { count.with_noun("person", "people") }

@@ -1,0 +1,49 @@
+import ./plan { Limits }
+import ./planner { make_plan }
+import ./samples { district_of }
+
+fn report_on(district: District, team_days: u32) -> Text {
+  outcome = make_plan(district, Limits { team_days, max_minutes: 60 })
+  write(outcome.approved, outcome.shortfalls)
+}
+
+test "a report has the camps by day, and a reason for each village that's left" {
+  district = district_of(
+    ["Town,30,", "Hill,12,yes", "Lane,4,", "Mill,5,", "Dark,6,", "Far,7,", "Isle,1,yes", "Nil,0,"],
+    ["Hill,Ford,20,footpath", "Town,Ford,10,road", "Lane,Town,50,road", "Far,Mill,61,footpath"],
+    ["Hall,Town,yes,yes,10", "Shop,Mill,yes,yes,5", "Shed,Dark,no,yes,9"],
+  )
+  expect report_on(district, 2) == """
+    Served: 20 of 65 people
+    Served from priority villages (*): 12 of 13 people
+    Team days: 2 of 2, at 1 camp
+    Travel limit: 60 min each way
+
+    Camp 1: Hall at Town. 2 days, 20 people, up to 10 a day
+    Day  Village  People  Minutes  Route
+      1  Hill *       10       30  footpath to Ford, road to Town
+      2  Hill *        2       30  footpath to Ford, road to Town
+      2  Town          8        0  in the village
+
+    Still unserved: 45 people in 6 villages
+    Village  Unserved  Demand  Reason
+    Isle *          1       1  no path leads to a venue with power and signal
+    Town           22      30  out of team days: its camp, Hall at Town (0 min), is full
+    Lane            4       4  out of team days: every camp in reach is full, the nearest being Hall at Town (50 min)
+    Mill            5       5  out of team days: it could use Shop at Mill (0 min)
+    Dark            6       6  no usable venue in reach: Shed at Dark (0 min) has no power
+    Far             7       7  too far: the nearest usable venue is Shop at Mill (61 min)
+
+    """
+}
+
+test "a report says just what a venue lacks" {
+  (flags, lack) = each(("no,yes", "power"), ("yes,no", "signal"), ("no,no", "power or signal"))
+  expect report_on(district_of(["A,1,"], [], ["Shed,A,{flags},9"]), 1).ends_with("has no {lack}\n")
+}
+
+test "a name can't add a line to the report, or control the terminal" {
+  name = "\"A\n\u{1b}[2J\""
+  text = report_on(district_of(["{name},2,"], [], ["{name},{name},yes,yes,1"]), 1)
+  expect not text.contains("\u{1b}") and not text.contains("A\n")
+}
