@@ -33,25 +33,27 @@ pub type Draft {
   pub readonly sites: SideTable<VenueId, Site>,
   pub readonly bookings: SideTable<VillageId, Booking?>,
   pub readonly totals: Totals = Totals {},
+  // Roughly how many trips have been looked at so far, as a measure of time that's always the same.
+  pub readonly effort: Int = 0,
   // The venues by what one more day would serve, and the camps by what their last day serves.
   next_days: SortedSet<(Headcount, VenueId)> = SortedSet.new(),
   last_days: SortedSet<(Headcount, VenueId)> = SortedSet.new(),
   unsettled: Deque<VenueId> = Deque(),
+  journal: List<Earlier> = [],
 }
+
+// What a change replaced, so that it can be undone.
+type Earlier = booking(VillageId, Booking?) | days(VenueId, Int)
 
 // Returns a draft that considers no village until it's admitted.
 pub fn Draft.new(district: District, reach: Reach, budget: u32) -> Draft {
-  var sites = SideTable<VenueId, Site>.filled(district.venues, Site {})
-  for trips in reach.items {
-    for trip in trips { sites[trip.venue].trips.push(trip) }
+  Draft {
+    district,
+    reach,
+    budget,
+    sites: SideTable.filled(district.venues, Site {}),
+    bookings: SideTable.filled(district.villages, none),
   }
-
-  // Villages with the fewest other venues to go to come first.
-  for edit site in sites.items {
-    site.trips.sort_by(trip => (reach[trip.village].size, trip.minutes))
-  }
-
-  Draft { district, reach, budget, sites, bookings: SideTable.filled(district.villages, none) }
 }
 
 // Starts to consider the priority villages, or the others, and returns those that a camp could
@@ -63,12 +65,36 @@ pub fn Draft.admit(edit self, is_priority: Bool) -> List<VillageId> {
       continue
     }
 
+    for trip in @reach[id] { @sites[trip.venue].trips.push(trip) }
     @add_to_pools(id, village.demand, except: none)
     admitted.push(id)
   }
 
+  // Villages with the fewest other venues to go to come first.
+  for edit site in @sites.items {
+    site.trips.sort_by(trip => (@reach[trip.village].size, trip.minutes))
+  }
+
   @settle()
   admitted
+}
+
+// Makes a change and settles the draft. If `is_kept` then refuses the totals, it undoes all of
+// that.
+pub fn Draft.attempt(edit self, change: fn(edit Draft), is_kept: fn(Totals) -> Bool) {
+  @journal.clear()
+  change(edit self)
+  @settle()
+  if is_kept(@totals) { return }
+
+  for earlier in reverse replace(edit @journal, []) {
+    match earlier {
+      :booking(village, booking) => @set_booking(village, booking)
+      :days(venue, days) => @set_days(venue, days)
+    }
+  }
+
+  @settle()  // This only restores the rankings, since the earlier state was settled.
 }
 
 pub fn Draft.people_from(self, village: VillageId) -> Int { @bookings[village]?.people else 0 }
@@ -81,11 +107,16 @@ pub fn Draft.seats(self, venue: VenueId) -> Int {
   @sites[venue].days * @district.venues[venue].capacity
 }
 
-// Each step serves more people, or the same in fewer days, so this ends.
+// Once the days fit in the budget, each step leaves the draft better, so this ends.
 pub fn Draft.settle(edit self) {
   loop {
     while @unsettled.pop_front() is some(venue) { @settle_site(venue) }
-    if not @move_days() { return }
+    if @totals.days > @budget {
+      (_, weakest) = @last_days.first() else panic("the days are at some camp")
+      @set_days(weakest, @sites[weakest].days - 1)
+    } else if not @move_days() {
+      return
+    }
   }
 }
 
@@ -116,6 +147,7 @@ fn Draft.settle_site(edit self, venue: VenueId) {
   target = seated(@sites[venue].pool, @seats(venue))
   for is_priority in [true, false] {
     change = target.of(is_priority) - @sites[venue].booked.of(is_priority)
+    if change != 0 { @effort += @sites[venue].trips.size }
     if change > 0 { @fill_seats(venue, is_priority, change) }
     if change < 0 { @empty_seats(venue, is_priority, -change) }
   }
@@ -190,6 +222,7 @@ fn rerank(
 pub fn Draft.camp_of(self, village: VillageId) -> VenueId? { @bookings[village]?.trip.venue }
 
 pub fn Draft.set_days(edit self, venue: VenueId, days: Int) {
+  @journal.push(:days(venue, @sites[venue].days))
   @totals.days += days - replace(edit @sites[venue].days, days)
   @unsettle(venue)
 }
@@ -199,8 +232,11 @@ pub fn Draft.book(edit self, trip: Trip, people: Int) {
   @set_booking(trip.village, if people > 0 { Booking { trip, people } } else { none })
 }
 
+pub fn Draft.unbook(edit self, village: VillageId) { @set_booking(village, none) }
+
 fn Draft.set_booking(edit self, village: VillageId, booking: Booking?) {
   before = replace(edit @bookings[village], booking)
+  @journal.push(:booking(village, before))
   if before is some(dropped) { @count(dropped.trip, -dropped.people) }
   if booking is some(added) { @count(added.trip, added.people) }
 
@@ -222,6 +258,7 @@ fn Draft.count(edit self, trip: Trip, people: Int) {
 
 fn Draft.add_to_pools(edit self, village: VillageId, people: Int, except: VenueId?) {
   is_priority = @district.villages[village].is_priority
+  @effort += @reach[village].size
   for at in 0..@reach[village].size {
     venue = @reach[village][at].venue
     if venue == except { continue }

@@ -68,3 +68,22 @@ test "billions of days are given out at once" {
 test "any district settles" (sketch: Sketch, budget: Few) {
   _ = first_draft(sketch.district(), budget)
 }
+
+test "an attempt leaves the draft settled, or just as it was" (
+  sketch: Sketch,
+  budget: Few,
+  attempts: List<(samples.Spot, Few, Bool)>,
+) {
+  district = sketch.district()
+  var atlas = Atlas(district)
+  reach = atlas.reach(60)
+  var draft = Draft(district, reach, budget)
+  for is_priority in [true, false] { _ = draft.admit(is_priority) }
+  for (spot, days, is_kept) in attempts {
+    if spot >= district.venues.size { continue }
+    before = (copy draft.sites.items, copy draft.bookings.items)
+    draft.attempt((edit it) => it.set_days(VenueId(spot), days), _ => is_kept)
+    draft.expect_settled()
+    if not is_kept { expect (draft.sites.items, draft.bookings.items) == before }
+  }
+}

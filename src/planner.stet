@@ -3,6 +3,7 @@ import ./audit { Approved }
 import ./district { District, VenueId }
 import ./draft { Draft }
 import ./plan { Camp, Journey, Limits, Plan, Visit }
+import ./search
 import ./timetable
 import ./travel { Atlas }
 import ./unserved { Shortfall }
@@ -14,9 +15,7 @@ pub fn make_plan(district: District, limits: Limits) -> Outcome {
 
   var atlas = Atlas(district)
   reach = atlas.reach(limits.max_minutes)
-  var draft = Draft(district, reach, limits.team_days)
-  for is_priority in [true, false] { _ = draft.admit(is_priority) }
-
+  draft = search.best_draft(district, reach, limits.team_days)
   plan = write_out(draft, edit atlas, limits)
   approved = audit.approve(district, limits, plan) catch fault {
     panic("the plan breaks a rule: {fault.name}")

@@ -66,6 +66,7 @@ pub fn Atlas.nearest(self, is_wanted: fn(Venue) -> Bool) -> SideTable<VillageId,
     if is_wanted(venue) { _ = venue_at.get_or_insert(Int(venue.place), id) }
   }
 
+  // allow(slow-guard): it checks each start once, which is less than the search does.
   ways = @network.shortest_paths(venue_at.keys(), @minutes)
   starts = ways.starts()
   var trips = SideTable<VillageId, Trip?>.filled(@district.villages, none)

@@ -1,0 +1,104 @@
+// Improves a draft by opening, closing and swapping venues, and by moving villages between camps.
+import random
+import ./district { District, VenueId, VillageId }
+import ./draft { Draft, Totals }
+import ./seats { Headcount }
+import ./travel { Reach, Trip }
+
+// The seed is fixed, so that the same survey always gets the same plan.
+const seed = 1
+
+// On sample districts, twenty times as many attempts served under 0.5% more people.
+const attempts_per_village = 100
+const least_attempts = 5_000
+
+// Each stage of the search stops after this much, which takes seconds. Only a very large district
+// gets there, or one in which most villages can reach most venues.
+const most_effort = 200_000_000
+
+// While it aims for coverage, the search drifts among drafts that serve equally many, which gets it
+// out of dead ends. Travel would hold it still, so that's only counted at the end.
+type Aim = coverage | coverage_then_travel
+
+// Greater is better.
+fn merit(totals: Totals, aim: Aim) -> (Headcount, Int, i128) {
+  (totals.served, -totals.days, if aim is :coverage { 0 } else { -totals.travel_minutes })
+}
+
+pub fn best_draft(district: District, reach: Reach, budget: u32) -> Draft {
+  var draft = Draft(district, reach, budget), rng = random.new(seed)
+
+  // The priority villages are planned for alone, and nothing later lowers how many they have
+  // served.
+  var villages = draft.admit(is_priority: true)
+  improve(edit draft, villages, :coverage, edit rng)
+  villages.append(draft.admit(is_priority: false))
+  improve(edit draft, villages, :coverage, edit rng)
+  improve(edit draft, villages, :coverage_then_travel, edit rng)
+  draft
+}
+
+fn improve(edit draft: Draft, villages: [VillageId], aim: Aim, edit rng: random.Rng) {
+  if villages.is_empty() { return }
+  last_effort = draft.effort + most_effort
+  for _ in 0..max(least_attempts, attempts_per_village * villages.size) {
+    if draft.effort > last_effort { return }
+    village = pick(villages, edit rng)
+    before = merit(draft.totals, aim)
+    draft.attempt(
+      (edit it) => shake(edit it, village, edit rng),
+      after => merit(after, aim) >= before,
+    )
+  }
+}
+
+type Move = add_day | drop_day | close_camp | swap_venue | send_village
+
+// Makes a few random changes, each at a venue that shares a village with the one before.
+fn shake(edit draft: Draft, start: VillageId, edit rng: random.Rng) {
+  var village = start
+  loop {
+    trip = pick(draft.reach[village], edit rng)
+    days = draft.sites[trip.venue].days
+    match pick(Move.all, edit rng) {
+      :add_day => draft.set_days(trip.venue, days + 1)
+      :drop_day => if days > 0 { draft.set_days(trip.venue, days - 1) }
+      :close_camp => close(edit draft, trip.venue)
+      :swap_venue => if draft.camp_of(village) is some(camp) and camp != trip.venue {
+        swap_camp(edit draft, camp, trip.venue)
+      }
+      :send_village => send(edit draft, trip, edit rng)
+    }
+
+    if rng.below(3) == 0 { return }
+    village = pick(draft.sites[trip.venue].trips, edit rng).village
+  }
+}
+
+fn close(edit draft: Draft, venue: VenueId) {
+  for village in draft.guests(venue) { draft.unbook(village) }
+  draft.set_days(venue, 0)
+}
+
+// Closes a camp, and gives its days to another venue, as far as that has people for them.
+fn swap_camp(edit draft: Draft, from: VenueId, to: VenueId) {
+  days = draft.sites[to].days + draft.sites[from].days
+  close(edit draft, from)
+  days_to_fill = draft.sites[to].pool.total().ceil_div(draft.district.venues[to].capacity)
+  draft.set_days(to, min(days, days_to_fill))
+}
+
+// Books a village at a venue, and turns other villages out until there's room for it.
+fn send(edit draft: Draft, trip: Trip, edit rng: random.Rng) {
+  draft.unbook(trip.village)
+  if draft.sites[trip.venue].days == 0 { draft.set_days(trip.venue, 1) }
+  people = min(draft.seats(trip.venue), draft.district.villages[trip.village].demand)
+  var guests = draft.guests(trip.venue)
+  while draft.sites[trip.venue].booked.total() + people > draft.seats(trip.venue) {
+    draft.unbook(guests.swap_remove(rng.below(guests.size)))
+  }
+
+  draft.book(trip, people)
+}
+
+fn pick<T: Copy>(choices: [T], edit rng: random.Rng) -> T { choices[rng.below(choices.size)] }

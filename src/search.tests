@@ -1,0 +1,145 @@
+import ./district { Link, PlaceId, Venue, Village }
+import ./plan { Limits }
+import ./planner { make_plan }
+import ./samples { Few, Sketch, district_of, plain_minutes }
+
+// Priority people served, all people served, and team days left over. Greater is better.
+type Standing = (Int, Int, Int)
+
+fn planned(district: District, limits: Limits) -> Standing {
+  approved = make_plan(district, limits).approved
+  var priority = 0
+  for id: VillageId, village in district.villages {
+    if village.is_priority { priority += approved.served[id] }
+  }
+
+  (priority, approved.served.items.sum(), Int(limits.team_days) - approved.plan.team_days())
+}
+
+// The best that any plan can do. It tries every way to give each village one venue, lines each
+// venue's people up with the priority ones first, and takes the best days from all those lines.
+fn best_possible(district: District, limits: Limits) -> Standing {
+  var ways: List<List<Int>> = [[]]
+  for village in district.villages {
+    var options = List<Int>()
+    for number, venue in district.venues {
+      minutes = plain_minutes(district, village.place, venue.place) else continue
+      if venue.has_power and venue.has_signal and minutes <= limits.max_minutes {
+        options.push(number)
+      }
+    }
+
+    if options.is_empty() { options.push(-1) }
+    ways = ways.flat_map(way => options.map(option => way + [option]))
+  }
+
+  var best: Standing = (0, 0, 0)
+  for way in ways {
+    var days = List<(Int, Int)>()
+    for number, venue in district.venues {
+      var priority = 0, everyone = 0
+      for at, village in district.villages {
+        if way[at] != number { continue }
+        everyone += village.demand
+        if village.is_priority { priority += village.demand }
+      }
+
+      while everyone > 0 {
+        day = (min(priority, venue.capacity), min(everyone, venue.capacity))
+        days.push(day)
+        priority -= day.0
+        everyone -= day.1
+      }
+    }
+
+    days.sort()
+    held = days.last_items(limits.team_days)
+    best = max(best, (held.sum(day => day.0), held.sum(day => day.1), limits.team_days - held.size))
+  }
+
+  best
+}
+
+test "swaps the venue that looked best for two that serve more together" {
+  district = district_of(
+    ["A,3,", "B,4,", "C,4,", "D,3,"],
+    [
+      "A,West,5,road", "B,West,5,road", "B,Mid,5,road", "C,Mid,5,road", "C,East,5,road",
+      "D,East,5,road",
+    ],
+    ["Hall,West,yes,yes,20", "Hall,Mid,yes,yes,20", "Hall,East,yes,yes,20"],
+  )
+  plan = make_plan(district, Limits { team_days: 2, max_minutes: 5 }).approved.plan
+  expect plan.camps.map(camp => (Int(camp.venue), camp.people())) == [(0, 7), (2, 7)]
+}
+
+test "of two venues that serve as many, it takes the one with less travel" {
+  district =
+    district_of(["A,9,", "B,2,"], ["A,B,30,road"], ["Hall,A,yes,yes,20", "Hall,B,yes,yes,20"])
+  plan = make_plan(district, Limits { team_days: 5, max_minutes: 30 }).approved.plan
+  expect plan.camps.map(camp => (Int(camp.venue), camp.people())) == [(0, 11)]
+}
+
+test "with days enough, it serves everyone who can be served" (sketch: Sketch, max_minutes: Few) {
+  limits = Limits { team_days: 100, max_minutes }
+  (priority, everyone, _) = planned(sketch.district(), limits)
+  best = best_possible(sketch.district(), limits)
+  expect priority == best.0 and everyone == best.1
+}
+
+// Unlike most sketches, these have villages that compete for venues, and too few days.
+fn crowded_district(edit rng: random.Rng) -> District {
+  var district = District { places: [], villages: [], paths: [], venues: [] }
+  for at in 0..8 {
+    place = PlaceId(at)
+    district.places.push("P{at}")
+    district.villages.push(Village {
+      place,
+      demand: u32(rng.between(1, 60)),
+      is_priority: rng.chance(0.3),
+    })
+
+    for to in [(at + 1) % 8, rng.below(8)] {
+      district.paths.push(Link {
+        from: place,
+        to: PlaceId(to),
+        minutes: u32(rng.between(10, 60)),
+        kind: :road,
+      })
+    }
+
+    if at % 2 == 0 {
+      district.venues.push(Venue {
+        name: "Hall",
+        place,
+        has_power: true,
+        has_signal: true,
+        capacity: u32(rng.between(20, 90)),
+      })
+    }
+  }
+
+  district
+}
+
+// The search doesn't promise the best plan, so this uses fixed districts and not generated ones.
+test "finds the best plan for each of 100 crowded districts" {
+  set_time_limit(120s)
+  var rng = random.new(7)
+  for _ in 0..100 {
+    district = crowded_district(edit rng)
+    limits = Limits { team_days: u32(rng.between(1, 6)), max_minutes: 60 }
+    expect planned(district, limits) == best_possible(district, limits)
+  }
+}
+
+test "the largest numbers don't overflow, even where a tiny venue is swapped for a huge one" {
+  most = u32.max_value()
+  district = district_of(
+    ["A,{most},yes", "B,{most},"],
+    ["A,B,{most},road"],
+    ["Stall,A,yes,yes,1", "Stadium,A,yes,yes,{most}"],
+  )
+  limits = Limits { team_days: most, max_minutes: most }
+  expect planned(district, limits) == (Int(most), 2 * Int(most), most - 2)
+}
