@@ -3,6 +3,7 @@ import ./audit { Approved }
 import ./district { District, VenueId }
 import ./draft { Draft }
 import ./plan { Camp, Journey, Limits, Plan, Visit }
+import ./priorities
 import ./search
 import ./timetable
 import ./travel { Atlas }
@@ -10,6 +11,7 @@ import ./unserved { Shortfall }
 
 pub data Outcome { approved: Approved, shortfalls: List<Shortfall> }
 
+// Panics if the search's plan breaks a rule, so that a wrong plan is never printed.
 pub fn make_plan(district: District, limits: Limits) -> Outcome {
   claim result.approved.district == district and result.approved.limits == limits
 
@@ -19,6 +21,10 @@ pub fn make_plan(district: District, limits: Limits) -> Outcome {
   plan = write_out(draft, edit atlas, limits)
   approved = audit.approve(district, limits, plan) catch fault {
     panic("the plan breaks a rule: {fault.name}")
+  }
+
+  if priorities.passed_over(approved, reach) is not none {
+    panic("the plan passes over a priority village")
   }
 
   Outcome { shortfalls: unserved.shortfalls(approved, atlas, reach), approved }

@@ -1,7 +1,7 @@
 // Improves a draft by opening, closing and swapping venues, and by moving villages between camps.
 import random
 import ./district { District, VenueId, VillageId }
-import ./draft { Draft, Totals }
+import ./draft { Booking, Draft, Totals }
 import ./seats { Headcount }
 import ./travel { Reach, Trip }
 
@@ -35,7 +35,39 @@ pub fn best_draft(district: District, reach: Reach, budget: u32) -> Draft {
   villages.append(draft.admit(is_priority: false))
   improve(edit draft, villages, :coverage, edit rng)
   improve(edit draft, villages, :coverage_then_travel, edit rng)
+  take_better_camps(edit draft, villages)
   draft
+}
+
+// Random attempts can miss an obvious move, so this makes sure that no village could be better off
+// at another camp, at no cost to a village of its own standing or higher. Each move improves the
+// draft's merit, so this ends.
+fn take_better_camps(edit draft: Draft, villages: [VillageId]) {
+  loop {
+    var has_moved = false
+    for village in villages {
+      better =
+        draft.reach[village].filter_map(trip => better_booking(draft, trip)).first() else continue
+      draft.book(better.trip, better.people)
+      draft.settle()
+      has_moved = true
+    }
+
+    if not has_moved { return }
+  }
+}
+
+// Returns a booking for this trip if its camp has room for more of the village's people than are
+// served now, or has empty seats for as many and is nearer.
+fn better_booking(draft: Draft, trip: Trip) -> Booking? {
+  current = try draft.bookings[trip.village]
+  if current.trip == trip { return none }
+  village = draft.district.villages[trip.village]
+  booked = draft.sites[trip.venue].booked
+  empty = draft.seats(trip.venue) - booked.total()
+  people = min(village.demand, if village.is_priority { empty + booked.others } else { empty })
+  is_nearer = trip.minutes < current.trip.minutes and empty >= current.people
+  if people > current.people or is_nearer { Booking { trip, people } } else { none }
 }
 
 fn improve(edit draft: Draft, villages: [VillageId], aim: Aim, edit rng: random.Rng) {

@@ -143,3 +143,25 @@ test "the largest numbers don't overflow, even where a tiny venue is swapped for
   limits = Limits { team_days: most, max_minutes: most }
   expect planned(district, limits) == (Int(most), 2 * Int(most), most - 2)
 }
+
+// Without the random stages, which would usually find these moves first.
+test "a village moves to a camp that has more room for it, or is nearer" {
+  (hill, town, people) = each(("8,yes", "10,", 8), ("8,", "2,", 8), ("3,", "7,", 3))
+  district = district_of(
+    ["Hill,{hill}", "Town,{town}", "Edge,2,"],
+    ["Hill,Town,10,road", "Hill,Edge,20,road"],
+    ["Hall,Town,yes,yes,10", "Hut,Edge,yes,yes,5"],
+  )
+  var atlas = travel.Atlas(district)
+  reach = atlas.reach(20)
+  var draft = Draft(district, reach, 2)
+  villages = draft.admit(is_priority: true) + draft.admit(is_priority: false)
+  draft.set_days(VenueId(0), 1)
+  draft.set_days(VenueId(1), 1)
+  draft.book(reach[VillageId(0)][1], 3)
+  draft.book(reach[VillageId(1)][0], district.villages[1].demand)
+  draft.book(reach[VillageId(2)][0], 2)
+
+  take_better_camps(edit draft, villages)
+  expect draft.bookings[VillageId(0)] == Booking { trip: reach[VillageId(0)][0], people }
+}
