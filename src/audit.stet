@@ -134,7 +134,7 @@ spec fn people_from(village: Int, camps: [Camp]) -> Int {
   camps.sum(camp => camp.days.sum(day => people_among(village, day.visits)))
 }
 
-spec fn people_among(village: Int, visits: [Visit]) -> Int {
+pub spec fn people_among(village: Int, visits: [Visit]) -> Int {
   visits.sum(visit => if Int(visit.village) == village { Int(visit.people) } else { 0 })
 }
 

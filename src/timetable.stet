@@ -1,10 +1,18 @@
 // Assigns a camp's villages to its days.
+import ./audit { people_among }
 import ./district { Capacity }
 import ./plan { Day, Visit }
 
 // Packs the guests into as few days as hold them all. A village comes on one day where there's room
 // to spare for that, and otherwise on consecutive days.
 pub fn assign_days(guests: [Visit], capacity: Capacity) -> List<Day> {
+  claim every day in result { day.visits.sum(visit => Int(visit.people)) <= capacity }
+
+  // Nobody is left out of the timetable, and nobody is in it twice.
+  claim every village: Int {
+    result.sum(day => people_among(village, day.visits)) == people_among(village, guests)
+  }
+
   var waiting = guests.sorted_by(guest => guest.people)
   total = guests.sum(guest => Int(guest.people))
 
@@ -12,6 +20,12 @@ pub fn assign_days(guests: [Visit], capacity: Capacity) -> List<Day> {
   var spare = total.round_up(capacity) - total
   var timetable = Timetable { capacity, room: capacity }
   while not waiting.is_empty() {
+    invariant timetable.capacity == capacity
+    invariant every village: Int {
+      timetable.people_from(village) + people_among(village, waiting)
+        == people_among(village, guests)
+    }
+
     room = timetable.room
     fitting = waiting.partition_point(guest => guest.people <= room)
     if fitting == 0 and room <= spare {
@@ -30,11 +44,28 @@ pub fn assign_days(guests: [Visit], capacity: Capacity) -> List<Day> {
 }
 
 type Timetable { capacity: Capacity, days: List<Day> = [], today: List<Visit> = [], room: u32 }
+  claim @today.sum(visit => Int(visit.people)) + @room == @capacity
+  claim every day in @days { day.visits.sum(visit => Int(visit.people)) <= @capacity }
+
+spec fn Timetable.people_from(self, village: Int) -> Int {
+  @days.sum(day => people_among(village, day.visits)) + people_among(village, @today)
+}
 
 // Adds a village to today, and whoever doesn't fit to the days that follow.
 fn Timetable.add(edit self, guest: Visit) {
+  claim @capacity == old @capacity
+  claim every village: Int {
+    @people_from(village) == (old self).people_from(village) + people_among(village, [guest])
+  }
+
   var left = guest.people
   while left > 0 {
+    invariant @capacity == old @capacity
+    invariant every village: Int {
+      @people_from(village) - (old self).people_from(village)
+        == if village == Int(guest.village) { guest.people - left } else { 0 }
+    }
+
     if @room == 0 { @end_day() }
     people = min(left, @room)
     @today.push(Visit { ..guest, people })
