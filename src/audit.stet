@@ -98,6 +98,7 @@ fn check_route(district: District, village: VillageId, journey: Journey, max_min
   home = district.villages[village].place
   var here = home, minutes = 0
   for at, id in journey.route {
+    // The code has walked as far as the rule has, and in the same time.
     invariant walk(district.paths, home, journey.route[..at]) == some((here, minutes))
 
     path = district.paths[id]

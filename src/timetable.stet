@@ -20,7 +20,6 @@ pub fn assign_days(guests: [Visit], capacity: Capacity) -> List<Day> {
   var spare = total.round_up(capacity) - total
   var timetable = Timetable { capacity, room: capacity }
   while not waiting.is_empty() {
-    invariant timetable.capacity == capacity
     invariant every village: Int {
       timetable.people_from(village) + people_among(village, waiting)
         == people_among(village, guests)
@@ -60,7 +59,6 @@ fn Timetable.add(edit self, guest: Visit) {
 
   var left = guest.people
   while left > 0 {
-    invariant @capacity == old @capacity
     invariant every village: Int {
       @people_from(village) - (old self).people_from(village)
         == if village == Int(guest.village) { guest.people - left } else { 0 }
