@@ -18,3 +18,18 @@
 5. No camp stands at a venue without power or without signal.
 6. A priority village is never left waiting while others get a seat or a team day that it could use.
 7. Everyone who isn't served is listed, by village, with a reason that's true.
+
+## Other rules that a user would notice
+- A trip of exactly the travel limit is within reach. Travel inside a village takes no time.
+- Footpaths and roads count alike. The kind only appears in the printed route.
+- Names match whatever their case and the spaces around them. Two villages can't share a name, and
+  two venues can only if they're in different places.
+- Numbers are whole, from 0 to 4,294,967,295, and a capacity is at least 1.
+- The first mistake in a sheet stops the run, with its file and line. A path from a place to itself
+  is a mistake, and so is a missing `priority` column.
+- A junction on just one path, with no venue, gets a warning as a likely misspelling.
+- A village with no demand is neither sent to a camp nor listed as unserved, but routes may pass it.
+- A camp lasts as few days as hold its people, so a village may be split over consecutive days.
+- Team days that would serve nobody are left unspent.
+- Camps are listed in the order of venues.csv. Unserved villages are in the order of villages.csv,
+  with the priority ones first.

@@ -1,4 +1,69 @@
 # camp-sites
 
 Chooses where temporary help desks for public digital services should stand, and for how long, so
-that remote villages can reach one.
+that remote villages can reach one. It prints the camp list, day by day with each village's route,
+and then the villages still unserved, with the reason for each.
+
+    stet build -o camp-sites
+    ./camp-sites example --team-days 4 --max-travel 60
+
+`--team-days` is the budget, and `--max-travel` is the most minutes that anyone travels one way. The
+report begins and ends like this:
+
+    Served: 315 of 465 people
+    Served from priority villages (*): 60 of 60 people
+    Team days: 4 of 4, at 3 camps
+    Travel limit: 60 min each way
+
+    Camp 1: Panchayat Office at Ambapani. 2 days, 160 people, up to 80 a day
+    Day  Village      People  Minutes  Route
+      1  Ambapani         70        0  in the village
+    ...
+    Kusumi           45      45  no usable venue in reach: Anganwadi at Kusumi (0 min) has no signal
+    Nuagaon          30      30  too far: the nearest usable venue is Primary School at Tikiri (75 min)
+    Sana Tapu        15      15  no path leads to a venue with power and signal
+    Tikiri           50      50  out of team days: it could use Primary School at Tikiri (0 min)
+
+It exits with 0 for any plan, even one that leaves people unserved, with 1 for a mistake in a sheet,
+with 2 for a wrong option or a sheet that can't be read, and with 3 if output was lost.
+
+## The survey
+The folder holds three CSV files in UTF-8, as example/ does. Columns may come in any order, and
+others are ignored.
+
+| File | Columns |
+|-|-|
+| villages.csv | `name`, `demand` in people, and `priority`, which is yes, no or blank |
+| paths.csv | `from`, `to`, `minutes`, and `kind`, which is footpath or road |
+| venues.csv | `name`, `place`, `power` and `signal` as yes or no, and `capacity` in people a day |
+
+A path goes both ways, and joins villages or junctions. Any name that isn't a village's is a
+junction. A venue's place is a village or a junction.
+
+## How it chooses
+It aims for the most people from priority villages, then the most people in all, then the fewest
+team days, and then the least travel. It gives each day to the venue that would serve the most, and
+then keeps opening, closing and swapping venues while that does no worse. Each village has one camp,
+so a village can be served in part while another camp has a few empty seats.
+
+The plan is a good one, but isn't always the best possible. The same files and options always give
+the same plan. It takes about a second for 2,000 villages, and 40 seconds for 100,000.
+
+## What's proved, and what isn't
+**Checked on every run.** A plan is only printed once it has passed an audit, and it's proved that a
+plan which passes keeps these rules:
+- Everyone at a camp has a route of listed paths from their village to it, within the travel limit.
+- No village is counted for more than its demand, or comes to two camps.
+- Every camp has power and signal, and no day there is over its capacity.
+- The camps' days fit in the budget.
+
+Two more checks run each time, and are themselves only tested. A priority village never waits while
+a team day or a seat that it could use goes to others, and "out of team days" is only said when the
+days are spent. A plan that failed any check would stop the program with 101.
+
+**Proved.** Putting a camp's villages on days loses nobody, repeats nobody and overfills no day.
+
+**Only tested.** That covers reading the sheets, finding every venue in reach, the reasons, the
+printed report, that the search's plans pass the checks, and how good they are. Travel times and
+reasons are compared with a slow, plain search. Plans for 100 small districts are compared with the
+best of all possible plans, and the report for 10,000 villages is checked against its sheets.

@@ -79,3 +79,21 @@ test "a reader that goes away ends the tool with 141" with scenarios {
     expect process.wait_for_exit(1m) == 141
   })
 }
+
+const example_villages: [u8] = embed "../example/villages.csv"
+const example_paths: [u8] = embed "../example/paths.csv"
+const example_venues: [u8] = embed "../example/venues.csv"
+
+test "the README's example" with scenarios {
+  files: List<(Str, [u8])> = [
+    ("example/villages.csv", example_villages),
+    ("example/paths.csv", example_paths),
+    ("example/venues.csv", example_venues),
+  ]
+  scenarios.run(main, autostart: false, files: files, () => {
+    result = run_command("example --team-days 4 --max-travel 60")
+    expect result.exit_code == 0 and result.stderr == ""
+    expect result.stdout.starts_with("Served: 315 of 465 people\n")
+    expect result.stdout.ends_with("it could use Primary School at Tikiri (0 min)\n")
+  })
+}

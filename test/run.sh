@@ -23,3 +23,14 @@ expect_text err 'no such file or folder'
 
 expect_exit 0 "$PROGRAM" --help
 expect_text out usage
+
+printf 'name,demand,priority\nAmba,70,\n' > villages.csv
+printf 'from,to,minutes,kind\n' > paths.csv
+printf 'name,place,power,signal,capacity\nSchool,Amba,yes,yes,50\n' > venues.csv
+expect_exit 0 "$PROGRAM" . --team-days 1 --max-travel 0
+expect_text out 'Served: 50 of 70 people'
+
+if [ -c /dev/full ]; then
+  expect_exit 3 sh -c '"$PROGRAM" . --team-days 1 --max-travel 0 > /dev/full'
+  expect_text err 'the output is incomplete'
+fi
