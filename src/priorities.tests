@@ -50,3 +50,37 @@ test "it may not wait while a seat at its camp is empty, or is given to others" 
   expect verdict(1, [[], [(hill, 7)]]) == hill
   expect verdict(1, [[], [(hill, 7), (town, 3)]]) == hill
 }
+
+// Hill has `served` of its 8 people at its own hut, and can also reach the hall. There Town, which
+// is a priority too, is served in full with 4 of the 10 seats, and Port has `others` of the rest.
+fn verdict_with_two_camps(served: u32, others: u32) -> VillageId? {
+  district = district_of(
+    ["Hill,8,yes", "Town,4,yes", "Port,20,"],
+    ["Hill,Town,30,road", "Port,Town,30,road"],
+    ["Hut,Hill,yes,yes,{served}", "Hall,Town,yes,yes,10"],
+  )
+  (hut, hall) = (VenueId(0), VenueId(1))
+  var plan = Plan { camps: [], journeys: SideTable.filled(district.villages, none) }
+  plan.journeys[hill] = Journey { venue: hut, route: [] }
+  plan.journeys[town] = Journey { venue: hall, route: [] }
+  plan.journeys[port_village] = Journey { venue: hall, route: [PathId(1)] }
+  at_hut = Day { visits: [Visit { village: hill, people: served }] }
+  at_hall = Day {
+    visits: [Visit { village: town, people: 4 }, Visit { village: port_village, people: others }],
+  }
+
+  plan.camps = [Camp { venue: hut, days: [at_hut] }, Camp { venue: hall, days: [at_hall] }]
+  var atlas = Atlas(district)
+  passed_over(
+    audit.approve(district, Limits { team_days: 2, max_minutes: 30 }, plan),
+    atlas.reach(30),
+  )
+}
+
+test "served in part, it may not wait while another camp could give it more seats" {
+  expect verdict_with_two_camps(served: each(1, 5), others: each(0, 3, 6)) == hill
+}
+
+test "served in part, it may wait if it would gain nothing by moving" {
+  expect verdict_with_two_camps(served: each(6, 7), others: each(0, 3, 6)) is none
+}
