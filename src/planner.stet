@@ -12,12 +12,16 @@ import ./unserved { Shortfall }
 pub data Outcome { approved: Approved, shortfalls: List<Shortfall> }
 
 // Panics if the search's plan breaks a rule, so that a wrong plan is never printed.
-pub fn make_plan(district: District, limits: Limits) -> Outcome {
+pub fn make_plan(
+  district: District,
+  limits: Limits,
+  stage_effort: Int = search.most_effort,
+) -> Outcome {
   claim result.approved.district == district and result.approved.limits == limits
 
   var atlas = Atlas(district)
   reach = atlas.reach(limits.max_minutes)
-  draft = search.best_draft(district, reach, limits.team_days)
+  draft = search.best_draft(district, reach, limits.team_days, stage_effort)
   plan = write_out(draft, edit atlas, limits)
   approved = audit.approve(district, limits, plan) catch fault {
     panic("the plan breaks a rule: {fault.name}")

@@ -14,7 +14,7 @@ const least_attempts = 5_000
 
 // Each stage of the search stops after this much, which takes seconds. Only a very large district
 // gets there, or one in which most villages can reach most venues.
-const most_effort = 200_000_000
+pub const most_effort = 200_000_000
 
 // While it aims for coverage, the search drifts among drafts that serve equally many, which gets it
 // out of dead ends. Travel would hold it still, so that's only counted at the end.
@@ -25,16 +25,16 @@ fn merit(totals: Totals, aim: Aim) -> (Headcount, Int, i128) {
   (totals.served, -totals.days, if aim is :coverage { 0 } else { -totals.travel_minutes })
 }
 
-pub fn best_draft(district: District, reach: Reach, budget: u32) -> Draft {
+pub fn best_draft(district: District, reach: Reach, budget: u32, stage_effort: Int) -> Draft {
   var draft = Draft(district, reach, budget), rng = random.new(seed)
 
   // The priority villages are planned for alone, and nothing later lowers how many they have
   // served.
   var villages = draft.admit(is_priority: true)
-  improve(edit draft, villages, :coverage, edit rng)
+  improve(edit draft, villages, :coverage, stage_effort, edit rng)
   villages.append(draft.admit(is_priority: false))
-  improve(edit draft, villages, :coverage, edit rng)
-  improve(edit draft, villages, :coverage_then_travel, edit rng)
+  improve(edit draft, villages, :coverage, stage_effort, edit rng)
+  improve(edit draft, villages, :coverage_then_travel, stage_effort, edit rng)
   take_better_camps(edit draft, villages)
   draft
 }
@@ -70,9 +70,9 @@ fn better_booking(draft: Draft, trip: Trip) -> Booking? {
   if people > current.people or is_nearer { Booking { trip, people } } else { none }
 }
 
-fn improve(edit draft: Draft, villages: [VillageId], aim: Aim, edit rng: random.Rng) {
+fn improve(edit draft: Draft, villages: [VillageId], aim: Aim, effort: Int, edit rng: random.Rng) {
   if villages.is_empty() { return }
-  last_effort = draft.effort + most_effort
+  last_effort = draft.effort + effort
   for _ in 0..max(least_attempts, attempts_per_village * villages.size) {
     if draft.effort > last_effort { return }
     village = pick(villages, edit rng)

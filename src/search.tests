@@ -165,3 +165,25 @@ test "a village moves to a camp that has more room for it, or is nearer" {
   take_better_camps(edit draft, villages)
   expect draft.bookings[VillageId(0)] == Booking { trip: reach[VillageId(0)][0], people }
 }
+
+// A very large district uses up the search's effort long before it has tried every obvious move.
+// With no effort allowed, small ones do too. make_plan panics if a priority village is passed over.
+test "priority villages come first even if the search is cut short" {
+  var rng = random.new(11)
+  for _ in 0..2_000 {
+    limits = Limits { team_days: u32(rng.between(1, 6)), max_minutes: 60 }
+    expect make_plan(crowded_district(edit rng), limits, stage_effort: 0) succeeds
+  }
+}
+
+test "no village is left with a better camp to go to, even if the search is cut short" (
+  seed: u64,
+  budget: Few,
+) {
+  var rng = random.new(seed)
+  district = crowded_district(edit rng)
+  var atlas = travel.Atlas(district)
+  reach = atlas.reach(60)
+  draft = best_draft(district, reach, budget, stage_effort: 0)
+  expect reach.items.all(trips => trips.all(trip => better_booking(draft, trip) is none))
+}
