@@ -1,7 +1,8 @@
 // Checks a finished plan against the survey, without trusting the search that made it. The spec
 // functions state the rules, and an Approved plan is proved to keep them.
-import ./district { District, Link, PathId, PlaceId, Venue, VillageId }
+import ./district { District, VillageId }
 import ./plan { Camp, Journey, Limits, Plan, Visit }
+import ./routes { walk }
 
 pub type Approved {
   pub readonly district: District,
@@ -67,17 +68,6 @@ spec fn arrives_in_time(
     and walk(district.paths, home.place, journey.route) is some((end, minutes))
     and end == venue.place
     and minutes <= max_minutes
-}
-
-// Where a route ends and how long it takes, or none if one of its paths doesn't exist or doesn't
-// join the one before.
-spec fn walk(paths: [Link], start: PlaceId, route: [PathId]) -> (PlaceId, Int)? {
-  last = route.last() else return (start, 0)
-  (here, minutes) = try walk(paths, start, route[..route.size - 1])
-  path = try paths.get(Int(last))
-  if path.from == here { return (path.to, minutes + path.minutes) }
-  if path.to == here { return (path.from, minutes + path.minutes) }
-  none
 }
 
 fn check_journeys(district: District, plan: Plan, camp: Camp, max_minutes: u32) {

@@ -1,4 +1,4 @@
-import ./district { VenueId }
+import ./district { PathId, VenueId }
 import ./plan { Day }
 import ./samples { district_of }
 
