@@ -1,6 +1,7 @@
 // Finds the quickest ways from villages to venues, along the survey's paths.
 import graph
 import ./district { District, PathId, PlaceId, Venue, VenueId, VillageId }
+import ./ways { Arrival, Checker, Minutes, Ways, are_real, can_get_to, miss_nothing }
 
 // The quickest way from a village to a venue takes this many minutes.
 pub data Trip { village: VillageId, venue: VenueId, minutes: Int }
@@ -8,23 +9,99 @@ pub data Trip { village: VillageId, venue: VenueId, minutes: Int }
 // For each village, its trips to the usable venues within the travel limit, nearest first.
 pub type Reach = SideTable<VillageId, List<Trip>>
 
+// Some route of listed paths leads from the village to the venue in this many minutes, or fewer.
+pub spec fn can_reach(
+  district: District,
+  village: VillageId,
+  venue: VenueId,
+  max_minutes: Int,
+) -> Bool {
+  district.villages.get(Int(village)) is some(home)
+    and can_get_to(district, home.place, venue, max_minutes)
+}
+
+pub spec fn is_quickest(district: District, trip: Trip) -> Bool {
+  can_reach(district, trip.village, trip.venue, trip.minutes)
+    and not can_reach(district, trip.village, trip.venue, trip.minutes - 1)
+}
+
+pub spec fn is_usable(district: District, venue: VenueId) -> Bool {
+  district.venues.get(Int(venue)) is some(site) and site.has_power and site.has_signal
+}
+
+pub spec fn is_right(reach: Reach, district: District, max_minutes: Int) -> Bool {
+  reach.items.size == district.villages.size and every at, trips in reach.items {
+    lists_only_real(trips, district, VillageId(at), max_minutes)
+      and lists_all_before(district.venues.size, trips, district, VillageId(at), max_minutes)
+      and every j in 0..trips.size {
+        every i in 0..j { trips[i].minutes <= trips[j].minutes }
+      }
+  }
+}
+
+pub spec fn lists_only_real(
+  trips: [Trip],
+  district: District,
+  village: VillageId,
+  max_minutes: Int,
+) -> Bool {
+  every trip in trips {
+    trip.village == village
+      and is_usable(district, trip.venue)
+      and is_quickest(district, trip)
+      and trip.minutes <= max_minutes
+  }
+}
+
+pub spec fn lists_all_before(
+  end: Int,
+  trips: [Trip],
+  district: District,
+  village: VillageId,
+  max_minutes: Int,
+) -> Bool {
+  every venue: VenueId {
+    if Int(venue) < end
+        and is_usable(district, venue)
+        and can_reach(district, village, venue, max_minutes) {
+      any trip in trips { trip.venue == venue }
+    }
+  }
+}
+
 pub type Atlas {
-  district: read District,
+  pub readonly district: read District,
+  checker: Checker,
   network: graph.Network,
   minutes: List<u32>,  // for each path
   village_at: SideTable<PlaceId, VillageId?>,
   search: graph.Search,
 }
+  claim @checker.district == @district
+  claim every at, village in @district.villages {
+    @village_at.items.get(Int(village.place)) is some(some(id)) and Int(id) == at
+  }
+  claim every place, found in @village_at.items {
+    if found is some(id) {
+      @district.villages.get(Int(id)) is some(village) and Int(village.place) == place
+    }
+  }
 
 pub fn Atlas.new(district: District) -> Atlas {
+  claim result.district == district
+
   ends = district.paths.map(path => (Int(path.from), Int(path.to)))
   network = graph.Network.undirected(district.places.size, ends)
     else panic("both ends of a path are places")
   var village_at = SideTable<PlaceId, VillageId?>.filled(district.places, none)
-  for id: VillageId, village in district.villages { village_at[village.place] = id }
+  for id: VillageId, village in district.villages {
+    if village_at[village.place] is not none { panic("each village has its own place") }
+    village_at[village.place] = id
+  }
 
   Atlas {
     district,
+    checker: Checker(district),
     network,
     minutes: district.paths.map(path => path.minutes),
     village_at,
@@ -33,10 +110,30 @@ pub fn Atlas.new(district: District) -> Atlas {
 }
 
 pub fn Atlas.reach(edit self, max_minutes: u32) -> Reach {
+  claim @district == old @district
+  claim is_right(result, @district, max_minutes)
+
   var reach = Reach.filled(@district.villages, [])
   for id: VenueId, venue in @district.venues {
+    invariant every at, trips in reach.items {
+      lists_only_real(trips, @district, VillageId(at), max_minutes)
+        and lists_all_before(Int(id), trips, @district, VillageId(at), max_minutes)
+    }
+
     if not venue.is_usable() { continue }
-    for trip in @explore(id, max_minutes) { reach[trip.village].push(trip) }
+    found = @trips_to(id, max_minutes)
+    for done, trip in found {
+      invariant every at, trips in reach.items {
+        lists_only_real(trips, @district, VillageId(at), max_minutes)
+          and lists_all_before(Int(id), trips, @district, VillageId(at), max_minutes)
+      }
+
+      invariant every earlier in found[..done] {
+        reach.items.get(Int(earlier.village)) is some(trips) and trips.has(earlier)
+      }
+
+      reach[trip.village].push(trip)
+    }
   }
 
   for edit trips in reach.items { trips.sort_by(trip => trip.minutes) }
@@ -51,7 +148,7 @@ pub fn Atlas.routes(
   venue: VenueId,
   max_minutes: u32,
 ) -> List<List<PathId>> {
-  _ = @explore(venue, max_minutes)
+  _ = @search_from([venue], max_minutes)
   villages.map(village => {
     outward = @search.paths.path(Int(@district.villages[village].place))
       else panic("the village is within reach")
@@ -80,16 +177,61 @@ pub fn Atlas.nearest(self, is_wanted: fn(Venue) -> Bool) -> SideTable<VillageId,
   trips
 }
 
-// Searches outward from a venue as far as the limit, and leaves the ways it found in `search`.
-fn Atlas.explore(edit self, venue: VenueId, max_minutes: u32) -> List<Trip> {
-  var trips = List<Trip>()
+fn Atlas.trips_to(edit self, venue: VenueId, max_minutes: u32) -> List<Trip> {
+  claim @district == old @district
+  claim every trip in result {
+    trip.venue == venue and is_quickest(@district, trip) and trip.minutes <= max_minutes
+  }
 
-  // allow(slow-guard): it checks the starts, and there's only one.
-  @search.start([graph.Step { to: Int(@district.venues[venue].place), cost: 0 }])
-  while @search.next() is some((place, minutes)) and minutes <= max_minutes {
-    if @village_at[PlaceId(place)] is some(village) { trips.push(Trip { village, venue, minutes }) }
-    @search.relax_out_edges(@network, @minutes, _ => 0)
+  claim every village: VillageId {
+    if can_reach(@district, village, venue, max_minutes) {
+      any trip in result { trip.village == village }
+    }
+  }
+
+  found = @explore([venue], max_minutes)
+  var trips = List<Trip>()
+  for place, way in found {
+    invariant every at, home in @district.villages {
+      if found.has(home.place) and not _rest.has(home.place) {
+        any trip in trips { Int(trip.village) == at }
+      }
+    }
+
+    if @village_at[place] is some(village) {
+      trips.push(Trip { village, venue, minutes: way.minutes })
+    }
   }
 
   trips
+}
+
+// Returns the way to the nearest of these venues from each place within the limit. Panics if the
+// search got any of that wrong.
+fn Atlas.explore(edit self, venues: [VenueId], max_minutes: Minutes) -> Ways {
+  claim @district == old @district and @village_at == old @village_at
+  claim are_real(result, @district, venues, max_minutes)
+  claim miss_nothing(result, @district, venues, max_minutes)
+
+  arrivals = @search_from(venues, max_minutes)
+  @checker.confirm(venues, max_minutes, arrivals) catch flaw {
+    panic("the search of the paths is wrong: {flaw.name}")
+  }
+}
+
+// Searches outward from some venues as far as the limit, and leaves the ways it found in `search`.
+fn Atlas.search_from(edit self, venues: [VenueId], max_minutes: Minutes) -> List<Arrival> {
+  var arrivals = List<Arrival>()
+
+  // allow(slow-guard): it checks each start once, which is less than the search does.
+  @search.start(venues.map(venue => graph.Step { to: Int(@district.venues[venue].place), cost: 0 }))
+  while @search.next() is some((place, minutes)) and minutes <= max_minutes {
+    if @search.paths.last_step(place) is some((_, edge)) {
+      arrivals.push(Arrival { place: PlaceId(place), path: PathId(edge) })
+    }
+
+    @search.relax_out_edges(@network, @minutes, _ => 0)
+  }
+
+  arrivals
 }
