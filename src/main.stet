@@ -45,8 +45,7 @@ fn run(options: Options) {
   }
 
   limits = Limits { team_days: options.team_days, max_minutes: options.max_travel }
-  outcome = planner.make_plan(district, limits)
-  text = report.write(outcome.approved, outcome.shortfalls)
+  text = report.write(planner.make_plan(district, limits))
   io.with_stdout(add => add(text)) catch e {
     fail Failure.write_failed("the output is incomplete: {e.text()}")
   }

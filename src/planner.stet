@@ -1,6 +1,6 @@
 // Makes a plan for a district, from choosing the venues to having the result checked.
 import ./audit { Approved }
-import ./district { District, VenueId }
+import ./district { District, VenueId, VillageId }
 import ./draft { Draft }
 import ./plan { Camp, Journey, Limits, Plan, Visit }
 import ./priorities
@@ -9,7 +9,9 @@ import ./timetable
 import ./travel { Atlas }
 import ./unserved { Shortfall }
 
-pub data Outcome { approved: Approved, shortfalls: List<Shortfall> }
+pub type Outcome { pub readonly approved: Approved, pub readonly shortfalls: List<Shortfall> }
+  // No priority village waits while others get a seat or a team day that it could use.
+  claim every village: VillageId { not priorities.is_passed_over(@approved, village) }
 
 // Panics if the search's plan breaks a rule, so that a wrong plan is never printed.
 pub fn make_plan(

@@ -1,4 +1,4 @@
-import ./district { PathId, VillageId }
+import ./district { PathId }
 import ./plan { Day }
 import ./samples { Few, Sketch, district_of }
 

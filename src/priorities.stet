@@ -1,38 +1,144 @@
-// Checks that a plan puts priority villages first, without trusting the search that made it.
+// Checks that a plan puts priority villages first, without trusting the search that made it. The
+// spec functions state the rule in terms of the survey's own paths.
 import ./audit { Approved }
-import ./district { VenueId, VillageId }
-import ./travel { Reach }
+import ./district { District, VenueId, VillageId }
+import ./plan { Camp, Visit }
+import ./travel { Reach, can_reach, is_usable }
 
-// Returns a priority village that has people waiting, though it could use a team day or a seat that
-// isn't needed for priority people.
-pub fn passed_over(approved: Approved, reach: Reach) -> VillageId? {
-  district = approved.district
+// A priority village has people waiting, though it could use a team day or a seat that isn't needed
+// for priority people.
+pub spec fn is_passed_over(approved: Approved, village: VillageId) -> Bool {
+  is_waiting(approved, village)
+    and (could_use_a_day(approved, village) or could_use_a_seat(approved, village))
+}
 
-  // The seats at each camp that are empty or given to others, and the days that priority people
-  // need.
-  var yieldable = SideTable<VenueId, Int>.filled(district.venues, 0), priority_days = 0
-  for camp in approved.plan.camps {
-    var people = 0
-    for day in camp.days {
-      for visit in day.visits {
-        if district.villages[visit.village].is_priority { people += visit.people }
-      }
-    }
+pub spec fn could_use_a_day(approved: Approved, village: VillageId) -> Bool {
+  has_usable_venue(approved, village)
+    and priority_days(approved.district, approved.plan.camps) < approved.limits.team_days
+}
 
-    capacity = district.venues[camp.venue].capacity
-    yieldable[camp.venue] = camp.days.size * capacity - people
-    priority_days += people.ceil_div(capacity)
+pub spec fn could_use_a_seat(approved: Approved, village: VillageId) -> Bool {
+  any camp in approved.plan.camps {
+    can_reach(approved.district, village, camp.venue, approved.limits.max_minutes)
+      and yieldable_seats(approved.district, camp) > seats_elsewhere(approved, village, camp.venue)
+  }
+}
+
+pub spec fn is_waiting(approved: Approved, village: VillageId) -> Bool {
+  approved.district.villages.get(Int(village)) is some(home)
+    and home.is_priority
+    and approved.served.items[Int(village)] < home.demand
+}
+
+pub spec fn has_usable_venue(approved: Approved, village: VillageId) -> Bool {
+  any venue: VenueId {
+    is_usable(approved.district, venue)
+      and can_reach(approved.district, village, venue, approved.limits.max_minutes)
+  }
+}
+
+// The days that it takes to serve the priority people at these camps.
+pub spec fn priority_days(district: District, camps: [Camp]) -> Int {
+  camps.sum(camp => priority_people(district, camp).ceil_div(daily_seats(district, camp)))
+}
+
+// The seats at a camp that are empty or given to others.
+pub spec fn yieldable_seats(district: District, camp: Camp) -> Int {
+  camp.days.size * daily_seats(district, camp) - priority_people(district, camp)
+}
+
+// A village has one camp, so it would give up these seats to go to this venue.
+pub spec fn seats_elsewhere(approved: Approved, village: VillageId, venue: VenueId) -> Int {
+  if approved.plan.journeys.items.get(Int(village)) is some(some(journey))
+      and journey.venue == venue {
+    return 0
   }
 
+  approved.served.items.get(Int(village)) else 0
+}
+
+pub spec fn priority_people(district: District, camp: Camp) -> Int {
+  camp.days.sum(day => day.visits.sum(visit => if has_priority(district, visit) {
+    Int(visit.people)
+  } else {
+    0
+  }))
+}
+
+pub spec fn has_priority(district: District, visit: Visit) -> Bool {
+  district.villages.get(Int(visit.village)) is some(home) and home.is_priority
+}
+
+pub spec fn daily_seats(district: District, camp: Camp) -> Int {
+  if district.venues.get(Int(camp.venue)) is some(venue) { Int(venue.capacity) } else { 1 }
+}
+
+// Returns a village that's passed over, if there is one.
+pub fn passed_over(approved: Approved, reach: Reach) -> VillageId? {
+  proved require travel.is_right(reach, approved.district, approved.limits.max_minutes)
+  claim if result is some(village) { is_passed_over(approved, village) }
+  claim if result is none {
+    every village: VillageId { not is_passed_over(approved, village) }
+  }
+
+  district = approved.district
+  (yieldable, days_needed) = spare_seats(approved)
   for id: VillageId, village in district.villages {
+    invariant every earlier: VillageId {
+      if Int(earlier) < Int(id) { not is_passed_over(approved, earlier) }
+    }
+
     served = approved.served[id]
     if not village.is_priority or served == village.demand { continue }
-    for trip in reach[id] {
-      // A village has one camp, so it would give up its seats to go to another.
+    for at, trip in reach[id] {
+      invariant every earlier in reach[id][..at] {
+        days_needed >= approved.limits.team_days
+          and yieldable.items[Int(earlier.venue)] <= seats_elsewhere(approved, id, earlier.venue)
+      }
+
       given_up = if approved.plan.journeys[id]?.venue == trip.venue { 0 } else { served }
-      if priority_days < approved.limits.team_days or yieldable[trip.venue] > given_up { return id }
+      if days_needed < approved.limits.team_days or yieldable[trip.venue] > given_up { return id }
     }
   }
 
   none
+}
+
+// Returns the seats that each venue could yield, and the days that priority people need.
+fn spare_seats(approved: Approved) -> (SideTable<VenueId, Int>, Int) {
+  spec camps = approved.plan.camps
+  claim result.0.items.size == approved.district.venues.size
+  claim every camp in camps {
+    result.0.items[Int(camp.venue)] == yieldable_seats(approved.district, camp)
+  }
+
+  claim every venue, seats in result.0.items {
+    seats == 0 or any camp in camps { Int(camp.venue) == venue }
+  }
+
+  claim result.1 == priority_days(approved.district, camps)
+
+  district = approved.district
+  var yieldable = SideTable<VenueId, Int>.filled(district.venues, 0), days_needed = 0
+  for camp in approved.plan.camps {
+    people = count_priority_people(district, camp)
+    capacity = district.venues[camp.venue].capacity
+    yieldable[camp.venue] = camp.days.size * capacity - people
+    days_needed += people.ceil_div(capacity)
+  }
+
+  (yieldable, days_needed)
+}
+
+fn count_priority_people(district: District, camp: Camp) -> Int {
+  claim result == priority_people(district, camp)
+
+  var people = 0
+  for day in camp.days {
+    for visit in day.visits {
+      if district.villages[visit.village].is_priority { people += visit.people }
+    }
+  }
+
+  people
 }

@@ -4,13 +4,15 @@ import unicode
 import ./audit { Approved }
 import ./district { District, VenueId, VillageId }
 import ./plan { Camp, Journey }
+import ./planner { Outcome }
 import ./travel { Trip }
 import ./unserved { Reason, Shortfall }
 
-pub fn write(approved: Approved, shortfalls: [Shortfall]) -> Text {
+pub fn write(outcome: Outcome) -> Text {
+  approved = outcome.approved
   var sections: List<Text> = [summary(approved)]
   for at, camp in approved.plan.camps { sections.push(camp_section(approved, at + 1, camp)) }
-  sections.push(unserved_section(approved.district, shortfalls))
+  sections.push(unserved_section(approved.district, outcome.shortfalls))
   sections.join("\n")
 }
 

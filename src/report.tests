@@ -3,8 +3,7 @@ import ./planner { make_plan }
 import ./samples { district_of }
 
 fn report_on(district: District, team_days: u32) -> Text {
-  outcome = make_plan(district, Limits { team_days, max_minutes: 60 })
-  write(outcome.approved, outcome.shortfalls)
+  write(make_plan(district, Limits { team_days, max_minutes: 60 }))
 }
 
 test "a report has the camps by day, and a reason for each village that's left" {

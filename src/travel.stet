@@ -30,13 +30,25 @@ pub spec fn is_usable(district: District, venue: VenueId) -> Bool {
 }
 
 pub spec fn is_right(reach: Reach, district: District, max_minutes: Int) -> Bool {
-  reach.items.size == district.villages.size and every at, trips in reach.items {
-    lists_only_real(trips, district, VillageId(at), max_minutes)
-      and lists_all_before(district.venues.size, trips, district, VillageId(at), max_minutes)
-      and every j in 0..trips.size {
-        every i in 0..j { trips[i].minutes <= trips[j].minutes }
-      }
+  reach.items.size == district.villages.size and every village: VillageId {
+    if reach.items.get(Int(village)) is some(trips) {
+      are_right(trips, district, village, max_minutes)
+    }
   }
+}
+
+// These are the village's trips to all the usable venues within the limit, nearest first.
+pub spec fn are_right(
+  trips: [Trip],
+  district: District,
+  village: VillageId,
+  max_minutes: Int,
+) -> Bool {
+  lists_only_real(trips, district, village, max_minutes)
+    and lists_all_before(district.venues.size, trips, district, village, max_minutes)
+    and every j in 0..trips.size {
+      every i in 0..j { trips[i].minutes <= trips[j].minutes }
+    }
 }
 
 pub spec fn lists_only_real(
@@ -65,6 +77,15 @@ pub spec fn lists_all_before(
         and is_usable(district, venue)
         and can_reach(district, village, venue, max_minutes) {
       any trip in trips { trip.venue == venue }
+    }
+  }
+}
+
+spec fn is_right_before(end: Int, reach: Reach, district: District, max_minutes: Int) -> Bool {
+  every village: VillageId {
+    if reach.items.get(Int(village)) is some(trips) {
+      lists_only_real(trips, district, village, max_minutes)
+        and lists_all_before(end, trips, district, village, max_minutes)
     }
   }
 }
@@ -115,18 +136,12 @@ pub fn Atlas.reach(edit self, max_minutes: u32) -> Reach {
 
   var reach = Reach.filled(@district.villages, [])
   for id: VenueId, venue in @district.venues {
-    invariant every at, trips in reach.items {
-      lists_only_real(trips, @district, VillageId(at), max_minutes)
-        and lists_all_before(Int(id), trips, @district, VillageId(at), max_minutes)
-    }
+    invariant is_right_before(Int(id), reach, @district, max_minutes)
 
     if not venue.is_usable() { continue }
     found = @trips_to(id, max_minutes)
     for done, trip in found {
-      invariant every at, trips in reach.items {
-        lists_only_real(trips, @district, VillageId(at), max_minutes)
-          and lists_all_before(Int(id), trips, @district, VillageId(at), max_minutes)
-      }
+      invariant is_right_before(Int(id), reach, @district, max_minutes)
 
       invariant every earlier in found[..done] {
         reach.items.get(Int(earlier.village)) is some(trips) and trips.has(earlier)
