@@ -103,7 +103,7 @@ fn check_route(district: District, village: VillageId, journey: Journey, max_min
 
 // ## Venues
 
-spec fn suits_its_venue(district: District, camp: Camp) -> Bool {
+pub spec fn suits_its_venue(district: District, camp: Camp) -> Bool {
   district.venues.get(Int(camp.venue)) is some(venue)
     and venue.has_power
     and venue.has_signal

@@ -39,7 +39,11 @@ pub spec fn has_usable_venue(approved: Approved, village: VillageId) -> Bool {
 
 // The days that it takes to serve the priority people at these camps.
 pub spec fn priority_days(district: District, camps: [Camp]) -> Int {
-  camps.sum(camp => priority_people(district, camp).ceil_div(daily_seats(district, camp)))
+  camps.sum(camp => days_for_priority(district, camp))
+}
+
+pub spec fn days_for_priority(district: District, camp: Camp) -> Int {
+  priority_people(district, camp).ceil_div(daily_seats(district, camp))
 }
 
 // The seats at a camp that are empty or given to others.
@@ -58,11 +62,11 @@ pub spec fn seats_elsewhere(approved: Approved, village: VillageId, venue: Venue
 }
 
 pub spec fn priority_people(district: District, camp: Camp) -> Int {
-  camp.days.sum(day => day.visits.sum(visit => if has_priority(district, visit) {
-    Int(visit.people)
-  } else {
-    0
-  }))
+  camp.days.sum(day => priority_among(district, day.visits))
+}
+
+pub spec fn priority_among(district: District, visits: [Visit]) -> Int {
+  visits.sum(visit => if has_priority(district, visit) { Int(visit.people) } else { 0 })
 }
 
 pub spec fn has_priority(district: District, visit: Visit) -> Bool {
@@ -141,4 +145,53 @@ fn count_priority_people(district: District, camp: Camp) -> Int {
   }
 
   people
+}
+
+// ## What the rule spares a priority village
+
+// While its people wait, no team day is unspent, and no camp is held just for others.
+pub proof fn no_day_goes_to_others(approved: Approved, village: VillageId) {
+  require not is_passed_over(approved, village)
+  require is_waiting(approved, village), has_usable_venue(approved, village)
+  claim approved.plan.camps.sum(camp => camp.days.size) == approved.limits.team_days
+  claim every camp in approved.plan.camps {
+    camp.days.size == 0 or priority_people(approved.district, camp) > 0
+  }
+
+  spec district = approved.district
+  spec camps = approved.plan.camps
+  prove every camp in camps { days_for_priority(district, camp) <= camp.days.size } by {
+    priority_people_fit(district, camp)
+  }
+
+  prove every at, camp in camps { days_for_priority(district, camp) == camp.days.size } by {
+    sum_without(camps, at, one => one.days.size)
+    sum_without(camps, at, one => days_for_priority(district, one))
+    sum_le(camps.without(at), one => days_for_priority(district, one), one => one.days.size)
+  }
+}
+
+// While its people wait, only priority people have seats at its camp. If it has no seats at all,
+// that goes for every camp within its reach.
+pub proof fn no_seat_goes_to_others(approved: Approved, village: VillageId, camp: Camp) {
+  require not is_passed_over(approved, village), is_waiting(approved, village)
+  require approved.plan.camps.has(camp)
+  require can_reach(approved.district, village, camp.venue, approved.limits.max_minutes)
+  require seats_elsewhere(approved, village, camp.venue) == 0
+  claim every day in camp.days {
+    every visit in day.visits { visit.people == 0 or has_priority(approved.district, visit) }
+  }
+
+  priority_people_fit(approved.district, camp)
+}
+
+proof fn priority_people_fit(district: District, camp: Camp) {
+  require audit.suits_its_venue(district, camp)
+  claim yieldable_seats(district, camp) >= 0
+  claim days_for_priority(district, camp) <= camp.days.size
+  claim if yieldable_seats(district, camp) == 0 {
+    every day in camp.days {
+      priority_among(district, day.visits) == day.visits.sum(visit => Int(visit.people))
+    }
+  }
 }
