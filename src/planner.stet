@@ -33,7 +33,7 @@ pub fn make_plan(
     panic("the plan passes over a priority village")
   }
 
-  Outcome { shortfalls: unserved.shortfalls(approved, atlas, reach), approved }
+  Outcome { shortfalls: unserved.shortfalls(approved, edit atlas, reach), approved }
 }
 
 // Turns bookings into each camp's days and each village's route.

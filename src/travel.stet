@@ -9,6 +9,8 @@ pub data Trip { village: VillageId, venue: VenueId, minutes: Int }
 // For each village, its trips to the usable venues within the travel limit, nearest first.
 pub type Reach = SideTable<VillageId, List<Trip>>
 
+pub type Wanted = any_venue | usable_venue
+
 // Some route of listed paths leads from the village to the venue in this many minutes, or fewer.
 pub spec fn can_reach(
   district: District,
@@ -27,6 +29,39 @@ pub spec fn is_quickest(district: District, trip: Trip) -> Bool {
 
 pub spec fn is_usable(district: District, venue: VenueId) -> Bool {
   district.venues.get(Int(venue)) is some(site) and site.has_power and site.has_signal
+}
+
+pub spec fn is_wanted(district: District, venue: VenueId, wanted: Wanted) -> Bool {
+  match wanted {
+    :any_venue => Int(venue) < district.venues.size
+    :usable_venue => is_usable(district, venue)
+  }
+}
+
+pub spec fn has_none_within(
+  max_minutes: Int,
+  district: District,
+  village: VillageId,
+  wanted: Wanted,
+) -> Bool {
+  every venue: VenueId {
+    not (is_wanted(district, venue, wanted) and can_reach(district, village, venue, max_minutes))
+  }
+}
+
+// This is the village's trip to the nearest venue that's wanted, or none if no route leads to one.
+pub spec fn is_nearest(
+  found: Trip?,
+  district: District,
+  village: VillageId,
+  wanted: Wanted,
+) -> Bool {
+  trip = found
+    else return every minutes: Int { has_none_within(minutes, district, village, wanted) }
+  trip.village == village
+    and is_wanted(district, trip.venue, wanted)
+    and can_reach(district, village, trip.venue, trip.minutes)
+    and has_none_within(trip.minutes - 1, district, village, wanted)
 }
 
 pub spec fn is_right(reach: Reach, district: District, max_minutes: Int) -> Bool {
@@ -172,24 +207,34 @@ pub fn Atlas.routes(
 }
 
 // Returns each village's trip to the nearest venue that's wanted, however far that is.
-pub fn Atlas.nearest(self, is_wanted: fn(Venue) -> Bool) -> SideTable<VillageId, Trip?> {
-  var venue_at = Map<Int, VenueId>()
-  for id: VenueId, venue in @district.venues {
-    if is_wanted(venue) { _ = venue_at.get_or_insert(Int(venue.place), id) }
+pub fn Atlas.nearest(edit self, wanted: Wanted) -> SideTable<VillageId, Trip?> {
+  claim @district == old @district
+  claim result.items.size == @district.villages.size
+  claim every village: VillageId {
+    if result.items.get(Int(village)) is some(found) {
+      is_nearest(found, @district, village, wanted)
+    }
   }
 
-  // allow(slow-guard): it checks each start once, which is less than the search does.
-  ways = @network.shortest_paths(venue_at.keys(), @minutes)
-  starts = ways.starts()
+  found = @explore(wanted_venues(@district, wanted), Int.max_value())
   var trips = SideTable<VillageId, Trip?>.filled(@district.villages, none)
   for id: VillageId, village in @district.villages {
-    minutes = ways.cost(Int(village.place)) else continue
-    start = starts[Int(village.place)] else panic("a place that was reached has a start")
-    venue = venue_at.get(start) else panic("the search starts at venues")
-    trips[id] = Trip { village: id, venue, minutes }
+    way = found.get(village.place) else continue
+    trips[id] = Trip { village: id, venue: way.venue, minutes: way.minutes }
   }
 
   trips
+}
+
+fn wanted_venues(district: District, wanted: Wanted) -> List<VenueId> {
+  claim every venue: VenueId { result.has(venue) == is_wanted(district, venue, wanted) }
+
+  var venues = List<VenueId>()
+  for id: VenueId, venue in district.venues {
+    if wanted is :any_venue or venue.is_usable() { venues.push(id) }
+  }
+
+  venues
 }
 
 fn Atlas.trips_to(edit self, venue: VenueId, max_minutes: u32) -> List<Trip> {

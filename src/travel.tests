@@ -21,7 +21,8 @@ test "the longest paths add up without wrapping" {
     ["Hall,A,yes,yes,5"],
   )
   expect minutes_in_reach(district, u32.max_value()) == [[0], [4294967295], []]
-  expect Atlas(district).nearest(_ => true)[VillageId(2)]?.minutes == 2 * 4294967295
+  var atlas = Atlas(district)
+  expect atlas.nearest(:any_venue)[VillageId(2)]?.minutes == 2 * 4294967295
 }
 
 test "a route takes the quicker way around, from the village to the venue" {
@@ -38,7 +39,7 @@ test "reach and nearest agree with a plain search" (sketch: Sketch, max_minutes:
   district = sketch.district()
   var atlas = Atlas(district)
   reach = atlas.reach(max_minutes)
-  nearest = atlas.nearest(venue => venue.has_power and venue.has_signal)
+  nearest = atlas.nearest(:usable_venue)
   for village: VillageId, home in district.villages {
     var trips = List<Trip>()
     for venue: VenueId, site in district.venues {

@@ -21,10 +21,10 @@ pub type Reason =
   | no_path
 
 // Returns every village that has people left, in the survey's order.
-pub fn shortfalls(approved: Approved, atlas: Atlas, reach: Reach) -> List<Shortfall> {
+pub fn shortfalls(approved: Approved, edit atlas: Atlas, reach: Reach) -> List<Shortfall> {
   district = approved.district
-  nearest = atlas.nearest(_ => true)
-  nearest_usable = atlas.nearest(venue => venue.is_usable())
+  nearest = atlas.nearest(:any_venue)
+  nearest_usable = atlas.nearest(:usable_venue)
   is_budget_spent = approved.plan.team_days() == approved.limits.team_days
 
   // A venue that has no camp has none.
