@@ -12,6 +12,11 @@ import ./unserved { Shortfall }
 pub type Outcome { pub readonly approved: Approved, pub readonly shortfalls: List<Shortfall> }
   // No priority village waits while others get a seat or a team day that it could use.
   claim every village: VillageId { not priorities.is_passed_over(@approved, village) }
+  // Everyone who isn't served is listed, by village, with a reason that's true.
+  claim unserved.lists_everyone(@shortfalls, @approved)
+  claim every shortfall in @shortfalls {
+    unserved.is_true(shortfall.reason, @approved, shortfall.village)
+  }
 
 // Panics if the search's plan breaks a rule, so that a wrong plan is never printed.
 pub fn make_plan(

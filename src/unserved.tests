@@ -41,22 +41,22 @@ test "everyone left is listed, and each reason is true" (
         expect outcome.approved.plan.journeys[village]?.venue == trip.venue
       }
       :camps_full(trip) =>
-        expect is_spent and is_nearest(trip, open) and open.all(one => full.has(one))
+        expect is_spent and is_nearest_of(trip, open) and open.all(one => full.has(one))
       :no_camp(trip) => {
         expect is_spent and open.is_empty()
-        expect is_nearest(trip, usable) and trip.minutes <= max_minutes
+        expect is_nearest_of(trip, usable) and trip.minutes <= max_minutes
       }
       :unusable_venue(trip) => {
-        expect is_nearest(trip, trips) and trip.minutes <= max_minutes
+        expect is_nearest_of(trip, trips) and trip.minutes <= max_minutes
         expect usable.all(one => one.minutes > max_minutes)
       }
       :too_far(trip) =>
-        expect is_nearest(trip, usable) and trips.all(one => one.minutes > max_minutes)
+        expect is_nearest_of(trip, usable) and trips.all(one => one.minutes > max_minutes)
       :no_path => expect usable.is_empty() and trips.all(one => one.minutes > max_minutes)
     }
   }
 }
 
-fn is_nearest(trip: Trip, trips: [Trip]) -> Bool {
+fn is_nearest_of(trip: Trip, trips: [Trip]) -> Bool {
   trips.has(trip) and trips.all(other => other.minutes >= trip.minutes)
 }
