@@ -13,6 +13,9 @@ pub fn assign_days(guests: [Visit], capacity: Capacity) -> List<Day> {
     result.sum(day => people_among(village, day.visits)) == people_among(village, guests)
   }
 
+  // No team day is wasted: one day fewer wouldn't hold the guests.
+  claim (result.size - 1) * capacity < guests.sum(guest => Int(guest.people))
+
   var waiting = guests.sorted_by(guest => guest.people)
   total = guests.sum(guest => Int(guest.people))
 
@@ -24,6 +27,10 @@ pub fn assign_days(guests: [Visit], capacity: Capacity) -> List<Day> {
       timetable.people_from(village) + people_among(village, waiting)
         == people_among(village, guests)
     }
+
+    invariant timetable.capacity == capacity and spare >= 0
+    invariant timetable.seats_used() + waiting.sum(guest => Int(guest.people)) + spare
+      == total.round_up(capacity)
 
     room = timetable.room
     fitting = waiting.partition_point(guest => guest.people <= room)
@@ -44,21 +51,27 @@ pub fn assign_days(guests: [Visit], capacity: Capacity) -> List<Day> {
 
 type Timetable { capacity: Capacity, days: List<Day> = [], today: List<Visit> = [], room: u32 }
   claim @today.sum(visit => Int(visit.people)) + @room == @capacity
+  claim @today.is_empty() == (@room == @capacity)
   claim every day in @days { day.visits.sum(visit => Int(visit.people)) <= @capacity }
 
 spec fn Timetable.people_from(self, village: Int) -> Int {
   @days.sum(day => people_among(village, day.visits)) + people_among(village, @today)
 }
 
+// The seats that have been given out or left empty so far.
+spec fn Timetable.seats_used(self) -> Int { (@days.size + 1) * @capacity - @room }
+
 // Adds a village to today, and whoever doesn't fit to the days that follow.
 fn Timetable.add(edit self, guest: Visit) {
   claim @capacity == old @capacity
+  claim @seats_used() == (old self).seats_used() + guest.people
   claim every village: Int {
     @people_from(village) == (old self).people_from(village) + people_among(village, [guest])
   }
 
   var left = guest.people
   while left > 0 {
+    invariant @seats_used() + left == (old self).seats_used() + guest.people
     invariant every village: Int {
       @people_from(village) - (old self).people_from(village)
         == if village == Int(guest.village) { guest.people - left } else { 0 }
