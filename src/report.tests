@@ -36,6 +36,19 @@ test "a report has the camps by day, and a reason for each village that's left" 
     """
 }
 
+test "camps are numbered in the order of their venues" {
+  district = district_of(
+    ["A,1,", "B,9,yes", "C,5,"],
+    [],
+    ["Hut,C,yes,yes,5", "Hall,A,yes,yes,1", "Shop,B,yes,yes,9"],
+  )
+  expect report_on(district, 3).lines().filter(line => line.starts_with("Camp")) == [
+    "Camp 1: Hut at C. 1 day, 5 people, up to 5 a day",
+    "Camp 2: Hall at A. 1 day, 1 person, up to 1 a day",
+    "Camp 3: Shop at B. 1 day, 9 people, up to 9 a day",
+  ]
+}
+
 test "a report says just what a venue lacks" {
   (flags, lack) = each(("no,yes", "power"), ("yes,no", "signal"), ("no,no", "power or signal"))
   expect report_on(district_of(["A,1,"], [], ["Shed,A,{flags},9"]), 1).ends_with("has no {lack}\n")

@@ -1,4 +1,4 @@
-import ./samples { district_of }
+import ./samples { Sketch, district_of }
 
 fn complaint(villages: [Str], paths: [Str] = [], venues: [Str] = []) -> Text {
   _ = district_of(villages, paths, venues) catch e { return "{e.sheet.name} {e.line}: {e.message}" }
@@ -23,6 +23,53 @@ test "reads a spreadsheet's export, whatever its case, spaces and order of colum
   ]
 }
 
+fn yes_or_no(is_so: Bool) -> Str {
+  if is_so { "yes" } else { "no" }
+}
+
+// A district's rows, as a sheet has them. They name the places, whose numbers may differ.
+fn rows_of(district: District) -> (List<Text>, List<Text>, List<Text>) {
+  names = district.places
+  villages = district.villages.map(
+    one => "{names[Int(one.place)]},{one.demand},{yes_or_no(one.is_priority)}"
+  )
+  paths = district.paths.map(
+    one => "{names[Int(one.from)]},{names[Int(one.to)]},{one.minutes},{one.kind.name}"
+  )
+  venues = district.venues.map(one => {
+    "{one.name},{names[Int(one.place)]},{yes_or_no(one.has_power)},{yes_or_no(one.has_signal)},{one.capacity}"
+  })
+
+  (villages, paths, venues)
+}
+
+// Every proof starts from the district, so none of them would notice a cell that was misread.
+test "a district reads back just as it was written, unless it has a mistake" (sketch: Sketch) {
+  var district = sketch.district()
+  if each(true, false) { district.paths.retain(path => path.from != path.to) }
+  known = district.villages.map(village => village.place)
+    + district.paths.flat_map(path => [path.from, path.to])
+  is_sound = district.paths.all(path => path.from != path.to)
+    and district.venues.all(venue => known.has(venue.place))
+  (villages, paths, venues) = rows_of(district)
+  read_back = district_of(
+    villages.map(row => row[..]),
+    paths.map(row => row[..]),
+    venues.map(row => row[..]),
+  ) catch _ {
+    expect not is_sound
+    return
+  }
+
+  expect is_sound and rows_of(read_back) == (villages, paths, venues)
+}
+
+test "the least and the largest numbers are read as they are" {
+  number = each(u32(0), u32.max_value())
+  district = district_of(["A,{number},"], ["A,B,{number},road"], [])
+  expect district.villages[0].demand == number and district.paths[0].minutes == number
+}
+
 test "a misspelled priority column is refused, so that priorities can't be lost" {
   expect read_district("name,demand,priorty\nAmba,1,yes\n", "", "") fails Mistake {
     sheet: :villages,
@@ -34,6 +81,19 @@ test "a misspelled priority column is refused, so that priorities can't be lost"
 test "refuses a village that would be counted twice" {
   expect complaint(["Amba,1,", " amba,2,"])
     == `villages 3: the village "amba" is listed twice. Give each village its own name`
+}
+
+test "two spellings that look alike are one name" {
+  // These differ in case, in how a letter with a dot is encoded, and in a space that doesn't break.
+  (name, other) = each(("Ādi", "āDI"), ("\u{95b}ी", "\u{91c}\u{93c}ी"), ("Amba", "Amba\u{a0}"))
+  expect complaint(["{name},1,", "{other},2,"]).contains("is listed twice")
+  district = district_of(["{name},1,"], ["{other},Ford,5,road"], ["Hall,{other},yes,yes,5"])
+  expect district.places == [name, "Ford"] and district.venues[0].place == PlaceId(0)
+}
+
+test "a space that doesn't break is trimmed like any other" {
+  district = district_of(["\u{a0}Amba,7\u{a0},yes\u{a0}"], [], [])
+  expect rows_of(district).0 == ["Amba,7,yes"]
 }
 
 test "refuses a number that's out of range or isn't whole" {
@@ -70,6 +130,7 @@ test "a dead end is a name that only one path mentions" {
     ["Hall,Market,yes,yes,5"],
   )
   expect dead_ends(district) == ["Ambaa"]
+  expect dead_ends(district_of(["Amba,1,"], ["Ambaa,Amba,5,road"], [])) == ["Ambaa"]
 }
 
 test "a damaged sheet is read or refused, and never panics" (position: u16, new_byte: Ascii?) {
