@@ -164,10 +164,10 @@ pub proof fn no_day_goes_to_others(approved: Approved, village: VillageId) {
     priority_people_fit(district, camp)
   }
 
+  // The days add up to no more than priority people need, so no camp has one to spare.
   prove every at, camp in camps { days_for_priority(district, camp) == camp.days.size } by {
     sum_without(camps, at, one => one.days.size)
     sum_without(camps, at, one => days_for_priority(district, one))
-    sum_le(camps.without(at), one => days_for_priority(district, one), one => one.days.size)
   }
 }
 

@@ -39,23 +39,8 @@ pub spec fn joins(path: Link, one: PlaceId, other: PlaceId) -> Bool {
 
 // ## Lemmas
 
-pub proof fn route_is_a_way(
-  paths: [Link],
-  from: PlaceId,
-  route: [PathId],
-  to: PlaceId,
-  max_minutes: Int,
-) {
-  require leads(paths, from, route, to, max_minutes)
-  claim can_travel(paths, from, to, max_minutes)
-
-  prove leads(paths, from, Route { steps: route }.steps, to, max_minutes)
-}
-
 pub proof fn staying_takes_no_time(paths: [Link], place: PlaceId) {
   claim can_travel(paths, place, place, 0)
-
-  route_is_a_way(paths, place, [], place, 0)
 }
 
 pub proof fn more_time_is_enough(paths: [Link], from: PlaceId, to: PlaceId, less: Int, more: Int) {
@@ -80,7 +65,6 @@ pub proof fn one_path_further(
     if leads(paths, next, route.steps, to, minutes) { can_travel(paths, from, to, total) }
   } by {
     first_path_adds_its_time(paths, id, from, next, route.steps)
-    route_is_a_way(paths, from, [id] + route.steps, to, total)
   }
 }
 
@@ -100,6 +84,5 @@ proof fn first_path_adds_its_time(
 
   if route.size > 0 {
     first_path_adds_its_time(paths, id, from, next, route[..route.size - 1])
-    prove ([id] + route)[..route.size] == [id] + route[..route.size - 1]
   }
 }

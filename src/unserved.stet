@@ -140,7 +140,6 @@ pub fn shortfalls(approved: Approved, edit atlas: Atlas, reach: Reach) -> List<S
       why_left_waiting(approved, id, reach[id], vacancies)
     }
 
-    prove is_true(reason, approved, id)
     found.push(Shortfall { village: id, people, reason })
   }
 

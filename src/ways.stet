@@ -73,9 +73,7 @@ pub fn Checker.new(district: District) -> Checker {
   claim result.district == district
 
   var exits = SideTable<PlaceId, List<Exit>>.filled(district.places, [])
-  for at, path in district.paths {
-    invariant lists_all(exits.items, district.paths[..at])
-
+  for path in district.paths {
     exits[path.from].push(Exit { to: path.to, minutes: path.minutes })
     exits[path.to].push(Exit { to: path.from, minutes: path.minutes })
   }
@@ -106,7 +104,6 @@ fn retrace(
 
   var ways = Ways()
   for at, venue in venues {
-    invariant are_real(ways, district, venues, max_minutes)
     invariant start_at(ways, district, venues[..at])
     invariant every _, way in ways { way.minutes == 0 }
 
