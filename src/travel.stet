@@ -1,6 +1,6 @@
 // Finds the quickest ways from villages to venues, along the survey's paths.
 import graph
-import ./district { District, PathId, PlaceId, Venue, VenueId, VillageId }
+import ./district { District, PathId, PlaceId, VenueId, VillageId }
 import ./ways { Arrival, Checker, Minutes, Ways, are_real, can_get_to, miss_nothing }
 
 // The quickest way from a village to a venue takes this many minutes.
@@ -10,6 +10,8 @@ pub data Trip { village: VillageId, venue: VenueId, minutes: Int }
 pub type Reach = SideTable<VillageId, List<Trip>>
 
 pub type Wanted = any_venue | usable_venue
+
+// ## What the answers have to be
 
 // Some route of listed paths leads from the village to the venue in this many minutes, or fewer.
 pub spec fn can_reach(
@@ -100,6 +102,7 @@ pub spec fn lists_only_real(
   }
 }
 
+// No usable venue within the limit is missing, among those that are numbered below `end`.
 pub spec fn lists_all_before(
   end: Int,
   trips: [Trip],
@@ -125,6 +128,8 @@ spec fn is_right_before(end: Int, reach: Reach, district: District, max_minutes:
   }
 }
 
+// ## Finding them
+
 pub type Atlas {
   pub readonly district: read District,
   checker: Checker,
@@ -134,6 +139,7 @@ pub type Atlas {
   search: graph.Search,
 }
   claim @checker.district == @district
+  // village_at has each village at its place, and nowhere else.
   claim every at, village in @district.villages {
     @village_at.items.get(Int(village.place)) is some(some(id)) and Int(id) == at
   }
@@ -237,6 +243,7 @@ fn wanted_venues(district: District, wanted: Wanted) -> List<VenueId> {
   venues
 }
 
+// Returns the trip to this venue from each village within the limit.
 fn Atlas.trips_to(edit self, venue: VenueId, max_minutes: u32) -> List<Trip> {
   claim @district == old @district
   claim every trip in result {

@@ -1,7 +1,7 @@
 // Checks what a search of the paths found, without trusting the search. The ways that pass are
 // proved to exist, to be the quickest, and to leave out no place that's within the limit.
 import ./district { District, Link, PathId, PlaceId, VenueId }
-import ./routes { Route, can_travel, joins, leads, walk }
+import ./routes { Route, can_travel, walk }
 
 pub type Minutes = Int where it >= 0
 
@@ -51,8 +51,7 @@ pub spec fn miss_nothing(
   }
 }
 
-// The paths out of each place, so that a check looks at no more of the district than the search
-// did.
+// Keeps the paths out of each place, so that a check only looks at what the search reached.
 pub type Checker { pub readonly district: read District, exits: SideTable<PlaceId, List<Exit>> }
   claim lists_all(@exits.items, @district.paths)
 
@@ -93,6 +92,7 @@ pub fn Checker.confirm(self, venues: [VenueId], max_minutes: Minutes, arrivals: 
   ways
 }
 
+// Adds up the times again from the survey, so that none of the search's own are believed.
 fn retrace(
   district: District,
   venues: [VenueId],
@@ -134,6 +134,7 @@ fn retrace(
   ways
 }
 
+// If no single path improves on the ways, then no route does.
 fn Checker.check_no_shortcut(self, ways: Ways, max_minutes: Minutes) {
   claim if succeeds { have_no_shortcut(ways, @district.paths, max_minutes) }
 
