@@ -2,7 +2,9 @@
 
 ## Open questions about the spec
 - **May one village be sent to two camps?** Decided no, since the spec speaks of "its camp". A
-  village may come on several days, and may be served in part.
+  village may come on several days, and may be served in part. So a priority village that's served
+  in part can only use another camp's seats if it would get more there than it gives up. Otherwise
+  the rest of its people wait, even while others have those seats.
 - **How strong is a priority?** Decided that it's absolute: one more person from a priority village
   outweighs any number of others, even if that person costs a whole team day. Among priority
   villages, the number of people decides, and not the number of villages.

@@ -50,20 +50,37 @@ The plan is a good one, but isn't always the best possible. The same files and o
 the same plan. It takes about a second for 2,000 villages, and 40 seconds for 100,000.
 
 ## What's proved, and what isn't
-**Checked on every run.** A plan is only printed once it has passed an audit, and it's proved that a
-plan which passes keeps these rules:
+**Checked on every run, by checks that are proved.** Neither the search for a plan nor the search of
+the paths is proved. Their answers are checked, and one that failed would stop the program with 101
+before any plan was printed. It's proved that a plan which passes keeps these rules:
 - Everyone at a camp has a route of listed paths from their village to it, within the travel limit.
 - No village is counted for more than its demand, or comes to two camps.
 - Every camp has power and signal, and no day there is over its capacity.
 - The camps' days fit in the budget.
+- While a priority village with a usable venue in reach has people waiting, every team day is spent,
+  and no camp has more days than its priority people need. Only priority people have seats at that
+  village's camp. At any other camp in reach, the seats that are empty or given to others are no
+  more than the village has now.
+- Every village that has people left is listed once, with how many, and no other village is.
+- Each reason is true. "Out of team days" means that they're all spent, a camp that's called full
+  has no empty seat, no route leads sooner to a venue of the kind that's called nearest, and the
+  minutes are those of the quickest route.
 
-Two more checks run each time, and are themselves only tested. A priority village never waits while
-a team day or a seat that it could use goes to others, and "out of team days" is only said when the
-days are spent. A plan that failed any check would stop the program with 101.
+In those rules, "in reach" and "nearest" are about every possible route along the survey's paths,
+and not just the ones that the program found.
 
-**Proved.** Putting a camp's villages on days loses nobody, repeats nobody and overfills no day.
+**Proved.** Putting a camp's villages on days loses nobody, repeats nobody, overfills no day, and
+takes as few days as hold them.
 
-**Only tested.** That covers reading the sheets, finding every venue in reach, the reasons, the
-printed report, that the search's plans pass the checks, and how good they are. Travel times and
-reasons are compared with a slow, plain search. Plans for 100 small districts are compared with the
-best of all possible plans, and the report for 10,000 villages is checked against its sheets.
+**Where the proofs stop.** They begin with the sheets and options as they were read, and end before
+the report is worded. They don't say that a run finishes, or that its plan passes the checks. Nor do
+they say that it's the best plan: another choice of venues might serve more people, even priority
+ones.
+
+**Only tested.**
+- Reading the sheets. Generated districts are written out and have to read back the same.
+- The printed report. For districts of up to 10,000 villages, a script works out the routes, counts,
+  priorities and reasons again from the sheets, and compares them with the printed text.
+- That the searches' answers pass the checks, even when the search for a plan is cut short.
+- That a village's printed route to its camp is the quickest, and that its days are consecutive.
+- How good the plans are. Those for 100 small districts are compared with the best possible.
