@@ -158,6 +158,11 @@ pub proof fn no_day_goes_to_others(approved: Approved, village: VillageId) {
     camp.days.size == 0 or priority_people(approved.district, camp) > 0
   }
 
+  // Nor does any camp last longer than its priority people need.
+  claim every camp in approved.plan.camps {
+    camp.days.size == days_for_priority(approved.district, camp)
+  }
+
   spec district = approved.district
   spec camps = approved.plan.camps
   prove every camp in camps { days_for_priority(district, camp) <= camp.days.size } by {

@@ -99,6 +99,11 @@ def plan(team_days, max_travel):
 
 def check(size, team_days, max_travel):
     demand, priority, paths, venues = make_district(size)
+    neighbors = collections.defaultdict(list)
+    for (a, b), minutes in paths.items():
+        neighbors[a].append((b, minutes))
+        neighbors[b].append((a, minutes))
+
     report = plan(team_days, max_travel)
     summary, *camps, unserved = report.split("\n\n")
     served, camp_of, days_used = collections.Counter(), {}, 0
@@ -114,6 +119,7 @@ def check(size, team_days, max_travel):
             stops = [village] + re.findall(r"road to (\w+)", route)
             legs = [paths.get((a, b)) or paths[b, a] for a, b in zip(stops, stops[1:])]
             assert stops[-1] == place and sum(legs) == int(minutes) <= max_travel, row
+            assert venues_around(neighbors, venues, village, max_travel)[place] == sum(legs), row
             assert camp_of.setdefault(village, place) == place, row
             served[village] += int(people)
             load[day] += int(people)
@@ -124,11 +130,6 @@ def check(size, team_days, max_travel):
         empty_seats[place] = len(load) * capacity - sum(load.values())
         yieldable_seats[place] = len(load) * capacity - priority_people
         priority_days += math.ceil(priority_people / capacity)
-
-    neighbors = collections.defaultdict(list)
-    for (a, b), minutes in paths.items():
-        neighbors[a].append((b, minutes))
-        neighbors[b].append((a, minutes))
 
     rows = [row.replace("*", "").split(maxsplit=3) for row in unserved.splitlines()[2:]]
     waiting = [village for village in demand if served[village] != demand[village]]
