@@ -91,6 +91,18 @@ test "two spellings that look alike are one name" {
   expect district.places == [name, "Ford"] and district.venues[0].place == PlaceId(0)
 }
 
+test "what can't be seen in a name neither cuts a village off nor lets it be listed twice" {
+  (name, other) = each(
+    ("Sana Tapu", "Sana\u{a0}Tapu"),
+    ("Sana Tapu", "Sana  Tapu"),
+    ("Amba", "Amba\u{200b}"),
+    ("अम्बा", "अम्\u{200d}बा"),
+  )
+  district = district_of(["{name},1,"], ["West,{other},5,road", "{other},East,5,road"], [])
+  expect district.places == [name, "West", "East"]
+  expect complaint(["{name},1,", "{other},1,"]).contains("is listed twice")
+}
+
 test "a space that doesn't break is trimmed like any other" {
   district = district_of(["\u{a0}Amba,7\u{a0},yes\u{a0}"], [], [])
   expect rows_of(district).0 == ["Amba,7,yes"]
