@@ -1,3 +1,4 @@
+import random
 import ./samples { Sketch, district_of }
 
 fn complaint(villages: [Str], paths: [Str] = [], venues: [Str] = []) -> Text {
@@ -101,6 +102,61 @@ test "what can't be seen in a name neither cuts a village off nor lets it be lis
   district = district_of(["{name},1,"], ["West,{other},5,road", "{other},East,5,road"], [])
   expect district.places == [name, "West", "East"]
   expect complaint(["{name},1,", "{other},1,"]).contains("is listed twice")
+}
+
+// These differ as little as names can while a reader still tells them apart.
+const near_names: List<Str> = ["sana tapu", "sanatapu", "sāna tapu", "अम्बा", "अमबा", "अम्ब"]
+const spaces: List<Str> = [" ", "  ", "\t", "\u{a0}", " \u{a0}", "\u{2009}", "\u{202f}", "\u{3000}"]
+
+const unseen: List<Str> = [
+  "\u{ad}",
+  "\u{34f}",
+  "\u{200b}",
+  "\u{200c}",
+  "\u{200d}",
+  "\u{200e}",
+  "\u{2060}",
+  "\u{fe0f}",
+  "\u{feff}",
+]
+
+// Types a name so that it reads the same, in any case, spacing and encoding of its accents.
+fn retyped(name: Str, edit rng: random.Rng) -> Text {
+  var typed = ""
+  for letter in unicode.nfd(" {name} ").chars {
+    if rng.chance(0.2) { typed.add(unseen[rng.below(unseen.size)]) }
+    if letter == ' ' {
+      typed.add(spaces[rng.below(spaces.size)])
+    } else {
+      typed.push_char(if rng.chance(0.5) { unicode.upper_char(letter) } else { letter })
+    }
+  }
+
+  if rng.chance(0.5) { unicode.nfc(typed) } else { typed }
+}
+
+test "in every sheet, two names are the same just when they read the same" (seed: u64) {
+  var rng = random.new(seed)
+  first = near_names[rng.below(near_names.size)]
+  second = if each(true, false) { first } else { near_names[rng.below(near_names.size)] }
+  is_same = first == second
+  one = retyped(first, edit rng)
+  other = retyped(second, edit rng)
+
+  expect complaint(["{one},1,", "{other},1,"]).contains("is listed twice") == is_same
+  expect complaint([], ["{one},{other},5,road"]).contains("at the same place") == is_same
+  expect complaint(["{one},1,"], [], ["Hall,{other},yes,yes,5"]).contains("neither") != is_same
+  expect complaint(["A,1,"], [], ["{one},A,yes,yes,5", "{other},A,yes,yes,5"])
+      .contains("is listed twice")
+    == is_same
+
+  district = district_of(["{one},1,"], ["{other},Ford,5,road"], [])
+  expect (district.paths[0].from == district.villages[0].place) == is_same
+}
+
+test "a name that shows nothing is blank" (seed: u64) {
+  var rng = random.new(seed)
+  expect complaint(["{retyped("", edit rng)},1,"]) == "villages 2: name is blank"
 }
 
 test "a space that doesn't break is trimmed like any other" {
