@@ -24,8 +24,9 @@
 ## Other rules that a user would notice
 - A trip of exactly the travel limit is within reach. Travel inside a village takes no time.
 - Footpaths and roads count alike. The kind only appears in the printed route.
-- Names match whatever their case and the spaces around them. Two villages can't share a name, and
-  two venues can only if they're in different places.
+- Names match whatever their case, the spaces around them, the kind and number of spaces between
+  their words, and any invisible characters, such as the joiners in Indic scripts. Two villages
+  can't share a name, and two venues can only if they're in different places.
 - Numbers are whole, from 0 to 4,294,967,295, and a capacity is at least 1.
 - The first mistake in a sheet stops the run, with its file and line. A path from a place to itself
   is a mistake, and so is a missing `priority` column.

@@ -40,7 +40,13 @@ pub fn dead_ends(district: District) -> List<Text> {
   names
 }
 
-// The district so far. Names are looked up by their `unicode.name_key`.
+// Names that read the same have the same key, whatever their case, spacing or invisible characters.
+fn key_of(name: Str) -> Text {
+  visible = unicode.split_where(name, unicode.is_default_ignorable).join("")
+  unicode.name_key(unicode.words(visible).join(" "))
+}
+
+// The district so far. Names are looked up by their keys.
 type Survey {
   district: District = District { places: [], villages: [], paths: [], venues: [] },
   places: Map<Text, PlaceId> = Map(),
@@ -48,7 +54,7 @@ type Survey {
 }
 
 fn Survey.find_or_add_place(edit self, name: Str) -> PlaceId {
-  key = unicode.name_key(name)
+  key = key_of(name)
   if @places.get(key) is some(place) { return place }
   place = PlaceId(@district.places.size)
   @district.places.push(name)
@@ -58,7 +64,7 @@ fn Survey.find_or_add_place(edit self, name: Str) -> PlaceId {
 
 fn Survey.add_village(edit self, row: Row) {
   name = row.name("name")
-  if @places.has(unicode.name_key(name)) {
+  if @places.has(key_of(name)) {
     fail row.mistake("the village \"{name}\" is listed twice. Give each village its own name")
   }
 
@@ -84,9 +90,9 @@ fn Survey.add_path(edit self, row: Row) {
 fn Survey.add_venue(edit self, row: Row) {
   name = row.name("name")
   place_name = row.name("place")
-  place = @places.get(unicode.name_key(place_name))
+  place = @places.get(key_of(place_name))
     else fail row.mistake("the place \"{place_name}\" is neither a village nor on any path")
-  key = (unicode.name_key(name), place)
+  key = (key_of(name), place)
   if @venues.has(key) {
     fail row.mistake("the venue \"{name}\" at \"{place_name}\" is listed twice")
   }
@@ -107,7 +113,7 @@ type Row { sheet: Sheet, reader: read csv.Reader }
 fn each_row(sheet: Sheet, text: Str, columns: [Str], handle: fn(Row) fails Mistake) {
   {
     var reader = csv.named_reader(text, ',')
-    reader.rename_columns(name => unicode.name_key(name))
+    reader.rename_columns(name => key_of(name))
     for column in columns {
       if not reader.names.any(name => name == column) {
         fail Mistake { sheet, line: reader.line, message: "there's no column named {column}" }
@@ -137,7 +143,7 @@ fn Row.cell(self, column: Str) -> Str {
 
 fn Row.name(self, column: Str) -> Str {
   name = @cell(column)
-  if name.is_empty() { fail @mistake("{column} is blank") }
+  if key_of(name).is_empty() { fail @mistake("{column} is blank") }
   name
 }
 
