@@ -79,6 +79,15 @@ test "a misspelled priority column is refused, so that priorities can't be lost"
   }
 }
 
+test "two columns that aren't read may share a heading" {
+  district = read_district(
+    "name,Remarks,demand,Remarks,priority\nAmba,hilly,70,from 2011,yes\n",
+    "from,to,minutes,kind\n",
+    "name,place,power,signal,capacity\n",
+  )
+  expect rows_of(district).0 == ["Amba,70,yes"]
+}
+
 test "refuses a village that would be counted twice" {
   expect complaint(["Amba,1,", " amba,2,"])
     == `villages 3: the village "amba" is listed twice. Give each village its own name`
