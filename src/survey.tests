@@ -88,6 +88,51 @@ test "two columns that aren't read may share a heading" {
   expect rows_of(district).0 == ["Amba,70,yes"]
 }
 
+// Each column is a heading and the cell below it.
+const sheet_columns: List<List<(Str, Str)>> = [
+  [("name", "Amba"), ("demand", "70"), ("priority", "yes")],
+  [("from", "Amba"), ("to", "Ford"), ("minutes", "25"), ("kind", "road")],
+  [("name", "Hall"), ("place", "Ford"), ("power", "yes"), ("signal", "no"), ("capacity", "80")],
+]
+
+fn read_columns(sheets: [List<(Str, Str)>]) -> District {
+  texts = sheets.map(columns => {
+    "{columns.map(column => column.0).join(",")}\n{columns.map(column => column.1).join(",")}\n"
+  })
+
+  read_district(texts[0], texts[1], texts[2])
+}
+
+const other_headings: List<Str> = ["Remarks", "remarks ", "", " ", "\u{200b}", "names", "ब्लॉक"]
+
+test "neither the order of the columns nor any other columns change what's read" (seed: u64) {
+  var rng = random.new(seed), sheets = copy sheet_columns
+  for edit columns in sheets {
+    for _ in 0..rng.below(5) {
+      columns.push((other_headings[rng.below(other_headings.size)], "1"))
+    }
+
+    rng.shuffle(edit columns)
+  }
+
+  expect read_columns(sheets) == read_columns(sheet_columns)
+}
+
+test "a column that's read can't be there twice, since either might be the one that's meant" {
+  var sheets = copy sheet_columns
+  sheet = each(Sheet.all)
+  edit columns = sheets[Int(sheet)]
+  (heading, cell) = columns[each(0..columns.size)]
+  again = each(heading, " {heading.upper_ascii()}")
+  columns.push((again, cell))
+  _ = read_columns(sheets) catch mistake {
+    expect mistake.sheet == sheet and mistake.line == 1 and mistake.message.contains("two columns")
+    return
+  }
+
+  expect false
+}
+
 test "refuses a village that would be counted twice" {
   expect complaint(["Amba,1,", " amba,2,"])
     == `villages 3: the village "amba" is listed twice. Give each village its own name`
