@@ -29,7 +29,7 @@
   can't share a name, and two venues can only if they're in different places.
 - Numbers are whole, from 0 to 4,294,967,295, and a capacity is at least 1.
 - The first mistake in a sheet stops the run, with its file and line. A path from a place to itself
-  is a mistake, and so is a missing `priority` column.
+  is a mistake, and so is a missing `priority` column, or two columns with a heading that's read.
 - A junction on just one path, with no venue, gets a warning as a likely misspelling.
 - A village with no demand is neither sent to a camp nor listed as unserved, but routes may pass it.
 - A camp lasts as few days as hold its people, so a village may be split over consecutive days.

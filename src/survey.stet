@@ -108,21 +108,28 @@ fn Survey.add_venue(edit self, row: Row) {
 }
 
 // The current row of a sheet whose header has been checked.
-type Row { sheet: Sheet, reader: read csv.Reader }
+type Row { sheet: Sheet, headings: [Text], reader: read csv.Reader }
 
+// This reads the header itself, because `csv.named_reader` refuses any heading that's repeated.
 fn each_row(sheet: Sheet, text: Str, columns: [Str], handle: fn(Row) fails Mistake) {
   {
-    var reader = csv.named_reader(text, ',')
-    reader.rename_columns(name => key_of(name))
+    var reader = csv.reader(text, ',')
+    headings: List<Text> = if reader.next() { reader.row.map(key_of) } else { [] }
+    header = Row { sheet, headings, reader }
     for column in columns {
-      if not reader.names.any(name => name == column) {
-        fail Mistake { sheet, line: reader.line, message: "there's no column named {column}" }
-      }
+      count = headings.count(heading => heading == column)
+      if count == 0 { fail header.mistake("there's no column named {column}") }
+      if count > 1 { fail header.mistake("two columns are named {column}") }
     }
 
     while reader.next() {
+      row = Row { sheet, headings, reader }
+      if reader.row.size != headings.size {
+        fail row.mistake("a row has a different number of cells than the header")
+      }
+
       // A spreadsheet saves a blank row as a line of commas.
-      if not reader.row.all(cell => cell.is_blank()) { handle(Row { sheet, reader }) }
+      if not reader.row.all(cell => cell.is_blank()) { handle(row) }
     }
   } catch csv.ParseError(e) {
     fail Mistake { sheet, line: e.line, message: "{e.kind.message()}" }
@@ -138,7 +145,8 @@ fn Row.wrong_cell(self, column: Str, expected: Str) -> Mistake {
 }
 
 fn Row.cell(self, column: Str) -> Str {
-  unicode.trim(@reader.get(column) else panic("each_row checks the header"))
+  at = @headings.find_where(heading => heading == column) else panic("each_row checks the header")
+  unicode.trim(@reader.row[at])
 }
 
 fn Row.name(self, column: Str) -> Str {

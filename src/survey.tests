@@ -226,6 +226,19 @@ test "refuses a number that's out of range or isn't whole" {
     == "paths 2: minutes must be a whole number from 0 to 4294967295, not \"{number}\""
 }
 
+test "refuses a row with too few cells or too many, as a stray comma would make" {
+  expect complaint(["A,1,", each("B,1", "B,1,000,", "B,1,,")])
+    == "villages 3: a row has a different number of cells than the header"
+}
+
+test "refuses an empty sheet" {
+  expect read_district("", "", "") fails Mistake {
+    sheet: :villages,
+    line: 1,
+    message: "there's no column named name",
+  }
+}
+
 test "refuses other mistakes, with their sheet and line" {
   expect complaint([",1,"]) == "villages 2: name is blank"
   expect complaint(["A,1,high"]) == `villages 2: priority must be yes or no, not "high"`
