@@ -56,7 +56,7 @@ before any plan was printed. It's proved that a plan which passes keeps these ru
 - Everyone at a camp has a route of listed paths from their village to it, within the travel limit.
 - No village is counted for more than its demand, or comes to two camps.
 - Every camp has power and signal, and no day there is over its capacity.
-- The camps' days fit in the budget.
+- The camps' days fit in the budget, and somebody is served on each of them.
 - While a priority village with a usable venue in reach has people waiting, every team day is spent,
   and no camp has more days than its priority people need. Only priority people have seats at that
   village's camp. At any other camp in reach, the seats that are empty or given to others are no

@@ -21,18 +21,29 @@ pub type Approved {
   claim every at in 1..@plan.camps.size { @plan.camps[at - 1].venue < @plan.camps[at].venue }
   // The camps' days fit in the budget.
   claim @plan.camps.sum(camp => camp.days.size) <= @limits.team_days
+  // No team day is spent on nobody.
+  claim every camp in @plan.camps { is_used_every_day(camp) }
   // The count for each village is right, and is never more than its demand.
   claim @served.items.size == @district.villages.size and every at, village in @district.villages {
     @served.items[at] == people_from(at, @plan.camps) <= village.demand
   }
 
-pub type Fault = out_of_reach | unsuitable_venue | venue_repeated | over_budget | counted_twice
+pub type Fault =
+  | out_of_reach
+  | unsuitable_venue
+  | venue_repeated
+  | idle_day
+  | over_budget
+  | counted_twice
 
 // Fails with a Fault if the plan breaks a rule.
 pub fn approve(take district: District, limits: Limits, take plan: Plan) -> Approved {
+  claim if succeeds { result.district == district and result.limits == limits }
+
   for at, camp in plan.camps {
     check_journeys(district, plan, camp, limits.max_minutes)
     check_venue(district, camp)
+    check_days(camp)
     if at > 0 and plan.camps[at - 1].venue >= camp.venue { fail Fault.venue_repeated }
   }
 
@@ -117,6 +128,18 @@ fn check_venue(district: District, camp: Camp) {
   if not venue.is_usable() or camp.days.any(day => day.people() > venue.capacity) {
     fail Fault.unsuitable_venue
   }
+}
+
+// ## Days
+
+spec fn is_used_every_day(camp: Camp) -> Bool {
+  every day in camp.days { day.visits.sum(visit => Int(visit.people)) > 0 }
+}
+
+fn check_days(camp: Camp) {
+  claim if succeeds { is_used_every_day(camp) }
+
+  if camp.days.any(day => day.people() == 0) { fail Fault.idle_day }
 }
 
 // ## Counting people

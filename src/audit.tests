@@ -58,6 +58,12 @@ test "refuses a day that's over capacity" {
   expect approve(valley(), limits, plan) fails :unsuitable_venue
 }
 
+test "refuses a day on which nobody comes" {
+  var plan = tight_plan()
+  plan.camps[0].days[each(0, 1)] = each(day_of([]), day_of([(town, 0)]))
+  expect approve(valley(), limits, plan) fails :idle_day
+}
+
 test "refuses more people than a village has" {
   var plan = tight_plan()
   plan.camps[0].days[1] = day_of([(hill, 2)])
