@@ -4,7 +4,17 @@
 - **May one village be sent to two camps?** Decided no, since the spec speaks of "its camp". A
   village may come on several days, and may be served in part. So a priority village that's served
   in part can only use another camp's seats if it would get more there than it gives up. Otherwise
-  the rest of its people wait, even while others have those seats.
+  the rest of its people wait, even while others have those seats. For example, a priority village
+  of 70 fills its own camp's 60 seats, and 10 wait, while a camp 40 minutes away serves 20 people
+  who have no priority. Splitting the village would serve those 10, but send neighbors to two places.
+- **Should a name that's on several paths, but is no village, get a warning?** Decided no, since
+  that's what a junction looks like. So if paths.csv has "Sanatapu" twice for the village "Sana
+  Tapu", the only sign is the reason "no path leads to a venue". A warning for each village that's
+  on no path would catch it, but would also fire for every village that really is cut off.
+- **Is saving a team day worth any amount of travel within the limit?** Decided yes, even if the
+  budget has days to spare. So a generous limit gives few camps and long trips: in one district of
+  100 villages, raising it from 120 to 240 minutes saved 4 of 34 days, served nobody more, and
+  doubled the average trip. The other choice is to spend spare days on shorter trips.
 - **How strong is a priority?** Decided that it's absolute: one more person from a priority village
   outweighs any number of others, even if that person costs a whole team day. Among priority
   villages, the number of people decides, and not the number of villages.
@@ -16,9 +26,10 @@
 1. No village is sent to a camp unless the listed paths lead there within the travel limit.
 2. Nobody is counted twice: a village has one camp at most, and no more places than its demand.
 3. No day at a camp has more people than the venue can serve in a day.
-4. The plan never spends more team days than the budget.
+4. The plan never spends more team days than the budget, and spends none on nobody.
 5. No camp stands at a venue without power or without signal.
-6. A priority village is never left waiting while others get a seat or a team day that it could use.
+6. A priority village is never left waiting while others get a seat or a team day that it could use
+   without being split between two camps.
 7. Everyone who isn't served is listed, by village, with a reason that's true.
 
 ## Other rules that a user would notice
@@ -33,6 +44,6 @@
 - A junction on just one path, with no venue, gets a warning as a likely misspelling.
 - A village with no demand is neither sent to a camp nor listed as unserved, but routes may pass it.
 - A camp lasts as few days as hold its people, so a village may be split over consecutive days.
-- Team days that would serve nobody are left unspent.
+- A sheet may be a link to another file in its folder, but not to one outside it.
 - Camps are listed in the order of venues.csv. Unserved villages are in the order of villages.csv,
   with the priority ones first.

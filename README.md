@@ -44,10 +44,12 @@ junction. A venue's place is a village or a junction.
 It aims for the most people from priority villages, then the most people in all, then the fewest
 team days, and then the least travel. It gives each day to the venue that would serve the most, and
 then keeps opening, closing and swapping venues while that does no worse. Each village has one camp,
-so a village can be served in part while another camp has a few empty seats.
+so a village can be served in part while another camp has empty seats.
 
-The plan is a good one, but isn't always the best possible. The same files and options always give
-the same plan. It takes about a second for 2,000 villages, and 40 seconds for 100,000.
+The plan is a good one, but isn't always the best possible. With thousands of villages and a limit of
+hours, it may bring people from far away to a camp whose own village is left unserved. The same files
+and options always give the same plan. It takes a few seconds for 2,000 villages, and about a minute
+for 100,000.
 
 ## What's proved, and what isn't
 **Checked on every run, by checks that are proved.** Neither the search for a plan nor the search of
