@@ -2,6 +2,7 @@
 import ./audit { Approved }
 import ./district { District, VenueId, VillageId }
 import ./draft { Draft }
+import ./nearness
 import ./plan { Camp, Journey, Limits, Plan, Visit }
 import ./priorities
 import ./search
@@ -12,6 +13,9 @@ import ./unserved { Shortfall }
 pub type Outcome { pub readonly approved: Approved, pub readonly shortfalls: List<Shortfall> }
   // No priority village waits while others get a seat or a team day that it could use.
   claim every village: VillageId { not priorities.is_passed_over(@approved, village) }
+  // Nobody with no other camp waits while a camp in their reach seats someone of the same standing
+  // from farther away.
+  claim every village: VillageId { not nearness.is_turned_away(@approved, village) }
   // Everyone who isn't served is listed, by village, with a reason that's true.
   claim unserved.lists_everyone(@shortfalls, @approved)
   claim every shortfall in @shortfalls {
@@ -36,6 +40,10 @@ pub fn make_plan(
 
   if priorities.passed_over(approved, reach) is not none {
     panic("the plan passes over a priority village")
+  }
+
+  if nearness.turned_away(approved, reach) is not none {
+    panic("the plan seats people from farther away while nearer ones wait")
   }
 
   Outcome { shortfalls: unserved.shortfalls(approved, edit atlas, reach), approved }

@@ -187,3 +187,27 @@ test "no village is left with a better camp to go to, even if the search is cut 
   draft = best_draft(district, reach, budget, stage_effort: 0)
   expect reach.items.all(trips => trips.all(trip => better_booking(draft, trip) is none))
 }
+
+// make_plan checks this too, but by the atlas, where this finds each time the slow way.
+test "nobody waits while their camp seats someone of their standing from farther away" (
+  seed: u64,
+  budget: Few,
+) {
+  var rng = random.new(seed)
+  district = crowded_district(edit rng)
+  limits = Limits { team_days: budget, max_minutes: 60 }
+  approved = make_plan(district, limits, stage_effort: each(0, 1_000)).approved
+  for camp in approved.plan.camps {
+    place = district.venues[camp.venue].place
+    for id: VillageId, home in district.villages {
+      own_camp = approved.plan.journeys[id]?.venue else camp.venue
+      if approved.served[id] == home.demand or own_camp != camp.venue { continue }
+      minutes = plain_minutes(district, home.place, place) else continue
+      for visit in camp.days.flat_map(day => day.visits) {
+        guest = district.villages[visit.village]
+        if guest.is_priority != home.is_priority { continue }
+        expect plain_minutes(district, guest.place, place) is some(trip) and trip <= minutes
+      }
+    }
+  }
+}

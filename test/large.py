@@ -108,6 +108,7 @@ def check(size, team_days, max_travel):
     summary, *camps, unserved = report.split("\n\n")
     served, camp_of, days_used = collections.Counter(), {}, 0
     empty_seats, yieldable_seats, priority_days = {}, {}, 0
+    longest_trip = collections.Counter()  # by camp and standing
     for camp in camps:
         heading, _, *rows = camp.splitlines()
         place, days = re.match(r"Camp \d+: Hall at (\w+)\. (\d+) day", heading).groups()
@@ -125,6 +126,8 @@ def check(size, team_days, max_travel):
             load[day] += int(people)
             assert ("*" in row) == (village in priority), row
             priority_people += int(people) if village in priority else 0
+            seats = (place, village in priority)
+            longest_trip[seats] = max(longest_trip[seats], int(minutes))
         assert len(load) == int(days) and max(load.values()) <= capacity, heading
         days_used += len(load)
         empty_seats[place] = len(load) * capacity - sum(load.values())
@@ -140,6 +143,9 @@ def check(size, team_days, max_travel):
         own_camp = camp_of.get(village)
         assert reason in true_reasons(around, venues, max_travel, own_camp, empty_seats), village
         for place, minutes in around.items():
+            if own_camp in (None, place):
+                longest = longest_trip[place, village in priority]
+                assert longest <= minutes, f"{village} is nearer to {place} than someone seated there"
             if village in priority and minutes <= max_travel and all(venues[place][:2]):
                 given_up = 0 if place == own_camp else served[village]
                 assert priority_days == team_days, f"{village} could use a team day"
