@@ -1,6 +1,12 @@
 # Notes
 
 ## Open questions about the spec
+- **May seating the nearer people first ever serve fewer people, if it serves more priority people?**
+  Decided yes, but only where rule 6 demands it. A priority village that loses seats to a nearer one
+  has to move if another camp would then give it more, at the cost of people with no priority. The
+  seats that it leaves may stay empty, or their day may have to go to priority people elsewhere. That
+  can only happen if the search had missed a way to serve more priority people. It has only been seen
+  with the search cut short on purpose, but a very large district cuts it short too.
 - **May one village be sent to two camps?** Decided no, since the spec speaks of "its camp". A
   village may come on several days, and may be served in part. So a priority village that's served
   in part can only use another camp's seats if it would get more there than it gives up. Otherwise
@@ -31,9 +37,13 @@
 6. A priority village is never left waiting while others get a seat or a team day that it could use
    without being split between two camps.
 7. Everyone who isn't served is listed, by village, with a reason that's true.
+8. Nobody with no other camp waits while a camp in their reach seats someone of the same standing
+   from farther away. Two villages have the same standing if both are priorities, or neither is.
 
 ## Other rules that a user would notice
 - A trip of exactly the travel limit is within reach. Travel inside a village takes no time.
+- Nearer means fewer minutes by the quickest route. Of two villages that are equally near, either
+  may have the seats.
 - Footpaths and roads count alike. The kind only appears in the printed route.
 - Names match whatever their case, the spaces around them, the kind and number of spaces between
   their words, and any invisible characters, such as the joiners in Indic scripts. Two villages

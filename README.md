@@ -46,10 +46,15 @@ team days, and then the least travel. It gives each day to the venue that would 
 then keeps opening, closing and swapping venues while that does no worse. Each village has one camp,
 so a village can be served in part while another camp has empty seats.
 
-The plan is a good one, but isn't always the best possible. With thousands of villages and a limit of
-hours, it may bring people from far away to a camp whose own village is left unserved. The same files
-and options always give the same plan. It takes a few seconds for 2,000 villages, and about a minute
-for 100,000.
+Last, it gives each camp's seats to the nearer people. Nobody with no other camp waits while a camp
+in their reach seats someone of the same standing from farther away. Two villages have the same
+standing if both are priorities, or neither is, so a priority village still comes before a nearer
+one that isn't. This step costs no priority people and no team day. It serves as many people too,
+with one rare exception that NOTES.md gives, in which it serves more priority people.
+
+The plan is a good one, but isn't always the best possible: another choice of venues or camps might
+need less travel. The same files and options always give the same plan. It takes a few seconds for
+2,000 villages, and about a minute for 100,000.
 
 ## What's proved, and what isn't
 **Checked on every run, by checks that are proved.** Neither the search for a plan nor the search of
@@ -63,13 +68,15 @@ before any plan was printed. It's proved that a plan which passes keeps these ru
   and no camp has more days than its priority people need. Only priority people have seats at that
   village's camp. At any other camp in reach, the seats that are empty or given to others are no
   more than the village has now.
+- While a village has people waiting, its camp gives no seat to a village of the same standing that's
+  farther from that camp. If it has no camp, that goes for every camp in its reach.
 - Every village that has people left is listed once, with how many, and no other village is.
 - Each reason is true. "Out of team days" means that they're all spent, a camp that's called full
   has no empty seat, no route leads sooner to a venue of the kind that's called nearest, and the
   minutes are those of the quickest route.
 
-In those rules, "in reach" and "nearest" are about every possible route along the survey's paths,
-and not just the ones that the program found.
+In those rules, "in reach", "farther" and "nearest" are about every possible route along the survey's
+paths, and not just the ones that the program found.
 
 **Proved.** Putting a camp's villages on days loses nobody, repeats nobody, overfills no day, and
 takes as few days as hold them.
@@ -82,7 +89,9 @@ ones.
 **Only tested.**
 - Reading the sheets. Generated districts are written out and have to read back the same.
 - The printed report. For districts of up to 10,000 villages, a script works out the routes, counts,
-  priorities and reasons again from the sheets, and compares them with the printed text.
+  priorities, who is nearer and the reasons again from the sheets, and compares them with the printed
+  text.
 - That the searches' answers pass the checks, even when the search for a plan is cut short.
 - That a village's printed route to its camp is the quickest, and that its days are consecutive.
+- What it costs to seat the nearer people first.
 - How good the plans are. Those for 100 small districts are compared with the best possible.

@@ -3,7 +3,8 @@
 // After any change, `settle` brings the draft back to a state in which:
 // - each camp seats all that it can of the people who could come, with priority people first;
 // - no camp has an empty day, and the days fit in the budget;
-// - no day is unspent, or spent on less than another day somewhere would serve.
+// - no day is unspent, or spent on less than another day somewhere would serve, as far as
+//   `may_serve_fewer` allows.
 import sorted { SortedSet }
 import ./district { District, VenueId, VillageId }
 import ./seats { Headcount, Stretch, seated, stretch_around }
@@ -35,6 +36,8 @@ pub type Draft {
   pub readonly totals: Totals = Totals {},
   // Roughly how many trips have been looked at so far, as a measure of time that's always the same.
   pub readonly effort: Int = 0,
+  // Whether a day that has priority people may move to serve more of them, but fewer people in all.
+  pub may_serve_fewer: Bool = true,
   // The venues by what one more day would serve, and the camps by what their last day serves.
   next_days: SortedSet<(Headcount, VenueId)> = SortedSet.new(),
   last_days: SortedSet<(Headcount, VenueId)> = SortedSet.new(),
@@ -129,6 +132,7 @@ fn Draft.move_days(edit self) -> Bool {
   if days == 0 {
     (loss, weakest) = @last_days.first() else return false
     if loss >= gain { return false }
+    if not @may_serve_fewer and loss.priority > 0 and loss.total() > gain.total() { return false }
     held = @sites[weakest].days
     days = min(wanted, held - @stretch(weakest, held - 1).first)
     @set_days(weakest, held - days)

@@ -32,7 +32,8 @@ pub fn make_plan(
 
   var atlas = Atlas(district)
   reach = atlas.reach(limits.max_minutes)
-  draft = search.best_draft(district, reach, limits.team_days, stage_effort)
+  var draft = search.best_draft(district, reach, limits.team_days, stage_effort)
+  search.seat_nearer_first(edit draft)
   plan = write_out(draft, edit atlas, limits)
   approved = audit.approve(district, limits, plan) catch fault {
     panic("the plan breaks a rule: {fault.name}")

@@ -70,6 +70,49 @@ fn better_booking(draft: Draft, trip: Trip) -> Booking? {
   if people > current.people or is_nearer { Booking { trip, people } } else { none }
 }
 
+// Hands each camp's seats to the nearer people of each standing, and lets those who lose them take
+// a better camp. This follows the search and is no part of it, so that it starts from all the
+// people that the search could serve. Each round improves the draft's merit, so this ends.
+pub fn seat_nearer_first(edit draft: Draft) {
+  draft.may_serve_fewer = false
+  villages = List.filled_by(draft.district.villages.size, at => VillageId(at))
+  loop {
+    travel_before = draft.totals.travel_minutes
+    for venue: VenueId, _ in draft.district.venues {
+      for is_priority in [true, false] { reseat(edit draft, venue, is_priority) }
+    }
+
+    if draft.totals.travel_minutes == travel_before { return }
+    draft.settle()
+    take_better_camps(edit draft, villages)
+  }
+}
+
+// Passes seats from a camp's farthest villages to the nearest ones that wait and have no other
+// camp.
+fn reseat(edit draft: Draft, venue: VenueId, is_priority: Bool) {
+  if draft.sites[venue].booked.of(is_priority) == 0 { return }
+  var line = draft.sites[venue].trips.filter(trip => {
+    draft.district.villages[trip.village].is_priority == is_priority
+      and (draft.camp_of(trip.village) else venue) == venue
+  })
+
+  line.sort_by(trip => trip.minutes)
+  var front = 0, back = line.size - 1
+  while line[front].minutes < line[back].minutes {
+    (near, far) = (line[front], line[back])
+    waiting = draft.district.villages[near.village].demand - draft.people_from(near.village)
+    held = draft.people_from(far.village)
+    seats = min(waiting, held)
+    if seats > 0 {
+      draft.book(far, held - seats)
+      draft.book(near, draft.people_from(near.village) + seats)
+    }
+
+    if seats == waiting { front += 1 } else { back -= 1 }
+  }
+}
+
 fn improve(edit draft: Draft, villages: [VillageId], aim: Aim, effort: Int, edit rng: random.Rng) {
   if villages.is_empty() { return }
   last_effort = draft.effort + effort

@@ -211,3 +211,98 @@ test "nobody waits while their camp seats someone of their standing from farther
     }
   }
 }
+
+// Returns a crowded district's standing before and after the nearer people are seated first. The
+// search is cut short, so that there's much to put right.
+fn around_reseating(edit rng: random.Rng) -> (Standing, Standing) {
+  district = crowded_district(edit rng)
+  var atlas = travel.Atlas(district)
+  reach = atlas.reach(60)
+  var draft = best_draft(district, reach, u32(rng.between(1, 6)), stage_effort: 0)
+  before = standing_of(draft)
+  seat_nearer_first(edit draft)
+  (before, standing_of(draft))
+}
+
+fn standing_of(draft: Draft) -> Standing {
+  (draft.totals.served.priority, draft.totals.served.total(), draft.budget - draft.totals.days)
+}
+
+// These districts are fixed, because a rare one has to serve fewer people, as the last test shows.
+test "seating the nearer people first costs no priority people, no people and no team day" {
+  var rng = random.new(13)
+  for _ in 0..2_000 {
+    (before, after) = around_reseating(edit rng)
+    expect after.0 >= before.0 and after.1 >= before.1 and after.2 >= before.2
+  }
+}
+
+test "in any district, it can only cost people where it serves more priority people" (seed: u64) {
+  var rng = random.new(seed)
+  (before, after) = around_reseating(edit rng)
+  expect after >= before and after.2 >= before.2
+}
+
+// Starts from one day at each of the first two venues, with each village's venue and people as
+// given. Returns the people from each village once the nearer ones are seated first.
+fn reseated(district: District, bookings: [(Int, Int)]) -> List<Int> {
+  var atlas = travel.Atlas(district)
+  reach = atlas.reach(20)
+  var draft = Draft(district, reach, 2)
+  for is_priority in [true, false] { _ = draft.admit(is_priority) }
+  for venue: VenueId, _ in district.venues {
+    draft.set_days(venue, if Int(venue) < 2 { 1 } else { 0 })
+  }
+
+  for at, (venue, people) in bookings {
+    trip =
+      reach[VillageId(at)].first_where(one => Int(one.venue) == venue) else panic("out of reach")
+    draft.book(trip, people)
+  }
+
+  draft.settle()
+  expect draft.bookings.items.map(booking => booking?.people else 0) == bookings.map(one => one.1)
+  seat_nearer_first(edit draft)
+  draft.bookings.items.map(booking => booking?.people else 0)
+}
+
+test "a village that loses its seats takes those of a farther one at another camp" {
+  district = district_of(
+    ["Far,10,", "Near,10,", "Farther,10,"],
+    ["Far,Near,20,road", "Far,Market,5,road", "Farther,Market,20,road"],
+    ["Hall,Near,yes,yes,10", "Shop,Market,yes,yes,10"],
+  )
+  expect reseated(district, [(0, 10), (0, 0), (1, 10)]) == [10, 10, 0]
+}
+
+test "seats don't change hands between villages that are equally near" {
+  district = district_of(
+    ["East,10,", "West,10,", "Port,10,"],
+    ["East,Market,20,road", "West,Market,20,road"],
+    ["Hall,Market,yes,yes,10", "Dock,Port,yes,yes,10"],
+  )
+  east = each(0, 4, 10)
+  expect reseated(district, [(0, east), (0, 10 - east), (1, 10)]) == [east, 10 - east, 10]
+}
+
+// Once Far has lost its seats, the hut could serve 6 priority people on the day that the dock has.
+test "a village that loses its seats doesn't take a day from a camp that serves more people" {
+  district = district_of(
+    ["Town,7,yes", "Near,3,yes", "Far,3,yes", "Cove,3,yes", "Port,47,", "Hill,3,yes"],
+    ["Near,Town,5,road", "Far,Town,20,road", "Cove,Port,5,road", "Far,Hill,20,road"],
+    ["Hall,Town,yes,yes,10", "Dock,Port,yes,yes,50", "Hut,Hill,yes,yes,10"],
+  )
+  expect reseated(district, [(0, 7), (0, 0), (0, 3), (1, 3), (1, 47), (2, 0)])
+    == [7, 3, 0, 3, 47, 0]
+}
+
+// Near's 4 seats would leave Far with 6, while Port has 8 that Far could use. So Far has to move.
+// No plan for these two days keeps both rules and still serves 42 people.
+test "a priority village that loses seats still comes before others, even if fewer are served" {
+  district = district_of(
+    ["Town,20,yes", "Near,4,yes", "Far,10,yes", "Cove,4,yes", "Port,8,"],
+    ["Near,Town,5,road", "Far,Town,20,road", "Cove,Port,5,road", "Far,Port,20,road"],
+    ["Hall,Town,yes,yes,30", "Dock,Port,yes,yes,12"],
+  )
+  expect reseated(district, [(0, 20), (0, 0), (0, 10), (1, 4), (1, 8)]) == [20, 4, 8, 4, 0]
+}
