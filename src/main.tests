@@ -258,3 +258,62 @@ test "a village isn't split, even if it's nearer to another camp than that camp'
     },
   )
 }
+
+// ## Villages on no path
+
+test "warns of a village that's misspelled the same way on two paths" with scenarios {
+  stdout = """
+    Served: 65 of 80 people
+    Served from priority villages (*): 0 of 15 people
+    Team days: 1 of 1, at 1 camp
+    Travel limit: 60 min each way
+
+    Camp 1: School at Amba. 1 day, 65 people, up to 80 a day
+    Day  Village  People  Minutes  Route
+      1  Amba         40        0  in the village
+      1  Bela         25       45  footpath to Sanatapu, footpath to Amba
+
+    Still unserved: 15 people in 1 village
+    Village      Unserved  Demand  Reason
+    Sana Tapu *        15      15  no path leads to a venue with power and signal
+
+    """
+  stderr = `camp-sites: warning: the village "Sana Tapu" is on no path. Is it misspelled?` + "\n"
+  with_rows(
+    ["Amba,40,no", "Bela,25,no", "Sana Tapu,15,yes"],
+    ["Amba,Sanatapu,20,footpath", "Sanatapu,Bela,25,footpath"],
+    ["School,Amba,yes,yes,80"],
+    () => {
+      expect run_command("survey --team-days 1 --max-travel 60") == CommandResult { stdout, stderr }
+    },
+  )
+}
+
+test "warns of a village on no path, even if it has a venue of its own" with scenarios {
+  stdout = """
+    Served: 95 of 95 people
+    Team days: 2 of 2, at 2 camps
+    Travel limit: 60 min each way
+
+    Camp 1: School at Amba. 1 day, 65 people, up to 80 a day
+    Day  Village  People  Minutes  Route
+      1  Amba         40        0  in the village
+      1  Bela         25       20  road to Amba
+
+    Camp 2: School at Kusumi. 1 day, 30 people, up to 50 a day
+    Day  Village  People  Minutes  Route
+      1  Kusumi       30        0  in the village
+
+    Still unserved: nobody
+
+    """
+  stderr = `camp-sites: warning: the village "Kusumi" is on no path. Is it misspelled?` + "\n"
+  with_rows(
+    ["Amba,40,no", "Bela,25,no", "Kusumi,30,no"],
+    ["Amba,Bela,20,road"],
+    ["School,Amba,yes,yes,80", "School,Kusumi,yes,yes,50"],
+    () => {
+      expect run_command("survey --team-days 2 --max-travel 60") == CommandResult { stdout, stderr }
+    },
+  )
+}
