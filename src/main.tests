@@ -1,5 +1,6 @@
 // These tests run the real main on a simulated machine.
 import server/scenarios { CommandResult, run_command, start_command, write_file }
+import ./samples { Sketch }
 
 const limits = "--team-days 3 --max-travel 40"
 
@@ -316,4 +317,46 @@ test "warns of a village on no path, even if it has a venue of its own" with sce
       expect run_command("survey --team-days 2 --max-travel 60") == CommandResult { stdout, stderr }
     },
   )
+}
+
+// The villages are named so that their order isn't the alphabet's, and the paths use other
+// capitals.
+test "warns first of each village that no path mentions, in order, and of no other" (sketch: Sketch)
+    with scenarios {
+  names: List<Str> = ["Gudari", "Amba", "Sana Tapu", "Bela", "Kusumi", "Chanda", "Ford"]
+  paths = sketch.paths.filter(((from, to, _)) => from != to)
+  var villages = List<Text>(), warnings = ""
+  for at, (demand, is_priority) in sketch.villages {
+    villages.push("{names[at]},{demand},{is_priority}")
+    if paths.any(((from, to, _)) => from == at or to == at) { continue }
+    warnings.add(
+      "camp-sites: warning: the village \"{names[at]}\" is on no path. Is it misspelled?\n"
+    )
+  }
+
+  path_rows = paths.map(
+    ((from, to, minutes)) => "{names[from].upper_ascii()},{names[to].lower_ascii()},{minutes},road"
+  )
+  var venues = List<Text>()
+  for number, (place, _, _) in sketch.venues {
+    if place < villages.size { venues.push("Hall {number},{names[place]},yes,yes,5") }
+  }
+
+  with_rows(
+    villages.map(row => row[..]),
+    path_rows.map(row => row[..]),
+    venues.map(row => row[..]),
+    () => {
+      result = run_command("survey {limits}")
+      expect result.exit_code == 0 and result.stderr.starts_with(warnings)
+      expect result.stderr[warnings.size..].lines().all(line => line.contains("is on one path"))
+    },
+  )
+}
+
+test "a village's name can't add a line to its warning" with scenarios {
+  with_rows(["\"A\nB\",0,"], [], [], () => {
+    expect run_command("survey {limits}").stderr
+      == `camp-sites: warning: the village "A\nB" is on no path. Is it misspelled?` + "\n"
+  })
 }
