@@ -13,10 +13,6 @@
   the rest of its people wait, even while others have those seats. For example, a priority village
   of 70 fills its own camp's 60 seats, and 10 wait, while a camp 40 minutes away serves 20 people
   who have no priority. Splitting the village would serve those 10, but send neighbors to two places.
-- **Should a name that's on several paths, but is no village, get a warning?** Decided no, since
-  that's what a junction looks like. So if paths.csv has "Sanatapu" twice for the village "Sana
-  Tapu", the only sign is the reason "no path leads to a venue". A warning for each village that's
-  on no path would catch it, but would also fire for every village that really is cut off.
 - **Is saving a team day worth any amount of travel within the limit?** Decided yes, even if the
   budget has days to spare. So a generous limit gives few camps and long trips: in one district of
   100 villages, raising it from 120 to 240 minutes saved 4 of 34 days, served nobody more, and
@@ -39,6 +35,7 @@
 7. Everyone who isn't served is listed, by village, with a reason that's true.
 8. Nobody with no other camp waits while a camp in their reach seats someone of the same standing
    from farther away. Two villages have the same standing if both are priorities, or neither is.
+9. Every village that's on no path is named in a warning, and no other village is.
 
 ## Other rules that a user would notice
 - A trip of exactly the travel limit is within reach. Travel inside a village takes no time.
@@ -51,6 +48,8 @@
 - Numbers are whole, from 0 to 4,294,967,295, and a capacity is at least 1.
 - The first mistake in a sheet stops the run, with its file and line. A path from a place to itself
   is a mistake, and so is a missing `priority` column, or two columns with a heading that's read.
+- A village on no path gets its warning whatever its demand, and even if it has a venue or really is
+  cut off. These warnings are in the order of villages.csv, and come before any about junctions.
 - A junction on just one path, with no venue, gets a warning as a likely misspelling.
 - A village with no demand is neither sent to a camp nor listed as unserved, but routes may pass it.
 - A camp lasts as few days as hold its people, so a village may be split over consecutive days.

@@ -40,6 +40,11 @@ others are ignored.
 A path goes both ways, and joins villages or junctions. Any name that isn't a village's is a
 junction. A venue's place is a village or a junction.
 
+A village that no path mentions may be misspelled in paths.csv, so it gets a warning on standard
+error, which changes neither the report nor the exit code. The example has one that really is cut off:
+
+    camp-sites: warning: the village "Sana Tapu" is on no path. Is it misspelled?
+
 ## How it chooses
 It aims for the most people from priority villages, then the most people in all, then the fewest
 team days, and then the least travel. It gives each day to the venue that would serve the most, and
@@ -79,7 +84,8 @@ In those rules, "in reach", "farther" and "nearest" are about every possible rou
 paths, and not just the ones that the program found.
 
 **Proved.** Putting a camp's villages on days loses nobody, repeats nobody, overfills no day, and
-takes as few days as hold them.
+takes as few days as hold them. The villages that are picked out for a warning are just those that no
+path mentions, in the order of villages.csv.
 
 **Where the proofs stop.** They begin with the sheets and options as they were read, and end before
 the report is worded. They don't say that a run finishes, or that its plan passes the checks. Nor do
@@ -88,6 +94,7 @@ ones.
 
 **Only tested.**
 - Reading the sheets. Generated districts are written out and have to read back the same.
+- The printing of the warnings.
 - The printed report. For districts of up to 10,000 villages, a script works out the routes, counts,
   priorities, who is nearer and the reasons again from the sheets, and compares them with the printed
   text.

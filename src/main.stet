@@ -40,6 +40,11 @@ fn read_survey(folder: Path) -> District {
 
 fn run(options: Options) {
   district = read_survey(options.folder.path())
+  for village in survey.pathless_villages(district) {
+    name = district.places[village.place]
+    tell("warning: the village \"{name}\" is on no path. Is it misspelled?")
+  }
+
   for name in survey.dead_ends(district) {
     tell("warning: \"{name}\" is on one path, and has no village or venue. Is it misspelled?")
   }

@@ -49,7 +49,8 @@ test "warns of a path that leads nowhere, and carries on" with scenarios {
     result = run_command("block {limits}")
     expect result.exit_code == 0
     expect result.stderr
-      == "camp-sites: warning: \"Borri\" is on one path, "
+      == "camp-sites: warning: the village \"Bori\" is on no path. Is it misspelled?\n"
+        + "camp-sites: warning: \"Borri\" is on one path, "
         + "and has no village or venue. Is it misspelled?\n"
   })
 }
@@ -93,7 +94,9 @@ test "the README's example" with scenarios {
   ]
   scenarios.run(main, autostart: false, files: files, () => {
     result = run_command("example --team-days 4 --max-travel 60")
-    expect result.exit_code == 0 and result.stderr == ""
+    expect result.exit_code == 0
+    expect result.stderr
+      == "camp-sites: warning: the village \"Sana Tapu\" is on no path. Is it misspelled?\n"
     expect result.stdout.starts_with("Served: 315 of 465 people\n")
     expect result.stdout.ends_with("it could use Primary School at Tikiri (0 min)\n")
   })
@@ -357,6 +360,6 @@ test "warns first of each village that no path mentions, in order, and of no oth
 test "a village's name can't add a line to its warning" with scenarios {
   with_rows(["\"A\nB\",0,"], [], [], () => {
     expect run_command("survey {limits}").stderr
-      == `camp-sites: warning: the village "A\nB" is on no path. Is it misspelled?` + "\n"
+      == `camp-sites: warning: the village "A\x0aB" is on no path. Is it misspelled?` + "\n"
   })
 }

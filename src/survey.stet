@@ -21,6 +21,29 @@ pub fn read_district(villages: Str, paths: Str, venues: Str) -> District {
   take survey.district
 }
 
+// Returns the villages that no path mentions, in the survey's order. Such a village may really be
+// cut off, or the paths may spell it another way.
+pub fn pathless_villages(district: District) -> List<Village> {
+  claim result == district.villages.filter(village => {
+    district.paths.all(path => path.from != village.place and path.to != village.place)
+  })
+
+  var is_on_a_path = SideTable<PlaceId, Bool>.filled(district.places, false)
+  for at, path in district.paths {
+    invariant is_on_a_path.items.size == district.places.size
+    invariant every place, is_on in is_on_a_path.items {
+      is_on == any earlier in district.paths[..at] {
+        Int(earlier.from) == place or Int(earlier.to) == place
+      }
+    }
+
+    is_on_a_path[path.from] = true
+    is_on_a_path[path.to] = true
+  }
+
+  district.villages.filter(village => not is_on_a_path[village.place])
+}
+
 // Returns the places that the survey mentions just once, at the end of a path. Such a path leads
 // nowhere, so the name is probably a misspelling.
 pub fn dead_ends(district: District) -> List<Text> {

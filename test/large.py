@@ -93,8 +93,11 @@ def true_reasons(around, venues, max_travel, own_camp, empty_seats):
 
 
 def plan(team_days, max_travel):
+    """Returns the report and the warnings."""
     command = [os.environ["PROGRAM"], ".", f"--team-days={team_days}", f"--max-travel={max_travel}"]
-    return subprocess.run(command, check=True, stdout=subprocess.PIPE, text=True).stdout
+    run = subprocess.run(command, capture_output=True, text=True)
+    assert run.returncode == 0, run.stderr
+    return run.stdout, run.stderr
 
 
 def check(size, team_days, max_travel):
@@ -104,7 +107,11 @@ def check(size, team_days, max_travel):
         neighbors[a].append((b, minutes))
         neighbors[b].append((a, minutes))
 
-    report = plan(team_days, max_travel)
+    report, warnings = plan(team_days, max_travel)
+    assert warnings.splitlines() == [
+        f'camp-sites: warning: the village "{village}" is on no path. Is it misspelled?'
+        for village in demand if not neighbors[village]
+    ]
     summary, *camps, unserved = report.split("\n\n")
     served, camp_of, days_used = collections.Counter(), {}, 0
     empty_seats, yieldable_seats, priority_days = {}, {}, 0
@@ -162,4 +169,4 @@ check(size=10_000, team_days=2_000, max_travel=60)
 check(size=2_000, team_days=60, max_travel=60)
 # Nearly every village can reach every venue.
 report = check(size=400, team_days=60, max_travel=10_000)
-assert plan(60, 10_000) == report, "the same survey got another plan"
+assert plan(60, 10_000)[0] == report, "the same survey got another plan"
