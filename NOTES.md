@@ -7,22 +7,6 @@
   seats that it leaves may stay empty, or their day may have to go to priority people elsewhere. That
   can only happen if the search had missed a way to serve more priority people. It has only been seen
   with the search cut short on purpose, but a very large district cuts it short too.
-- **May one village be sent to two camps?** Decided no, since the spec speaks of "its camp". A
-  village may come on several days, and may be served in part. So a priority village that's served
-  in part can only use another camp's seats if it would get more there than it gives up. Otherwise
-  the rest of its people wait, even while others have those seats. For example, a priority village
-  of 70 fills its own camp's 60 seats, and 10 wait, while a camp 40 minutes away serves 20 people
-  who have no priority. Splitting the village would serve those 10, but send neighbors to two places.
-- **Is saving a team day worth any amount of travel within the limit?** Decided yes, even if the
-  budget has days to spare. So a generous limit gives few camps and long trips: in one district of
-  100 villages, raising it from 120 to 240 minutes saved 4 of 34 days, served nobody more, and
-  doubled the average trip. The other choice is to spend spare days on shorter trips.
-- **How strong is a priority?** Decided that it's absolute: one more person from a priority village
-  outweighs any number of others, even if that person costs a whole team day. Among priority
-  villages, the number of people decides, and not the number of villages.
-- **Does a venue need both power and signal?** Decided yes. Nothing models a generator or a hotspot.
-- **Do team days include the team's own travel and setting up?** Decided no. A team day is one desk
-  at one venue for one day. Days are counted from 1 at each camp, with no dates or team rosters.
 
 ## Rules that must always hold
 1. No village is sent to a camp unless the listed paths lead there within the travel limit.
@@ -38,6 +22,16 @@
 9. Every village that's on no path is named in a warning, and no other village is.
 
 ## Other rules that a user would notice
+- A village has one camp, though it may come on several days, and may be served in part. So a priority
+  village that's served in part can only use another camp's seats if it would get more there than it
+  gives up. Otherwise the rest of its people wait, even while others have those seats.
+- Priority is absolute, and is counted in people, not villages. One more person from a priority
+  village outweighs any number of others, even if that person costs a whole team day.
+- Saving a team day comes before saving travel, even with days to spare, since the travel limit is
+  what bounds the trips. So a generous limit gives few camps and long trips.
+- A camp needs both power and signal. Nothing models a generator or a hotspot.
+- A team day is one desk at one venue for one day, without the team's own travel or setting up. Days
+  are counted from 1 at each camp, with no dates or team rosters.
 - A trip of exactly the travel limit is within reach. Travel inside a village takes no time.
 - Nearer means fewer minutes by the quickest route. Of two villages that are equally near, either
   may have the seats.
