@@ -1,41 +1,53 @@
 # Notes
 
 ## Open questions about the spec
-- **May seating the nearer people first ever serve fewer people, if it serves more priority people?**
-  Decided yes, but only where rule 6 demands it. A priority village that loses seats to a nearer one
-  has to move if another camp would then give it more, at the cost of people with no priority. The
-  seats that it leaves may stay empty, or their day may have to go to priority people elsewhere. That
-  can only happen if the search had missed a way to serve more priority people. It has only been seen
-  with the search cut short on purpose, but a very large district cuts it short too.
+None.
 
 ## Rules that must always hold
 1. No village is sent to a camp unless the listed paths lead there within the travel limit.
 2. Nobody is counted twice: a village has one camp at most, and no more places than its demand.
 3. No day at a camp has more people than the venue can serve in a day.
-4. The plan never spends more team days than the budget, and spends none on nobody.
-5. No camp stands at a venue without power or without signal.
-6. A priority village is never left waiting while others get a seat or a team day that it could use
-   without being split between two camps.
-7. Everyone who isn't served is listed, by village, with a reason that's true.
+4. The plan never spends more team, generator or dish days than their budgets, and spends none on
+   nobody.
+5. Every camp day has power and signal, its venue's own or hired. No generator goes to a place
+   without a road.
+6. A priority village is never left waiting while others get seats, team days or hired days that it
+   could use without being split between two camps.
+7. Everyone who isn't served is listed, by village, with a reason that's true. A budget that's said
+   to be out is all spent, and the venue named needs it.
 8. Nobody with no other camp waits while a camp in their reach seats someone of the same standing
    from farther away. Two villages have the same standing if both are priorities, or neither is.
 9. Every village that's on no path is named in a warning, and no other village is.
+10. Nobody waits while the days left over would pay for another day at their camp or, if they have
+    none, at any usable venue in reach.
+11. Offering hired days never gives a worse plan than offering none: never fewer priority people,
+    nor, with equally many of those, fewer people.
 
 ## Other rules that a user would notice
 - A village has one camp, though it may come on several days, and may be served in part. So a priority
   village that's served in part can only use another camp's seats if it would get more there than it
   gives up. Otherwise the rest of its people wait, even while others have those seats.
+- The same goes for days. If such a village's camp is out of hired days, it moves to another venue
+  when it would get more there, from the days that no priority people need and those that its leaving
+  frees. A priority village that waits only for equipment doesn't stop others from getting team days.
 - Priority is absolute, and is counted in people, not villages. One more person from a priority
-  village outweighs any number of others, even if that person costs a whole team day.
-- Saving a team day comes before saving travel, even with days to spare, since the travel limit is
-  what bounds the trips. So a generous limit gives few camps and long trips.
-- A camp needs both power and signal. Nothing models a generator or a hotspot.
+  village outweighs any number of others, even if that person costs a whole team day or hired day.
+- Seating the nearer people first may serve fewer people where that serves more priority people, but
+  only where rule 6 demands it. A priority village that loses seats to a nearer one has to move if
+  another camp would then give it more, and the seats that it leaves may stay empty.
+- Saving a team day comes before saving a hired day, and that before saving travel, even with days to
+  spare, since the travel limit is what bounds the trips. So a generous limit gives few camps and
+  long trips. A generator day and a dish day count alike.
+- A venue is usable if whatever it lacks can go there and has a budget above 0, even once that budget
+  is spent. Any listed road that ends at its place will do for a generator, wherever the road leads.
+- "No path leads to a venue with power and signal" counts hired power and signal too, so it's only
+  said of a village with no path to any usable venue.
 - A team day is one desk at one venue for one day, without the team's own travel or setting up. Days
   are counted from 1 at each camp, with no dates or team rosters.
 - A trip of exactly the travel limit is within reach. Travel inside a village takes no time.
 - Nearer means fewer minutes by the quickest route. Of two villages that are equally near, either
   may have the seats.
-- Footpaths and roads count alike. The kind only appears in the printed route.
+- Footpaths and roads count alike for people's trips.
 - Names match whatever their case, the spaces around them, the kind and number of spaces between
   their words, and any invisible characters, such as the joiners in Indic scripts. Two villages
   can't share a name, and two venues can only if they're in different places.
