@@ -1,6 +1,7 @@
 // Checks a finished plan against the survey, without trusting the search that made it. The spec
 // functions state the rules, and an Approved plan is proved to keep them.
 import ./district { District, VillageId }
+import ./hiring { Budget, Days }
 import ./plan { Camp, Journey, Limits, Plan, Visit }
 import ./routes { walk }
 
@@ -15,12 +16,18 @@ pub type Approved {
   claim every camp in @plan.camps {
     is_reached_by_all(@district, @plan, camp, @limits.max_minutes)
   }
-  // Every camp has power and signal, and no day there has more people than the venue can serve.
+  // Every camp has power and signal, its venue's own or hired, and no generator goes to a place
+  // without a road.
+  claim every camp in @plan.camps { hiring.is_usable(@district, @limits, camp.venue) }
+  // No day at a camp has more people than the venue can serve.
   claim every camp in @plan.camps { suits_its_venue(@district, camp) }
   // No venue has two camps.
   claim every at in 1..@plan.camps.size { @plan.camps[at - 1].venue < @plan.camps[at].venue }
-  // The camps' days fit in the budget.
+  // The camps' days fit in the budget, and so do the generator days and the dish days.
   claim @plan.camps.sum(camp => camp.days.size) <= @limits.team_days
+  claim every budget: Budget {
+    hiring.spent(@district, @plan.camps, budget) <= hiring.offered(@limits, budget)
+  }
   // No team day is spent on nobody.
   claim every camp in @plan.camps { is_used_every_day(camp) }
   // The count for each village is right, and is never more than its demand.
@@ -40,14 +47,22 @@ pub type Fault =
 pub fn approve(take district: District, limits: Limits, take plan: Plan) -> Approved {
   claim if succeeds { result.district == district and result.limits == limits }
 
+  is_usable = hiring.usable_venues(district, limits)
   for at, camp in plan.camps {
     check_journeys(district, plan, camp, limits.max_minutes)
+    if not is_usable[camp.venue] { fail Fault.unsuitable_venue }
     check_venue(district, camp)
     check_days(camp)
     if at > 0 and plan.camps[at - 1].venue >= camp.venue { fail Fault.venue_repeated }
   }
 
-  if plan.team_days() > limits.team_days { fail Fault.over_budget }
+  spent = Days.spent_on(district, plan.camps)
+  if spent.team > limits.team_days
+      or spent.generator > limits.generator_days
+      or spent.dish > limits.dish_days {
+    fail Fault.over_budget
+  }
+
   served = count_served(district, plan.camps)
   for at, village in district.villages {
     if served.items[at] > village.demand { fail Fault.counted_twice }
@@ -116,8 +131,6 @@ fn check_route(district: District, village: VillageId, journey: Journey, max_min
 
 pub spec fn suits_its_venue(district: District, camp: Camp) -> Bool {
   district.venues.get(Int(camp.venue)) is some(venue)
-    and venue.has_power
-    and venue.has_signal
     and every day in camp.days { day.visits.sum(visit => Int(visit.people)) <= venue.capacity }
 }
 
@@ -125,9 +138,7 @@ fn check_venue(district: District, camp: Camp) {
   claim if succeeds { suits_its_venue(district, camp) }
 
   venue = district.venues[camp.venue]
-  if not venue.is_usable() or camp.days.any(day => day.people() > venue.capacity) {
-    fail Fault.unsuitable_venue
-  }
+  if camp.days.any(day => day.people() > venue.capacity) { fail Fault.unsuitable_venue }
 }
 
 // ## Days

@@ -52,6 +52,32 @@ test "refuses a venue without power or signal" {
   expect approve(valley(), limits, tight_plan(VenueId(each(1, 2)))) fails :unsuitable_venue
 }
 
+test "approves such a venue only if each of its days is hired for" {
+  (shed, barn) = (tight_plan(VenueId(1)), tight_plan(VenueId(2)))
+  expect approve(valley(), Limits { ..limits, generator_days: 2 }, shed) succeeds
+  expect approve(valley(), Limits { ..limits, dish_days: 2 }, barn) succeeds
+  expect approve(
+    valley(),
+    Limits { ..limits, generator_days: 1, dish_days: 9 },
+    shed,
+  ) fails :over_budget
+  expect approve(
+    valley(),
+    Limits { ..limits, generator_days: 9, dish_days: 1 },
+    barn,
+  ) fails :over_budget
+}
+
+test "refuses a generator at a place without a road" {
+  var district = valley()
+  district.paths[1].kind = :footpath
+  expect approve(
+    district,
+    Limits { ..limits, generator_days: 2 },
+    tight_plan(VenueId(1)),
+  ) fails :unsuitable_venue
+}
+
 test "refuses a day that's over capacity" {
   var plan = tight_plan()
   plan.camps[0].days = [day_of([(hill, 3), (town, 5)])]

@@ -1,7 +1,7 @@
 // What a plan says: where the camps stand, who comes on each day, and how they get there.
 import ./district { District, PathId, VenueId, VillageId }
 
-pub data Limits { team_days: u32, max_minutes: u32 }
+pub data Limits { team_days: u32, max_minutes: u32, generator_days: u32 = 0, dish_days: u32 = 0 }
 
 pub data Plan {
   camps: List<Camp>,  // in the order of their venues
