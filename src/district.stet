@@ -29,8 +29,6 @@ pub data Venue {
   capacity: Capacity,  // people a day
 }
 
-pub fn Venue.is_usable(self) -> Bool { @has_power and @has_signal }
-
 // Returns none if the path doesn't touch this place.
 pub fn Link.other_end(self, place: PlaceId) -> PlaceId? {
   if place == @from { @to } else if place == @to { @from } else { none }

@@ -1,10 +1,12 @@
+import ./plan { Limits }
 import ./samples { Few, Sketch, district_of }
 import ./travel { Atlas }
 
 // Returns each venue's days and each village's people, once every village has been admitted.
 fn first_draft(district: District, budget: u32) -> (List<Int>, List<Int>) {
   var atlas = Atlas(district)
-  reach = atlas.reach(60)
+  limits = Limits { team_days: budget, max_minutes: 60 }
+  reach = atlas.reach(limits)
   var draft = Draft(district, reach, budget)
   for is_priority in [true, false] { _ = draft.admit(is_priority) }
   draft.expect_settled()
@@ -76,7 +78,8 @@ test "an attempt leaves the draft settled, or just as it was" (
 ) {
   district = sketch.district()
   var atlas = Atlas(district)
-  reach = atlas.reach(60)
+  limits = Limits { team_days: budget, max_minutes: 60 }
+  reach = atlas.reach(limits)
   var draft = Draft(district, reach, budget)
   for is_priority in [true, false] { _ = draft.admit(is_priority) }
   for (spot, days, is_kept) in attempts {

@@ -43,7 +43,7 @@ pub spec fn is_nearer(
 
 // Returns a village that's turned away, if there is one.
 pub fn turned_away(approved: Approved, reach: Reach) -> VillageId? {
-  proved require travel.is_right(reach, approved.district, approved.limits.max_minutes)
+  proved require travel.is_right(reach, approved.district, approved.limits)
   claim if result is none {
     every village: VillageId { not is_turned_away(approved, village) }
   }
@@ -70,7 +70,7 @@ pub fn turned_away(approved: Approved, reach: Reach) -> VillageId? {
 
 // Returns the most minutes that anyone of this standing travels to each venue.
 fn longest_trips(approved: Approved, reach: Reach, is_priority: Bool) -> SideTable<VenueId, Int> {
-  proved require travel.is_right(reach, approved.district, approved.limits.max_minutes)
+  proved require travel.is_right(reach, approved.district, approved.limits)
   claim result.items.size == approved.district.venues.size
   claim every camp in approved.plan.camps {
     all_come_within(result.items[Int(camp.venue)], approved.district, camp, is_priority)
@@ -85,7 +85,7 @@ fn longest_trips(approved: Approved, reach: Reach, is_priority: Bool) -> SideTab
 }
 
 fn longest_trip(approved: Approved, reach: Reach, camp: Camp, is_priority: Bool) -> Int {
-  proved require travel.is_right(reach, approved.district, approved.limits.max_minutes)
+  proved require travel.is_right(reach, approved.district, approved.limits)
   claim all_come_within(result, approved.district, camp, is_priority)
 
   var longest = 0

@@ -36,10 +36,8 @@ fn verdict(
   }
 
   var atlas = Atlas(district)
-  turned_away(
-    audit.approve(district, Limits { team_days: 2, max_minutes: 20 }, plan),
-    atlas.reach(20),
-  )
+  limits = Limits { team_days: 2, max_minutes: 20 }
+  turned_away(audit.approve(district, limits, plan), atlas.reach(limits))
 }
 
 test "nobody may wait while someone of their standing comes from farther away" {

@@ -31,7 +31,7 @@ pub fn make_plan(
   claim result.approved.district == district and result.approved.limits == limits
 
   var atlas = Atlas(district)
-  reach = atlas.reach(limits.max_minutes)
+  reach = atlas.reach(limits)
   var draft = search.best_draft(district, reach, limits.team_days, stage_effort)
   search.seat_nearer_first(edit draft)
   plan = write_out(draft, edit atlas, limits)

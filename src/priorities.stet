@@ -2,8 +2,9 @@
 // spec functions state the rule in terms of the survey's own paths.
 import ./audit { Approved }
 import ./district { District, VenueId, VillageId }
+import ./hiring { is_usable }
 import ./plan { Camp, Visit }
-import ./travel { Reach, can_reach, is_usable }
+import ./travel { Reach, can_reach }
 
 // A priority village has people waiting, though it could use a team day or a seat that isn't needed
 // for priority people.
@@ -32,7 +33,7 @@ pub spec fn is_waiting(approved: Approved, village: VillageId) -> Bool {
 
 pub spec fn has_usable_venue(approved: Approved, village: VillageId) -> Bool {
   any venue: VenueId {
-    is_usable(approved.district, venue)
+    is_usable(approved.district, approved.limits, venue)
       and can_reach(approved.district, village, venue, approved.limits.max_minutes)
   }
 }
@@ -79,7 +80,7 @@ pub spec fn daily_seats(district: District, camp: Camp) -> Int {
 
 // Returns a village that's passed over, if there is one.
 pub fn passed_over(approved: Approved, reach: Reach) -> VillageId? {
-  proved require travel.is_right(reach, approved.district, approved.limits.max_minutes)
+  proved require travel.is_right(reach, approved.district, approved.limits)
   claim if result is some(village) { is_passed_over(approved, village) }
   claim if result is none {
     every village: VillageId { not is_passed_over(approved, village) }

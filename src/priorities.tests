@@ -29,7 +29,8 @@ fn verdict(team_days: u32, visits: [List<(VillageId, u32)>]) -> VillageId? {
   }
 
   var atlas = Atlas(district)
-  passed_over(audit.approve(district, Limits { team_days, max_minutes: 30 }, plan), atlas.reach(30))
+  limits = Limits { team_days, max_minutes: 30 }
+  passed_over(audit.approve(district, limits, plan), atlas.reach(limits))
 }
 
 test "others may have what priority villages don't need" {
@@ -71,10 +72,8 @@ fn verdict_with_two_camps(served: u32, others: u32) -> VillageId? {
 
   plan.camps = [Camp { venue: hut, days: [at_hut] }, Camp { venue: hall, days: [at_hall] }]
   var atlas = Atlas(district)
-  passed_over(
-    audit.approve(district, Limits { team_days: 2, max_minutes: 30 }, plan),
-    atlas.reach(30),
-  )
+  limits = Limits { team_days: 2, max_minutes: 30 }
+  passed_over(audit.approve(district, limits, plan), atlas.reach(limits))
 }
 
 test "served in part, it may not wait while another camp could give it more seats" {

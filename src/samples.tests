@@ -1,5 +1,6 @@
 // Districts for the other modules' tests.
-import ./district { District, Link, PlaceId, Venue, Village }
+import ./district { District, Link, LinkKind, PlaceId, Venue, Village }
+import ./plan { Limits }
 import ./survey
 
 // Reads a district from the rows of its three sheets, without their headers.
@@ -12,14 +13,15 @@ pub fn district_of(villages: [Str], paths: [Str], venues: [Str]) -> District {
 }
 
 // A generated district, with so few places that its paths and venues often meet. Each village takes
-// the next place, and the places that are left over are junctions.
+// the next place, and the places that are left over are junctions. A path is a road if its minutes
+// are odd.
 pub data Sketch { villages: SketchedVillages, paths: SketchedPaths, venues: SketchedVenues }
 
 const place_count = 7
 
 pub type Spot = Int where 0 <= it < place_count
 pub type Few = u32 where it <= 12
-pub type Lack = nothing | power | signal
+pub type Lack = nothing | power | signal | both
 pub type SketchedVillages = List<(Few, Bool)> where it.size <= 6
 pub type SketchedPaths = List<(Spot, Spot, Few)> where it.size <= 12
 pub type SketchedVenues = List<(Spot, Few, Lack?)> where it.size <= 4
@@ -34,14 +36,15 @@ pub fn Sketch.district(self) -> District {
     venues.push(Venue {
       name: "Hall {number}",
       place: PlaceId(place),
-      has_power: lack != :power,
-      has_signal: lack != :signal,
+      has_power: lack != :power and lack != :both,
+      has_signal: lack != :signal and lack != :both,
       capacity: 1 + extra_seats,
     })
   }
 
   paths = @paths.map(((from, to, minutes)) => {
-    Link { from: PlaceId(from), to: PlaceId(to), minutes, kind: :footpath }
+    kind = if minutes % 2 == 0 { LinkKind.footpath } else { LinkKind.road }
+    Link { from: PlaceId(from), to: PlaceId(to), minutes, kind }
   })
 
   District { places: List.filled_by(place_count, place => "P{place}"), villages, paths, venues }
@@ -62,4 +65,12 @@ pub fn plain_minutes(district: District, from: PlaceId, to: PlaceId) -> Int? {
   }
 
   best[to]
+}
+
+// Whether a venue is usable, in the ticket's words.
+pub fn is_plainly_usable(district: District, limits: Limits, venue: Venue) -> Bool {
+  roads = district.paths.filter(path => path.kind is :road)
+  has_road = roads.any(road => road.from == venue.place or road.to == venue.place)
+  if not venue.has_power and (limits.generator_days == 0 or not has_road) { return false }
+  venue.has_signal or limits.dish_days > 0
 }

@@ -153,7 +153,8 @@ test "a village moves to a camp that has more room for it, or is nearer" {
     ["Hall,Town,yes,yes,10", "Hut,Edge,yes,yes,5"],
   )
   var atlas = travel.Atlas(district)
-  reach = atlas.reach(20)
+  limits = Limits { team_days: 2, max_minutes: 20 }
+  reach = atlas.reach(limits)
   var draft = Draft(district, reach, 2)
   villages = draft.admit(is_priority: true) + draft.admit(is_priority: false)
   draft.set_days(VenueId(0), 1)
@@ -183,7 +184,8 @@ test "no village is left with a better camp to go to, even if the search is cut 
   var rng = random.new(seed)
   district = crowded_district(edit rng)
   var atlas = travel.Atlas(district)
-  reach = atlas.reach(60)
+  limits = Limits { team_days: budget, max_minutes: 60 }
+  reach = atlas.reach(limits)
   draft = best_draft(district, reach, budget, stage_effort: 0)
   expect reach.items.all(trips => trips.all(trip => better_booking(draft, trip) is none))
 }
@@ -217,8 +219,9 @@ test "nobody waits while their camp seats someone of their standing from farther
 fn around_reseating(edit rng: random.Rng) -> (Standing, Standing) {
   district = crowded_district(edit rng)
   var atlas = travel.Atlas(district)
-  reach = atlas.reach(60)
-  var draft = best_draft(district, reach, u32(rng.between(1, 6)), stage_effort: 0)
+  limits = Limits { team_days: u32(rng.between(1, 6)), max_minutes: 60 }
+  reach = atlas.reach(limits)
+  var draft = best_draft(district, reach, limits.team_days, stage_effort: 0)
   before = standing_of(draft)
   seat_nearer_first(edit draft)
   (before, standing_of(draft))
@@ -247,7 +250,8 @@ test "in any district, it can only cost people where it serves more priority peo
 // given. Returns the people from each village once the nearer ones are seated first.
 fn reseated(district: District, bookings: [(Int, Int)]) -> List<Int> {
   var atlas = travel.Atlas(district)
-  reach = atlas.reach(20)
+  limits = Limits { team_days: 2, max_minutes: 20 }
+  reach = atlas.reach(limits)
   var draft = Draft(district, reach, 2)
   for is_priority in [true, false] { _ = draft.admit(is_priority) }
   for venue: VenueId, _ in district.venues {

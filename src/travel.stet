@@ -1,6 +1,8 @@
 // Finds the quickest ways from villages to venues, along the survey's paths.
 import graph
 import ./district { District, PathId, PlaceId, VenueId, VillageId }
+import ./hiring { is_usable }
+import ./plan { Limits }
 import ./ways { Arrival, Checker, Minutes, Ways, are_real, can_get_to, miss_nothing }
 
 // The quickest way from a village to a venue takes this many minutes.
@@ -9,7 +11,7 @@ pub data Trip { village: VillageId, venue: VenueId, minutes: Int }
 // For each village, its trips to the usable venues within the travel limit, nearest first.
 pub type Reach = SideTable<VillageId, List<Trip>>
 
-pub type Wanted = any_venue | usable_venue
+pub type Wanted = any_venue | usable_venue(Limits)
 
 // ## What the answers have to be
 
@@ -29,14 +31,10 @@ pub spec fn is_quickest(district: District, trip: Trip) -> Bool {
     and not can_reach(district, trip.village, trip.venue, trip.minutes - 1)
 }
 
-pub spec fn is_usable(district: District, venue: VenueId) -> Bool {
-  district.venues.get(Int(venue)) is some(site) and site.has_power and site.has_signal
-}
-
 pub spec fn is_wanted(district: District, venue: VenueId, wanted: Wanted) -> Bool {
   match wanted {
     :any_venue => Int(venue) < district.venues.size
-    :usable_venue => is_usable(district, venue)
+    :usable_venue(limits) => is_usable(district, limits, venue)
   }
 }
 
@@ -66,11 +64,9 @@ pub spec fn is_nearest(
     and has_none_within(trip.minutes - 1, district, village, wanted)
 }
 
-pub spec fn is_right(reach: Reach, district: District, max_minutes: Int) -> Bool {
+pub spec fn is_right(reach: Reach, district: District, limits: Limits) -> Bool {
   reach.items.size == district.villages.size and every village: VillageId {
-    if reach.items.get(Int(village)) is some(trips) {
-      are_right(trips, district, village, max_minutes)
-    }
+    if reach.items.get(Int(village)) is some(trips) { are_right(trips, district, village, limits) }
   }
 }
 
@@ -79,10 +75,10 @@ pub spec fn are_right(
   trips: [Trip],
   district: District,
   village: VillageId,
-  max_minutes: Int,
+  limits: Limits,
 ) -> Bool {
-  lists_only_real(trips, district, village, max_minutes)
-    and lists_all_before(district.venues.size, trips, district, village, max_minutes)
+  lists_only_real(trips, district, village, limits)
+    and lists_all_before(district.venues.size, trips, district, village, limits)
     and every j in 0..trips.size {
       every i in 0..j { trips[i].minutes <= trips[j].minutes }
     }
@@ -92,13 +88,13 @@ pub spec fn lists_only_real(
   trips: [Trip],
   district: District,
   village: VillageId,
-  max_minutes: Int,
+  limits: Limits,
 ) -> Bool {
   every trip in trips {
     trip.village == village
-      and is_usable(district, trip.venue)
+      and is_usable(district, limits, trip.venue)
       and is_quickest(district, trip)
-      and trip.minutes <= max_minutes
+      and trip.minutes <= limits.max_minutes
   }
 }
 
@@ -108,22 +104,22 @@ pub spec fn lists_all_before(
   trips: [Trip],
   district: District,
   village: VillageId,
-  max_minutes: Int,
+  limits: Limits,
 ) -> Bool {
   every venue: VenueId {
     if Int(venue) < end
-        and is_usable(district, venue)
-        and can_reach(district, village, venue, max_minutes) {
+        and is_usable(district, limits, venue)
+        and can_reach(district, village, venue, limits.max_minutes) {
       any trip in trips { trip.venue == venue }
     }
   }
 }
 
-spec fn is_right_before(end: Int, reach: Reach, district: District, max_minutes: Int) -> Bool {
+spec fn is_right_before(end: Int, reach: Reach, district: District, limits: Limits) -> Bool {
   every village: VillageId {
     if reach.items.get(Int(village)) is some(trips) {
-      lists_only_real(trips, district, village, max_minutes)
-        and lists_all_before(end, trips, district, village, max_minutes)
+      lists_only_real(trips, district, village, limits)
+        and lists_all_before(end, trips, district, village, limits)
     }
   }
 }
@@ -171,18 +167,19 @@ pub fn Atlas.new(district: District) -> Atlas {
   }
 }
 
-pub fn Atlas.reach(edit self, max_minutes: u32) -> Reach {
+pub fn Atlas.reach(edit self, limits: Limits) -> Reach {
   claim @district == old @district
-  claim is_right(result, @district, max_minutes)
+  claim is_right(result, @district, limits)
 
+  usable = hiring.usable_venues(@district, limits)
   var reach = Reach.filled(@district.villages, [])
-  for id: VenueId, venue in @district.venues {
-    invariant is_right_before(Int(id), reach, @district, max_minutes)
+  for id: VenueId, _ in @district.venues {
+    invariant is_right_before(Int(id), reach, @district, limits)
 
-    if not venue.is_usable() { continue }
-    found = @trips_to(id, max_minutes)
+    if not usable[id] { continue }
+    found = @trips_to(id, limits.max_minutes)
     for done, trip in found {
-      invariant is_right_before(Int(id), reach, @district, max_minutes)
+      invariant is_right_before(Int(id), reach, @district, limits)
 
       invariant every earlier in found[..done] {
         reach.items.get(Int(earlier.village)) is some(trips) and trips.has(earlier)
@@ -235,9 +232,14 @@ pub fn Atlas.nearest(edit self, wanted: Wanted) -> SideTable<VillageId, Trip?> {
 fn wanted_venues(district: District, wanted: Wanted) -> List<VenueId> {
   claim every venue: VenueId { result.has(venue) == is_wanted(district, venue, wanted) }
 
+  is_chosen = match wanted {
+    :any_venue => SideTable<VenueId, Bool>.filled(district.venues, true)
+    :usable_venue(limits) => hiring.usable_venues(district, limits)
+  }
+
   var venues = List<VenueId>()
-  for id: VenueId, venue in district.venues {
-    if wanted is :any_venue or venue.is_usable() { venues.push(id) }
+  for id: VenueId, _ in district.venues {
+    if is_chosen[id] { venues.push(id) }
   }
 
   venues

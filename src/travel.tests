@@ -1,8 +1,9 @@
-import ./samples { Few, Sketch, district_of, plain_minutes }
+import ./samples { Few, Sketch, district_of, is_plainly_usable, plain_minutes }
 
 fn minutes_in_reach(district: District, max_minutes: u32) -> List<List<Int>> {
   var atlas = Atlas(district)
-  atlas.reach(max_minutes).items.map(trips => trips.map(trip => trip.minutes))
+  atlas.reach(Limits { team_days: 1, max_minutes }).items
+    .map(trips => trips.map(trip => trip.minutes))
 }
 
 test "a trip may take exactly the limit, and no more" {
@@ -38,13 +39,14 @@ test "a route takes the quicker way around, from the village to the venue" {
 test "reach and nearest agree with a plain search" (sketch: Sketch, max_minutes: Few) {
   district = sketch.district()
   var atlas = Atlas(district)
-  reach = atlas.reach(max_minutes)
-  nearest = atlas.nearest(:usable_venue)
+  limits = Limits { team_days: 1, max_minutes, generator_days: each(0, 1), dish_days: each(0, 1) }
+  reach = atlas.reach(limits)
+  nearest = atlas.nearest(:usable_venue(limits))
   for village: VillageId, home in district.villages {
     var trips = List<Trip>()
     for venue: VenueId, site in district.venues {
       minutes = plain_minutes(district, home.place, site.place) else continue
-      if site.has_power and site.has_signal { trips.push(Trip { village, venue, minutes }) }
+      if is_plainly_usable(district, limits, site) { trips.push(Trip { village, venue, minutes }) }
     }
 
     trips.sort_by(trip => trip.minutes)

@@ -68,22 +68,22 @@ pub spec fn is_true(reason: Reason, approved: Approved, village: VillageId) -> B
     }
     :no_camp(trip) => {
       is_budget_spent
-        and is_nearest(trip, district, village, :usable_venue)
+        and is_nearest(trip, district, village, :usable_venue(approved.limits))
         and trip.minutes <= limit
         and every camp in camps { not can_reach(district, village, camp.venue, limit) }
     }
     :unusable_venue(trip) => {
       is_nearest(trip, district, village, :any_venue)
         and trip.minutes <= limit
-        and has_none_within(limit, district, village, :usable_venue)
+        and has_none_within(limit, district, village, :usable_venue(approved.limits))
     }
     :too_far(trip) => {
-      is_nearest(trip, district, village, :usable_venue)
+      is_nearest(trip, district, village, :usable_venue(approved.limits))
         and trip.minutes > limit
         and has_none_within(limit, district, village, :any_venue)
     }
     :no_path => {
-      is_nearest(none, district, village, :usable_venue)
+      is_nearest(none, district, village, :usable_venue(approved.limits))
         and has_none_within(limit, district, village, :any_venue)
     }
   }
@@ -109,13 +109,13 @@ pub spec fn empty_seats(district: District, camp: Camp) -> Int {
 // day or a seat that nobody is using, since no reason would be true.
 pub fn shortfalls(approved: Approved, edit atlas: Atlas, reach: Reach) -> List<Shortfall> {
   proved require atlas.district == approved.district
-  proved require travel.is_right(reach, approved.district, approved.limits.max_minutes)
+  proved require travel.is_right(reach, approved.district, approved.limits)
   claim lists_everyone(result, approved)
   claim every shortfall in result { is_true(shortfall.reason, approved, shortfall.village) }
 
   district = approved.district
   nearest = atlas.nearest(:any_venue)
-  nearest_usable = atlas.nearest(:usable_venue)
+  nearest_usable = atlas.nearest(:usable_venue(approved.limits))
   is_budget_spent = approved.plan.team_days() == approved.limits.team_days
   vacancies = count_vacancies(approved)
 
@@ -185,7 +185,7 @@ fn why_left_waiting(
   trips: [Trip],
   vacancies: Vacancies,
 ) -> Reason {
-  proved require travel.are_right(trips, approved.district, village, approved.limits.max_minutes)
+  proved require travel.are_right(trips, approved.district, village, approved.limits)
   proved require are_counted(vacancies, approved)
   proved require approved.plan.camps.sum(camp => camp.days.size) == approved.limits.team_days
   claim is_true(result, approved, village)
