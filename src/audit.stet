@@ -57,12 +57,7 @@ pub fn approve(take district: District, limits: Limits, take plan: Plan) -> Appr
   }
 
   spent = Days.spent_on(district, plan.camps)
-  if spent.team > limits.team_days
-      or spent.generator > limits.generator_days
-      or spent.dish > limits.dish_days {
-    fail Fault.over_budget
-  }
-
+  if not spent.fit_in(Days.offered_by(limits)) { fail Fault.over_budget }
   served = count_served(district, plan.camps)
   for at, village in district.villages {
     if served.items[at] > village.demand { fail Fault.counted_twice }

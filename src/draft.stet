@@ -2,11 +2,14 @@
 //
 // After any change, `settle` brings the draft back to a state in which:
 // - each camp seats all that it can of the people who could come, with priority people first;
-// - no camp has an empty day, and the days fit in the budget;
-// - no day is unspent, or spent on less than another day somewhere would serve, as far as
+// - no camp has an empty day, and the days fit in the budgets;
+// - the days left over wouldn't pay for one that serves anybody;
+// - no day is spent on less than another day that it could pay for would serve, as far as
 //   `may_serve_fewer` allows.
 import sorted { SortedSet }
 import ./district { District, VenueId, VillageId }
+import ./hiring { Budget, Days, Kit }
+import ./plan { Limits }
 import ./seats { Headcount, Stretch, seated, stretch_around }
 import ./travel { Reach, Trip }
 
@@ -25,12 +28,17 @@ pub data Site {
   is_unsettled: Bool = false,
 }
 
-pub data Totals { served: Headcount = Headcount {}, days: Int = 0, travel_minutes: i128 = 0 }
+pub data Totals { served: Headcount = Headcount {}, days: Days = Days {}, travel_minutes: i128 = 0 }
+
+// Greater is better. This leaves out travel, which comes last.
+pub fn Totals.merit(self) -> (Headcount, Int, Int) { (@served, -@days.team, -@days.hired()) }
+
+type Ranking = SortedSet<(Headcount, VenueId)>
 
 pub type Draft {
   pub readonly district: read District,
   pub readonly reach: read Reach,
-  pub readonly budget: Int,
+  pub readonly budget: Days,
   pub readonly sites: SideTable<VenueId, Site>,
   pub readonly bookings: SideTable<VillageId, Booking?>,
   pub readonly totals: Totals = Totals {},
@@ -39,8 +47,9 @@ pub type Draft {
   // Whether a day that has priority people may move to serve more of them, but fewer people in all.
   pub may_serve_fewer: Bool = true,
   // The venues by what one more day would serve, and the camps by what their last day serves.
-  next_days: SortedSet<(Headcount, VenueId)> = SortedSet.new(),
-  last_days: SortedSet<(Headcount, VenueId)> = SortedSet.new(),
+  // There's a ranking for each Kit, since they draw on different budgets.
+  next_days: List<Ranking> = Kit.all.map(_ => Ranking.new()),
+  last_days: List<Ranking> = Kit.all.map(_ => Ranking.new()),
   unsettled: Deque<VenueId> = Deque(),
   journal: List<Earlier> = [],
 }
@@ -49,11 +58,11 @@ pub type Draft {
 type Earlier = booking(VillageId, Booking?) | days(VenueId, Int)
 
 // Returns a draft that considers no village until it's admitted.
-pub fn Draft.new(district: District, reach: Reach, budget: u32) -> Draft {
+pub fn Draft.new(district: District, reach: Reach, limits: Limits) -> Draft {
   Draft {
     district,
     reach,
-    budget,
+    budget: Days.offered_by(limits),
     sites: SideTable.filled(district.venues, Site {}),
     bookings: SideTable.filled(district.villages, none),
   }
@@ -110,36 +119,116 @@ pub fn Draft.seats(self, venue: VenueId) -> Int {
   @sites[venue].days * @district.venues[venue].capacity
 }
 
-// Once the days fit in the budget, each step leaves the draft better, so this ends.
+pub fn Draft.kit(self, venue: VenueId) -> Kit { hiring.kit_for(@district.venues[venue]) }
+
+pub fn Draft.is_hiring(self) -> Bool { @budget.hired() > 0 }
+
+fn Draft.days_left(self, budget: Budget) -> Int { @budget.of(budget) - @totals.days.of(budget) }
+
+// Once the days fit in the budgets, each step leaves the draft better, so this ends.
 pub fn Draft.settle(edit self) {
   loop {
     while @unsettled.pop_front() is some(venue) { @settle_site(venue) }
-    if @totals.days > @budget {
-      (_, weakest) = @last_days.first() else panic("the days are at some camp")
-      @set_days(weakest, @sites[weakest].days - 1)
-    } else if not @move_days() {
+
+    // Hired days come first, since a team day goes with each one that's dropped.
+    if [Budget.generator, :dish, :team].first_where(budget => @days_left(budget) < 0)
+        is some(budget) {
+      @drop_days(budget)
+    } else if @best_trade() is some(trade) {
+      @move_days(trade)
+    } else {
       return
     }
   }
 }
 
-// Gives days to the venue that would serve the most with them. If the budget has none left, they
-// come from the camp that would miss them least. Returns false if that would gain nothing.
-fn Draft.move_days(edit self) -> Bool {
-  (gain, best) = @next_days.last() else return false
-  wanted = @stretch(best, @sites[best].days).end - @sites[best].days
-  var days = min(wanted, @budget - @totals.days)
-  if days == 0 {
-    (loss, weakest) = @last_days.first() else return false
-    if loss >= gain { return false }
-    if not @may_serve_fewer and loss.priority > 0 and loss.total() > gain.total() { return false }
-    held = @sites[weakest].days
-    days = min(wanted, held - @stretch(weakest, held - 1).first)
-    @set_days(weakest, held - days)
+// Takes days that overspend this budget from the camp that would miss them least.
+fn Draft.drop_days(edit self, budget: Budget) {
+  (_, weakest) = Kit.all
+      .filter_map(kit => if kit.needs(budget) { copy @last_days[Int(kit)].first() } else { none })
+      .min()
+    else panic("the days are at some camp")
+
+  // Only hiring can overspend by more than a few days.
+  days = if @is_hiring() { min(-@days_left(budget), @like_last_day(weakest)) } else { 1 }
+  @set_days(weakest, @sites[weakest].days - days)
+}
+
+// Days go to the venue with the kit `to` that would serve the most with them. They come from the
+// camp that would miss them least for each kit of `payers[from]`, and from what's left over.
+data Trade { to: Kit, from: Int }
+
+const payers: List<List<Kit>> = [
+  [],
+  [:nothing],
+  [:generator],
+  [:dish],
+  [:both],
+  [:generator, :dish],
+]
+
+// Returns the trade that gains the most for a day, or none if no trade gains anything.
+fn Draft.best_trade(self) -> Trade? {
+  var best: Trade? = none, best_merit = @totals.merit()
+  for to in Kit.all {
+    if @next_days[Int(to)].is_empty() { continue }
+    for from in 0..payers.size {
+      trade = Trade { to, from }
+      if @totals_after(trade) is some(totals) and totals.merit() > best_merit {
+        best = trade
+        best_merit = totals.merit()
+      }
+    }
+  }
+
+  best
+}
+
+// Returns the least that one day of a trade would leave, or none if the trade can't be made.
+fn Draft.totals_after(self, trade: Trade) -> Totals? {
+  var after = @totals
+  for kit in payers[trade.from] {
+    (loss, _) = try @last_days[Int(kit)].first()
+    after.served = after.served.minus(loss)
+    after.days.add(kit, -1)
+  }
+
+  takes_from_priority = after.served.priority < @totals.served.priority
+  (gain, _) = try @next_days[Int(trade.to)].last()
+  after.served = after.served.plus(gain)
+  after.days.add(trade.to, 1)
+  serves_fewer = after.served.total() < @totals.served.total()
+  if not @may_serve_fewer and takes_from_priority and serves_fewer { return none }
+  if after.days.fit_in(@budget) { after } else { none }
+}
+
+// Makes a trade for as many days as gain the same.
+fn Draft.move_days(edit self, trade: Trade) {
+  after = @totals_after(trade) else panic("the trade can be made")
+  (_, best) = @next_days[Int(trade.to)].last() else panic("the trade can be made")
+  var days = @stretch(best, @sites[best].days).end - @sites[best].days
+  for budget in Budget.all {
+    if after.days.of(budget) > @totals.days.of(budget) { days = min(days, @days_left(budget)) }
+  }
+
+  for kit in payers[trade.from] { days = min(days, @like_last_day(@weakest(kit))) }
+  for kit in payers[trade.from] {
+    weakest = @weakest(kit)
+    @set_days(weakest, @sites[weakest].days - days)
   }
 
   @set_days(best, @sites[best].days + days)
-  true
+}
+
+fn Draft.weakest(self, kit: Kit) -> VenueId {
+  (_, venue) = @last_days[Int(kit)].first() else panic("some camp has this kit")
+  venue
+}
+
+// Returns how many of a camp's days are worth the same as its last.
+fn Draft.like_last_day(self, venue: VenueId) -> Int {
+  held = @sites[venue].days
+  held - @stretch(venue, held - 1).first
 }
 
 fn Draft.stretch(self, venue: VenueId, day: Int) -> Stretch {
@@ -205,17 +294,13 @@ fn Draft.rank(edit self, venue: VenueId) {
   days = @sites[venue].days
   next_day = @stretch(venue, days).worth
   last_day = if days == 0 { Headcount {} } else { @stretch(venue, days - 1).worth }
-  rerank(edit @next_days, venue, replace(edit @sites[venue].next_day, next_day), next_day)
-  rerank(edit @last_days, venue, replace(edit @sites[venue].last_day, last_day), last_day)
+  kit = Int(@kit(venue))
+  rerank(edit @next_days[kit], venue, replace(edit @sites[venue].next_day, next_day), next_day)
+  rerank(edit @last_days[kit], venue, replace(edit @sites[venue].last_day, last_day), last_day)
 }
 
 // A ranking leaves out the days that serve nobody.
-fn rerank(
-  edit ranking: SortedSet<(Headcount, VenueId)>,
-  venue: VenueId,
-  before: Headcount,
-  after: Headcount,
-) {
+fn rerank(edit ranking: Ranking, venue: VenueId, before: Headcount, after: Headcount) {
   if before == after { return }
   if before.total() > 0 { _ = ranking.remove((before, venue)) }
   if after.total() > 0 { _ = ranking.add((after, venue)) }
@@ -227,7 +312,7 @@ pub fn Draft.camp_of(self, village: VillageId) -> VenueId? { @bookings[village]?
 
 pub fn Draft.set_days(edit self, venue: VenueId, days: Int) {
   @journal.push(:days(venue, @sites[venue].days))
-  @totals.days += days - replace(edit @sites[venue].days, days)
+  @totals.days.add(@kit(venue), days - replace(edit @sites[venue].days, days))
   @unsettle(venue)
 }
 

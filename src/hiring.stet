@@ -60,6 +60,13 @@ pub table Kit.of(has_generator: Bool, has_dish: Bool) -> Kit {
 
 pub fn kit_for(venue: Venue) -> Kit { Kit.of(not venue.has_power, not venue.has_signal) }
 
+pub table Kit.needs(self, budget: Budget) -> Bool {
+  _                   | :team      => true
+  :generator or :both | :generator => true
+  :dish or :both      | :dish      => true
+  _                   | _          => false
+}
+
 // So many days of each budget.
 pub data Days { team: Int = 0, generator: Int = 0, dish: Int = 0 }
 
@@ -84,6 +91,12 @@ pub fn Days.of(self, budget: Budget) -> Int {
     :generator => @generator
     :dish => @dish
   }
+}
+
+pub fn Days.hired(self) -> Int { @generator + @dish }
+
+pub fn Days.fit_in(self, budget: Days) -> Bool {
+  @team <= budget.team and @generator <= budget.generator and @dish <= budget.dish
 }
 
 // Adds what this many camp days with this kit spend.

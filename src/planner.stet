@@ -32,7 +32,7 @@ pub fn make_plan(
 
   var atlas = Atlas(district)
   reach = atlas.reach(limits)
-  var draft = search.best_draft(district, reach, limits.team_days, stage_effort)
+  var draft = search.best_draft(district, reach, limits, stage_effort)
   search.seat_nearer_first(edit draft)
   plan = write_out(draft, edit atlas, limits)
   approved = audit.approve(district, limits, plan) catch fault {

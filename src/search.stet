@@ -2,6 +2,7 @@
 import random
 import ./district { District, VenueId, VillageId }
 import ./draft { Booking, Draft, Totals }
+import ./plan { Limits }
 import ./seats { Headcount }
 import ./travel { Reach, Trip }
 
@@ -21,12 +22,12 @@ pub const most_effort = 200_000_000
 type Aim = coverage | coverage_then_travel
 
 // Greater is better.
-fn merit(totals: Totals, aim: Aim) -> (Headcount, Int, i128) {
-  (totals.served, -totals.days, if aim is :coverage { 0 } else { -totals.travel_minutes })
+fn merit(totals: Totals, aim: Aim) -> ((Headcount, Int, Int), i128) {
+  (totals.merit(), if aim is :coverage { 0 } else { -totals.travel_minutes })
 }
 
-pub fn best_draft(district: District, reach: Reach, budget: u32, stage_effort: Int) -> Draft {
-  var draft = Draft(district, reach, budget), rng = random.new(seed)
+pub fn best_draft(district: District, reach: Reach, limits: Limits, stage_effort: Int) -> Draft {
+  var draft = Draft(district, reach, limits), rng = random.new(seed)
 
   // The priority villages are planned for alone, and nothing later lowers how many they have
   // served.

@@ -155,7 +155,7 @@ test "a village moves to a camp that has more room for it, or is nearer" {
   var atlas = travel.Atlas(district)
   limits = Limits { team_days: 2, max_minutes: 20 }
   reach = atlas.reach(limits)
-  var draft = Draft(district, reach, 2)
+  var draft = Draft(district, reach, limits)
   villages = draft.admit(is_priority: true) + draft.admit(is_priority: false)
   draft.set_days(VenueId(0), 1)
   draft.set_days(VenueId(1), 1)
@@ -186,7 +186,7 @@ test "no village is left with a better camp to go to, even if the search is cut 
   var atlas = travel.Atlas(district)
   limits = Limits { team_days: budget, max_minutes: 60 }
   reach = atlas.reach(limits)
-  draft = best_draft(district, reach, budget, stage_effort: 0)
+  draft = best_draft(district, reach, limits, stage_effort: 0)
   expect reach.items.all(trips => trips.all(trip => better_booking(draft, trip) is none))
 }
 
@@ -221,14 +221,18 @@ fn around_reseating(edit rng: random.Rng) -> (Standing, Standing) {
   var atlas = travel.Atlas(district)
   limits = Limits { team_days: u32(rng.between(1, 6)), max_minutes: 60 }
   reach = atlas.reach(limits)
-  var draft = best_draft(district, reach, limits.team_days, stage_effort: 0)
+  var draft = best_draft(district, reach, limits, stage_effort: 0)
   before = standing_of(draft)
   seat_nearer_first(edit draft)
   (before, standing_of(draft))
 }
 
 fn standing_of(draft: Draft) -> Standing {
-  (draft.totals.served.priority, draft.totals.served.total(), draft.budget - draft.totals.days)
+  (
+    draft.totals.served.priority,
+    draft.totals.served.total(),
+    draft.budget.team - draft.totals.days.team,
+  )
 }
 
 // These districts are fixed, because a rare one has to serve fewer people, as the last test shows.
@@ -252,7 +256,7 @@ fn reseated(district: District, bookings: [(Int, Int)]) -> List<Int> {
   var atlas = travel.Atlas(district)
   limits = Limits { team_days: 2, max_minutes: 20 }
   reach = atlas.reach(limits)
-  var draft = Draft(district, reach, 2)
+  var draft = Draft(district, reach, limits)
   for is_priority in [true, false] { _ = draft.admit(is_priority) }
   for venue: VenueId, _ in district.venues {
     draft.set_days(venue, if Int(venue) < 2 { 1 } else { 0 })

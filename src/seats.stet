@@ -16,6 +16,14 @@ pub fn Headcount.add(edit self, is_priority: Bool, people: Int) {
   if is_priority { @priority += people } else { @others += people }
 }
 
+pub fn Headcount.plus(self, more: Headcount) -> Headcount {
+  Headcount { priority: @priority + more.priority, others: @others + more.others }
+}
+
+pub fn Headcount.minus(self, fewer: Headcount) -> Headcount {
+  Headcount { priority: @priority - fewer.priority, others: @others - fewer.others }
+}
+
 // Returns how many of the people who could come get one of these seats.
 pub fn seated(pool: Headcount, seats: Int) -> Headcount {
   require pool.priority >= 0, pool.others >= 0, seats >= 0
