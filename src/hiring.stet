@@ -36,6 +36,12 @@ pub spec fn spent(district: District, camps: [Camp], budget: Budget) -> Int {
   camps.sum(camp => if needs(district, camp.venue, budget) { camp.days.size } else { 0 })
 }
 
+pub spec fn are_spent(days: Days, district: District, camps: [Camp]) -> Bool {
+  days.team == spent(district, camps, :team)
+    and days.generator == spent(district, camps, :generator)
+    and days.dish == spent(district, camps, :dish)
+}
+
 pub spec fn has_road(district: District, place: PlaceId) -> Bool {
   any path in district.paths {
     path.kind is :road and (path.from == place or path.to == place)
@@ -75,7 +81,7 @@ pub fn Days.offered_by(limits: Limits) -> Days {
 }
 
 pub fn Days.spent_on(district: District, camps: [Camp]) -> Days {
-  claim every budget: Budget { result.of(budget) == spent(district, camps, budget) }
+  claim are_spent(result, district, camps)
 
   var days = Days {}
   for camp in camps {

@@ -3,6 +3,7 @@ import printf
 import unicode
 import ./audit { Approved }
 import ./district { District, VenueId, VillageId }
+import ./hiring { Budget }
 import ./plan { Camp, Journey }
 import ./planner { Outcome }
 import ./travel { Trip }
@@ -95,12 +96,14 @@ fn unserved_section(district: District, shortfalls: [Shortfall]) -> Text {
 
 fn explain(district: District, reason: Reason) -> Text {
   match reason {
-    :own_camp_full(trip) => "out of team days: its camp, {trip_label(district, trip)}, is full"
-    :camps_full(trip) => {
-      "out of team days: every camp in reach is full, the nearest being {trip_label(district, trip)}"
+    :own_camp_full(trip, budgets) =>
+      "{out_of(budgets)}: its camp, {trip_label(district, trip)}, is full"
+    :camps_full(trip, budgets) => {
+      nearest = trip_label(district, trip)
+      "{out_of(budgets)}: every camp in reach is full, the nearest being {nearest}"
     }
-    :no_camp(trip) => "out of team days: it could use {trip_label(district, trip)}"
-    :unusable_venue(trip) => {
+    :no_camp(trip, budgets) => "{out_of(budgets)}: it could use {trip_label(district, trip)}"
+    :unusable_venue(trip, needs_road) => {
       venue = district.venues[trip.venue]
       lack = if venue.has_power {
         "signal"
@@ -110,11 +113,19 @@ fn explain(district: District, reason: Reason) -> Text {
         "power or signal"
       }
 
-      "no usable venue in reach: {trip_label(district, trip)} has no {lack}"
+      road = if needs_road { ", and no road for a generator" } else { "" }
+      "no usable venue in reach: {trip_label(district, trip)} has no {lack}{road}"
     }
     :too_far(trip) => "too far: the nearest usable venue is {trip_label(district, trip)}"
     :no_path => "no path leads to a venue with power and signal"
   }
+}
+
+fn out_of(budgets: [Budget]) -> Text {
+  names = budgets.map(budget => budget.name)
+  last = names.size - 1
+  if last == 0 { return "out of {names[0]} days" }
+  "out of {names[..last].join(", ")} and {names[last]} days"
 }
 
 fn village_label(district: District, id: VillageId) -> Text {

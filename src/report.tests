@@ -2,8 +2,13 @@ import ./plan { Limits }
 import ./planner { make_plan }
 import ./samples { district_of }
 
-fn report_on(district: District, team_days: u32) -> Text {
-  write(make_plan(district, Limits { team_days, max_minutes: 60 }))
+fn report_on(
+  district: District,
+  team_days: u32,
+  generator_days: u32 = 0,
+  dish_days: u32 = 0,
+) -> Text {
+  write(make_plan(district, Limits { team_days, max_minutes: 60, generator_days, dish_days }))
 }
 
 test "a report has the camps by day, and a reason for each village that's left" {
@@ -52,6 +57,36 @@ test "camps are numbered in the order of their venues" {
 test "a report says just what a venue lacks" {
   (flags, lack) = each(("no,yes", "power"), ("yes,no", "signal"), ("no,no", "power or signal"))
   expect report_on(district_of(["A,1,"], [], ["Shed,A,{flags},9"]), 1).ends_with("has no {lack}\n")
+}
+
+test "a reason names each budget that its venue needs and that's all spent" {
+  (flags, days, named) = each(
+    ("no,no", (1, 2, 2), "team"),
+    ("no,no", (2, 1, 2), "generator"),
+    ("no,no", (2, 2, 1), "dish"),
+    ("no,no", (1, 1, 2), "team and generator"),
+    ("no,no", (1, 2, 1), "team and dish"),
+    ("no,no", (2, 1, 1), "generator and dish"),
+    ("no,no", (1, 1, 1), "team, generator and dish"),
+    ("yes,no", (1, 0, 1), "team and dish"),
+    ("no,yes", (2, 1, 0), "generator"),
+  )
+  district = district_of(["A,20,"], ["A,Ford,5,road"], ["Shed,A,{flags},9"])
+  expect report_on(district, u32(days.0), u32(days.1), u32(days.2))
+    .ends_with("  out of {named} days: its camp, Shed at A (0 min), is full\n")
+}
+
+test "a missing road is only mentioned if it keeps out a generator that was offered" {
+  (flags, kind, days, ending) = each(
+    ("no,yes", "footpath", (1, 0), "power, and no road for a generator"),
+    ("no,no", "footpath", (1, 0), "power or signal, and no road for a generator"),
+    ("no,no", "footpath", (0, 1), "power or signal"),
+    ("no,no", "road", (1, 0), "power or signal"),
+    ("no,no", "road", (0, 1), "power or signal"),
+    ("yes,no", "footpath", (1, 0), "signal"),
+  )
+  district = district_of(["A,1,"], ["A,Ford,5,{kind}"], ["Shed,A,{flags},9"])
+  expect report_on(district, 1, u32(days.0), u32(days.1)).ends_with("has no {ending}\n")
 }
 
 test "a name can't add a line to the report, or control the terminal" {

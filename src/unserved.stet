@@ -1,21 +1,25 @@
 // Says who a plan leaves unserved, and why.
 import ./audit { Approved }
-import ./district { District, VenueId, VillageId }
+import ./district { District, PlaceId, VenueId, VillageId }
+import ./hiring { Budget, Days }
 import ./plan { Camp }
 import ./travel { Atlas, Reach, Trip, can_reach, has_none_within, is_nearest, is_quickest }
 
 pub data Shortfall { village: VillageId, people: Int, reason: Reason }
 
-// Each trip is to the venue that the reason is about.
+// Each trip is to the venue that the reason is about. `out_of` has every budget that another day at
+// that venue needs, and that's all spent.
 pub type Reason =
-  // The village is served in part. Its camp is full, and the team days are spent.
-  | own_camp_full(Trip)
-  // Every camp within reach is full, and the team days are spent. This one is the nearest.
-  | camps_full(Trip)
-  // This is the nearest usable venue. It's within reach, but the team days went elsewhere.
-  | no_camp(Trip)
-  // This is the nearest venue. Like any other within reach, it lacks power or signal.
-  | unusable_venue(Trip)
+  // The village is served in part. Its camp is full, and can't have another day.
+  | own_camp_full(trip: Trip, out_of: List<Budget>)
+  // Every camp within reach is full, and no venue there can have another day. This camp is the
+  // nearest.
+  | camps_full(trip: Trip, out_of: List<Budget>)
+  // This is the nearest usable venue. It's within reach, but the days went elsewhere.
+  | no_camp(trip: Trip, out_of: List<Budget>)
+  // This is the nearest venue. Like any other within reach, it lacks power or signal that can't be
+  // hired. It `needs_road` if generator days were offered, and it has neither power nor a road.
+  | unusable_venue(trip: Trip, needs_road: Bool)
   // This is the nearest usable venue, and it's beyond the limit.
   | too_far(Trip)
   // No path leads to a usable venue, however long.
@@ -45,18 +49,18 @@ pub spec fn is_true(reason: Reason, approved: Approved, village: VillageId) -> B
   district = approved.district
   limit = approved.limits.max_minutes
   camps = approved.plan.camps
-  is_budget_spent = camps.sum(camp => camp.days.size) == approved.limits.team_days
   served = approved.served.items.get(Int(village)) else 0
   match reason {
-    :own_camp_full(trip) => {
-      is_budget_spent
+    :own_camp_full(trip, out_of) => {
+      names_what_is_out(out_of, approved, trip.venue)
         and served > 0
         and approved.plan.journeys.items.get(Int(village)) is some(some(journey))
         and journey.venue == trip.venue
         and is_to_a_full_camp(trip, approved, village)
     }
-    :camps_full(trip) => {
-      is_budget_spent
+    :camps_full(trip, out_of) => {
+      names_what_is_out(out_of, approved, trip.venue)
+        and has_no_day_in_reach(approved, village)
         and served == 0
         and is_to_a_full_camp(trip, approved, village)
         and every camp in camps {
@@ -66,14 +70,16 @@ pub spec fn is_true(reason: Reason, approved: Approved, village: VillageId) -> B
           }
         }
     }
-    :no_camp(trip) => {
-      is_budget_spent
+    :no_camp(trip, out_of) => {
+      names_what_is_out(out_of, approved, trip.venue)
+        and has_no_day_in_reach(approved, village)
         and is_nearest(trip, district, village, :usable_venue(approved.limits))
         and trip.minutes <= limit
         and every camp in camps { not can_reach(district, village, camp.venue, limit) }
     }
-    :unusable_venue(trip) => {
+    :unusable_venue(trip, needs_road) => {
       is_nearest(trip, district, village, :any_venue)
+        and needs_road == lacks_a_road(approved, trip.venue)
         and trip.minutes <= limit
         and has_none_within(limit, district, village, :usable_venue(approved.limits))
     }
@@ -87,6 +93,36 @@ pub spec fn is_true(reason: Reason, approved: Approved, village: VillageId) -> B
         and has_none_within(limit, district, village, :any_venue)
     }
   }
+}
+
+// Another day at the venue needs this budget, and it's all spent.
+pub spec fn is_out(approved: Approved, venue: VenueId, budget: Budget) -> Bool {
+  hiring.needs(approved.district, venue, budget)
+    and hiring.spent(approved.district, approved.plan.camps, budget)
+      == hiring.offered(approved.limits, budget)
+}
+
+pub spec fn names_what_is_out(named: [Budget], approved: Approved, venue: VenueId) -> Bool {
+  named.size > 0 and every budget: Budget { named.has(budget) == is_out(approved, venue, budget) }
+}
+
+// The days left over wouldn't pay for another at any usable venue in the village's reach.
+pub spec fn has_no_day_in_reach(approved: Approved, village: VillageId) -> Bool {
+  every venue: VenueId {
+    if hiring.is_usable(approved.district, approved.limits, venue)
+        and can_reach(approved.district, village, venue, approved.limits.max_minutes) {
+      is_out(approved, venue, :team)
+        or is_out(approved, venue, :generator)
+        or is_out(approved, venue, :dish)
+    }
+  }
+}
+
+pub spec fn lacks_a_road(approved: Approved, venue: VenueId) -> Bool {
+  approved.limits.generator_days > 0
+    and approved.district.venues.get(Int(venue)) is some(site)
+    and not site.has_power
+    and not hiring.has_road(approved.district, site.place)
 }
 
 pub spec fn is_to_a_full_camp(trip: Trip, approved: Approved, village: VillageId) -> Bool {
@@ -105,8 +141,8 @@ pub spec fn empty_seats(district: District, camp: Camp) -> Int {
 
 // ## Finding the reasons
 
-// Returns every village that has people left, in the survey's order. Panics if one waits for a team
-// day or a seat that nobody is using, since no reason would be true.
+// Returns every village that has people left, in the survey's order. Panics if one waits for a day
+// or a seat that nobody is using, since no reason would be true.
 pub fn shortfalls(approved: Approved, edit atlas: Atlas, reach: Reach) -> List<Shortfall> {
   proved require atlas.district == approved.district
   proved require travel.is_right(reach, approved.district, approved.limits)
@@ -116,7 +152,8 @@ pub fn shortfalls(approved: Approved, edit atlas: Atlas, reach: Reach) -> List<S
   district = approved.district
   nearest = atlas.nearest(:any_venue)
   nearest_usable = atlas.nearest(:usable_venue(approved.limits))
-  is_budget_spent = approved.plan.team_days() == approved.limits.team_days
+  spent = Days.spent_on(district, approved.plan.camps)
+  is_on_a_road = hiring.places_on_roads(district)
   vacancies = count_vacancies(approved)
 
   var found = List<Shortfall>()
@@ -134,10 +171,9 @@ pub fn shortfalls(approved: Approved, edit atlas: Atlas, reach: Reach) -> List<S
     people = village.demand - approved.served[id]
     if people == 0 { continue }
     reason = if reach[id].is_empty() {
-      why_out_of_reach(nearest[id], nearest_usable[id], approved.limits.max_minutes)
+      why_out_of_reach(approved, nearest[id], nearest_usable[id], is_on_a_road)
     } else {
-      if not is_budget_spent { panic("a team day is unspent while a village waits for one") }
-      why_left_waiting(approved, id, reach[id], vacancies)
+      why_left_waiting(approved, id, reach[id], vacancies, spent)
     }
 
     found.push(Shortfall { village: id, people, reason })
@@ -174,8 +210,18 @@ fn count_empty_seats(district: District, camp: Camp) -> Int {
   camp.days.size * district.venues[camp.venue].capacity - camp.people()
 }
 
-fn why_out_of_reach(nearest: Trip?, nearest_usable: Trip?, max_minutes: u32) -> Reason {
-  if nearest is some(trip) and trip.minutes <= max_minutes { return :unusable_venue(trip) }
+fn why_out_of_reach(
+  approved: Approved,
+  nearest: Trip?,
+  nearest_usable: Trip?,
+  is_on_a_road: SideTable<PlaceId, Bool>,
+) -> Reason {
+  if nearest is some(trip) and trip.minutes <= approved.limits.max_minutes {
+    venue = approved.district.venues[trip.venue]
+    wants_generator = approved.limits.generator_days > 0 and not venue.has_power
+    return :unusable_venue(trip, wants_generator and not is_on_a_road[venue.place])
+  }
+
   if nearest_usable is some(trip) { :too_far(trip) } else { :no_path }
 }
 
@@ -184,22 +230,40 @@ fn why_left_waiting(
   village: VillageId,
   trips: [Trip],
   vacancies: Vacancies,
+  spent: Days,
 ) -> Reason {
   proved require travel.are_right(trips, approved.district, village, approved.limits)
   proved require are_counted(vacancies, approved)
-  proved require approved.plan.camps.sum(camp => camp.days.size) == approved.limits.team_days
+  proved require hiring.are_spent(spent, approved.district, approved.plan.camps)
   claim is_true(result, approved, village)
 
   if approved.served[village] > 0 {
     own_camp = approved.plan.journeys[village]?.venue
     trip = trips.first_where(one => one.venue == own_camp) else panic("the audit found a journey")
     check_full(vacancies[trip.venue])
-    return :own_camp_full(trip)
+    return :own_camp_full(trip, budgets_out(approved, trip.venue, spent))
   }
 
-  for trip in trips { check_full(vacancies[trip.venue] else 0) }
-  camp = trips.first_where(trip => vacancies[trip.venue] is not none) else return :no_camp(trips[0])
-  :camps_full(camp)
+  for trip in trips {
+    check_full(vacancies[trip.venue] else 0)
+    _ = budgets_out(approved, trip.venue, spent)
+  }
+
+  camp = trips.first_where(trip => vacancies[trip.venue] is not none)
+    else return :no_camp(trips[0], budgets_out(approved, trips[0].venue, spent))
+  :camps_full(camp, budgets_out(approved, camp.venue, spent))
+}
+
+// Returns the budgets that stop this venue from having another day. Panics if none does.
+fn budgets_out(approved: Approved, venue: VenueId, spent: Days) -> List<Budget> {
+  proved require hiring.are_spent(spent, approved.district, approved.plan.camps)
+  claim names_what_is_out(result, approved, venue)
+
+  kit = hiring.kit_for(approved.district.venues[venue])
+  offered = Days.offered_by(approved.limits)
+  out = Budget.all.filter(budget => kit.needs(budget) and spent.of(budget) == offered.of(budget))
+  if out.is_empty() { panic("a day is unspent while a village waits for it") }
+  out
 }
 
 fn check_full(seats: Int?) {
