@@ -119,6 +119,10 @@ pub fn Draft.seats(self, venue: VenueId) -> Int {
   @sites[venue].days * @district.venues[venue].capacity
 }
 
+pub fn Draft.days_to_seat(self, venue: VenueId, people: Int) -> Int {
+  people.ceil_div(@district.venues[venue].capacity)
+}
+
 pub fn Draft.kit(self, venue: VenueId) -> Kit { hiring.kit_for(@district.venues[venue]) }
 
 pub fn Draft.is_hiring(self) -> Bool { @budget.hired() > 0 }
@@ -245,7 +249,7 @@ fn Draft.settle_site(edit self, venue: VenueId) {
     if change < 0 { @empty_seats(venue, is_priority, -change) }
   }
 
-  days = target.total().ceil_div(@district.venues[venue].capacity)
+  days = @days_to_seat(venue, target.total())
   if days < @sites[venue].days { @set_days(venue, days) }
   @rank(venue)
   @sites[venue].is_unsettled = false

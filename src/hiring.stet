@@ -105,6 +105,12 @@ pub fn Days.fit_in(self, budget: Days) -> Bool {
   @team <= budget.team and @generator <= budget.generator and @dish <= budget.dish
 }
 
+// Returns how many camp days with this kit these would pay for.
+pub fn Days.pay_for(self, kit: Kit) -> Int {
+  days = if kit.has_generator { min(@team, @generator) } else { @team }
+  if kit.has_dish { min(days, @dish) } else { days }
+}
+
 // Adds what this many camp days with this kit spend.
 pub fn Days.add(edit self, kit: Kit, days: Int) {
   @team += days

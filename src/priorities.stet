@@ -2,20 +2,25 @@
 // spec functions state the rule in terms of the survey's own paths.
 import ./audit { Approved }
 import ./district { District, VenueId, VillageId }
-import ./hiring { is_usable }
+import ./hiring { Budget, Days, is_usable, needs }
 import ./plan { Camp, Visit }
 import ./travel { Reach, can_reach }
 
-// A priority village has people waiting, though it could use a team day or a seat that isn't needed
-// for priority people.
+// A priority village has people waiting, though it could use days or seats that aren't needed for
+// priority people.
 pub spec fn is_passed_over(approved: Approved, village: VillageId) -> Bool {
   is_waiting(approved, village)
     and (could_use_a_day(approved, village) or could_use_a_seat(approved, village))
 }
 
+// A team day is unspent or goes to others, and at some venue the days that priority people don't
+// need would give the village more seats. Hired days are no use to it without such a team day.
 pub spec fn could_use_a_day(approved: Approved, village: VillageId) -> Bool {
-  has_usable_venue(approved, village)
-    and priority_days(approved.district, approved.plan.camps) < approved.limits.team_days
+  spare_days(approved, :team) > 0 and any venue: VenueId {
+    is_usable(approved.district, approved.limits, venue)
+      and can_reach(approved.district, village, venue, approved.limits.max_minutes)
+      and seats_on_spare_days(approved, village, venue) > seats_elsewhere(approved, village, venue)
+  }
 }
 
 pub spec fn could_use_a_seat(approved: Approved, village: VillageId) -> Bool {
@@ -38,18 +43,64 @@ pub spec fn has_usable_venue(approved: Approved, village: VillageId) -> Bool {
   }
 }
 
-// The days that it takes to serve the priority people at these camps.
-pub spec fn priority_days(district: District, camps: [Camp]) -> Int {
-  camps.sum(camp => days_for_priority(district, camp))
+// The days of this budget that are left once the priority people at each camp have been served.
+pub spec fn spare_days(approved: Approved, budget: Budget) -> Int {
+  hiring.offered(approved.limits, budget)
+    - priority_days(approved.district, approved.plan.camps, budget)
+}
+
+pub spec fn priority_days(district: District, camps: [Camp], budget: Budget) -> Int {
+  camps.sum(camp => if needs(district, camp.venue, budget) {
+    days_for_priority(district, camp)
+  } else {
+    0
+  })
 }
 
 pub spec fn days_for_priority(district: District, camp: Camp) -> Int {
-  priority_people(district, camp).ceil_div(daily_seats(district, camp))
+  priority_people(district, camp).ceil_div(daily_seats(district, camp.venue))
+}
+
+// The seats that priority people leave on their last day at the venue, and those on as many more
+// days as the village could have there.
+pub spec fn seats_on_spare_days(approved: Approved, village: VillageId, venue: VenueId) -> Int {
+  team = days_open_to(approved, village, venue, :team)
+  generator = if needs(approved.district, venue, :generator) {
+    days_open_to(approved, village, venue, :generator)
+  } else {
+    team
+  }
+
+  dish = if needs(approved.district, venue, :dish) {
+    days_open_to(approved, village, venue, :dish)
+  } else {
+    team
+  }
+
+  seated = priority_at(approved.district, approved.plan.camps, venue)
+  capacity = daily_seats(approved.district, venue)
+  (seated.ceil_div(capacity) + min(team, min(generator, dish))) * capacity - seated
+}
+
+// The spare days of this budget, and those that the village would free by leaving another camp.
+pub spec fn days_open_to(
+  approved: Approved,
+  village: VillageId,
+  venue: VenueId,
+  budget: Budget,
+) -> Int {
+  spare = spare_days(approved, budget)
+  some(some(journey)) = approved.plan.journeys.items.get(Int(village)) else return spare
+  if not needs(approved.district, journey.venue, budget) { return spare }
+  seated = priority_at(approved.district, approved.plan.camps, journey.venue)
+  staying = seated - seats_elsewhere(approved, village, venue)
+  capacity = daily_seats(approved.district, journey.venue)
+  spare + seated.ceil_div(capacity) - staying.ceil_div(capacity)
 }
 
 // The seats at a camp that are empty or given to others.
 pub spec fn yieldable_seats(district: District, camp: Camp) -> Int {
-  camp.days.size * daily_seats(district, camp) - priority_people(district, camp)
+  camp.days.size * daily_seats(district, camp.venue) - priority_people(district, camp)
 }
 
 // A village has one camp, so it would give up these seats to go to this venue.
@@ -60,6 +111,10 @@ pub spec fn seats_elsewhere(approved: Approved, village: VillageId, venue: Venue
   }
 
   approved.served.items.get(Int(village)) else 0
+}
+
+pub spec fn priority_at(district: District, camps: [Camp], venue: VenueId) -> Int {
+  camps.sum(camp => if camp.venue == venue { priority_people(district, camp) } else { 0 })
 }
 
 pub spec fn priority_people(district: District, camp: Camp) -> Int {
@@ -74,8 +129,8 @@ pub spec fn has_priority(district: District, visit: Visit) -> Bool {
   district.villages.get(Int(visit.village)) is some(home) and home.is_priority
 }
 
-pub spec fn daily_seats(district: District, camp: Camp) -> Int {
-  if district.venues.get(Int(camp.venue)) is some(venue) { Int(venue.capacity) } else { 1 }
+pub spec fn daily_seats(district: District, venue: VenueId) -> Int {
+  if district.venues.get(Int(venue)) is some(site) { Int(site.capacity) } else { 1 }
 }
 
 // Returns a village that's passed over, if there is one.
@@ -87,7 +142,8 @@ pub fn passed_over(approved: Approved, reach: Reach) -> VillageId? {
   }
 
   district = approved.district
-  (yieldable, days_needed) = spare_seats(approved)
+  yieldable = spare_seats(approved)
+  needed = count_needs(approved)
   for id: VillageId, village in district.villages {
     invariant every earlier: VillageId {
       if Int(earlier) < Int(id) { not is_passed_over(approved, earlier) }
@@ -97,42 +153,97 @@ pub fn passed_over(approved: Approved, reach: Reach) -> VillageId? {
     if not village.is_priority or served == village.demand { continue }
     for at, trip in reach[id] {
       invariant every earlier in reach[id][..at] {
-        days_needed >= approved.limits.team_days
+        (needed.spare.team <= 0
+            or seats_on_spare_days(approved, id, earlier.venue)
+              <= seats_elsewhere(approved, id, earlier.venue))
           and yieldable.items[Int(earlier.venue)] <= seats_elsewhere(approved, id, earlier.venue)
       }
 
       given_up = if approved.plan.journeys[id]?.venue == trip.venue { 0 } else { served }
-      if days_needed < approved.limits.team_days or yieldable[trip.venue] > given_up { return id }
+      if yieldable[trip.venue] > given_up { return id }
+      if needed.spare.team > 0
+          and seats_on_offer(approved, needed, id, trip.venue, given_up) > given_up {
+        return id
+      }
     }
   }
 
   none
 }
 
-// Returns the seats that each venue could yield, and the days that priority people need.
-fn spare_seats(approved: Approved) -> (SideTable<VenueId, Int>, Int) {
+// Returns the seats that each venue could yield.
+fn spare_seats(approved: Approved) -> SideTable<VenueId, Int> {
   spec camps = approved.plan.camps
-  claim result.0.items.size == approved.district.venues.size
+  claim result.items.size == approved.district.venues.size
   claim every camp in camps {
-    result.0.items[Int(camp.venue)] == yieldable_seats(approved.district, camp)
+    result.items[Int(camp.venue)] == yieldable_seats(approved.district, camp)
   }
 
-  claim every venue, seats in result.0.items {
+  claim every venue, seats in result.items {
     seats == 0 or any camp in camps { Int(camp.venue) == venue }
   }
 
-  claim result.1 == priority_days(approved.district, camps)
-
   district = approved.district
-  var yieldable = SideTable<VenueId, Int>.filled(district.venues, 0), days_needed = 0
+  var yieldable = SideTable<VenueId, Int>.filled(district.venues, 0)
   for camp in approved.plan.camps {
     people = count_priority_people(district, camp)
-    capacity = district.venues[camp.venue].capacity
-    yieldable[camp.venue] = camp.days.size * capacity - people
-    days_needed += people.ceil_div(capacity)
+    yieldable[camp.venue] = camp.days.size * district.venues[camp.venue].capacity - people
   }
 
-  (yieldable, days_needed)
+  yieldable
+}
+
+// The priority people at each venue, and the days that are left once they've been served.
+data Needs { seated: SideTable<VenueId, Int>, spare: Days }
+
+spec fn are_counted(needed: Needs, approved: Approved) -> Bool {
+  needed.spare.team == spare_days(approved, :team)
+    and needed.spare.generator == spare_days(approved, :generator)
+    and needed.spare.dish == spare_days(approved, :dish)
+    and every venue: VenueId {
+      if needed.seated.items.get(Int(venue)) is some(people) {
+        people == priority_at(approved.district, approved.plan.camps, venue)
+      }
+    }
+}
+
+fn count_needs(approved: Approved) -> Needs {
+  claim are_counted(result, approved)
+
+  district = approved.district
+  var seated = SideTable<VenueId, Int>.filled(district.venues, 0)
+  var spare = Days.offered_by(approved.limits)
+  for camp in approved.plan.camps {
+    venue = district.venues[camp.venue]
+    people = count_priority_people(district, camp)
+    seated[camp.venue] += people
+    spare.add(hiring.kit_for(venue), -people.ceil_div(venue.capacity))
+  }
+
+  Needs { seated, spare }
+}
+
+fn seats_on_offer(
+  approved: Approved,
+  needed: Needs,
+  village: VillageId,
+  venue: VenueId,
+  given_up: Int,
+) -> i128 {
+  proved require are_counted(needed, approved)
+  proved require given_up == seats_elsewhere(approved, village, venue)
+  claim result == seats_on_spare_days(approved, village, venue)
+
+  var open = copy needed.spare
+  if approved.plan.journeys[village] is some(journey) {
+    (from, seated) = (approved.district.venues[journey.venue], needed.seated[journey.venue])
+    freed = seated.ceil_div(from.capacity) - (seated - given_up).ceil_div(from.capacity)
+    open.add(hiring.kit_for(from), freed)
+  }
+
+  to = approved.district.venues[venue]
+  days = needed.seated[venue].ceil_div(to.capacity) + open.pay_for(hiring.kit_for(to))
+  i128(days) * to.capacity - needed.seated[venue]
 }
 
 fn count_priority_people(district: District, camp: Camp) -> Int {
@@ -150,10 +261,40 @@ fn count_priority_people(district: District, camp: Camp) -> Int {
 
 // ## What the rule spares a priority village
 
-// While its people wait, no team day is unspent, and no camp is held just for others.
+// While its people wait, another day at its camp needs a budget that's all spent on priority
+// people. If it has no seats at all, that goes for every usable venue within its reach.
+pub proof fn no_day_that_it_needs_goes_to_others(
+  approved: Approved,
+  village: VillageId,
+  venue: VenueId,
+) {
+  require not is_passed_over(approved, village), is_waiting(approved, village)
+  require is_usable(approved.district, approved.limits, venue)
+  require can_reach(approved.district, village, venue, approved.limits.max_minutes)
+  require seats_elsewhere(approved, village, venue) == 0
+  claim any budget: Budget {
+    needs(approved.district, venue, budget) and is_spent_on_priority(approved, budget)
+  }
+}
+
+// No day of this budget is unspent, and no camp that uses it lasts longer than its priority people
+// need.
+pub spec fn is_spent_on_priority(approved: Approved, budget: Budget) -> Bool {
+  hiring.spent(approved.district, approved.plan.camps, budget)
+      == hiring.offered(approved.limits, budget)
+    and every camp in approved.plan.camps {
+      if needs(approved.district, camp.venue, budget) {
+        camp.days.size == days_for_priority(approved.district, camp)
+      }
+    }
+}
+
+// With nothing to hire, no team day is unspent while its people wait, and no camp is held just for
+// others.
 pub proof fn no_day_goes_to_others(approved: Approved, village: VillageId) {
   require not is_passed_over(approved, village)
   require is_waiting(approved, village), has_usable_venue(approved, village)
+  require approved.limits.generator_days == 0, approved.limits.dish_days == 0
   claim approved.plan.camps.sum(camp => camp.days.size) == approved.limits.team_days
   claim every camp in approved.plan.camps {
     camp.days.size == 0 or priority_people(approved.district, camp) > 0

@@ -83,3 +83,45 @@ test "served in part, it may not wait while another camp could give it more seat
 test "served in part, it may wait if it would gain nothing by moving" {
   expect verdict_with_two_camps(served: each(6, 7), others: each(0, 3, 6)) is none
 }
+
+// Hill is a priority, and has `served` of its 8 people at its shed, which needs a generator. It can
+// also reach the hall, which seats `hall_seats` a day. Port has a day at the dock, which has this
+// `power`, and is served in full.
+fn verdict_with_hiring(
+  team_days: u32,
+  generator_days: u32,
+  served: u32,
+  hall_seats: u32,
+  power: Str = "yes",
+) -> VillageId? {
+  district = district_of(
+    ["Hill,8,yes", "Town,0,", "Port,20,"],
+    ["Hill,Town,30,road", "Port,Town,99,road"],
+    ["Shed,Hill,no,yes,{served}", "Hall,Town,yes,yes,{hall_seats}", "Dock,Port,{power},yes,20"],
+  )
+  var plan = Plan { camps: [], journeys: SideTable.filled(district.villages, none) }
+  for (village, people) in [(hill, served), (port_village, u32(20))] {
+    venue = VenueId(Int(village))
+    plan.journeys[village] = Journey { venue, route: [] }
+    plan.camps.push(Camp { venue, days: [Day { visits: [Visit { village, people }] }] })
+  }
+
+  var atlas = Atlas(district)
+  limits = Limits { team_days, max_minutes: 30, generator_days }
+  passed_over(audit.approve(district, limits, plan), atlas.reach(limits))
+}
+
+test "waiting only for equipment, it doesn't stop others from getting team days" {
+  expect verdict_with_hiring(each(2, 6), 1, served: 6, hall_seats: 1) is none
+}
+
+test "it may not wait while a hired day is unspent, or is spent on others" {
+  expect verdict_with_hiring(2, 2, served: 6, hall_seats: 1, power: each("yes", "no")) == hill
+}
+
+test "it may not wait while spare team days, with its own, would give it more at another venue" {
+  expect verdict_with_hiring(2, 1, served: 6, hall_seats: 3) is none
+  expect verdict_with_hiring(2, 1, served: 6, hall_seats: 4) == hill
+  expect verdict_with_hiring(3, 1, served: 6, hall_seats: 3) == hill
+  expect verdict_with_hiring(u32.max_value(), 1, served: 6, hall_seats: u32.max_value()) == hill
+}

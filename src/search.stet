@@ -2,6 +2,7 @@
 import random
 import ./district { District, VenueId, VillageId }
 import ./draft { Booking, Draft, Totals }
+import ./hiring { Days }
 import ./plan { Limits }
 import ./seats { Headcount }
 import ./travel { Reach, Trip }
@@ -54,7 +55,7 @@ fn take_better_camps(edit draft: Draft, villages: [VillageId]) {
       has_moved = true
     }
 
-    if not has_moved { return }
+    if not has_moved and not take_spare_days(edit draft, villages) { return }
   }
 }
 
@@ -69,6 +70,63 @@ fn better_booking(draft: Draft, trip: Trip) -> Booking? {
   people = min(village.demand, if village.is_priority { empty + booked.others } else { empty })
   is_nearer = trip.minutes < current.trip.minutes and empty >= current.people
   if people > current.people or is_nearer { Booking { trip, people } } else { none }
+}
+
+// A priority village whose camp is out of hired days may do better at a venue that needs other
+// budgets. Moves each such village, and returns whether there was one.
+fn take_spare_days(edit draft: Draft, villages: [VillageId]) -> Bool {
+  var spare = spare_days(draft), has_moved = false
+  for village in villages {
+    if spare.team == 0 { break }
+    home = draft.district.villages[village]
+    current = copy draft.bookings[village] else continue
+    if not home.is_priority or current.people == home.demand { continue }
+
+    from = current.trip.venue
+    days_kept = draft.days_to_seat(from, draft.sites[from].booked.priority - current.people)
+    var open = copy spare
+    open.add(draft.kit(from), draft.sites[from].days - days_kept)
+    offers = draft.reach[village].filter(trip => trip.venue != from).map(trip => {
+      Booking {
+        trip,
+        people: Int(min(i128(home.demand), seats_for_priority(draft, trip.venue, open))),
+      }
+    })
+
+    best = offers.max_by(offer => (offer.people, -offer.trip.minutes)) else continue
+    if best.people <= current.people { continue }
+
+    // If this overspends, settling takes back days that only others use.
+    to = best.trip.venue
+    draft.book(best.trip, best.people)
+    draft.set_days(from, days_kept)
+    draft.set_days(
+      to,
+      max(draft.sites[to].days, draft.days_to_seat(to, draft.sites[to].booked.priority)),
+    )
+    draft.settle()
+    spare = spare_days(draft)
+    has_moved = true
+  }
+
+  has_moved
+}
+
+// Returns the days that are unspent, or that only others use.
+fn spare_days(draft: Draft) -> Days {
+  var spare = copy draft.budget
+  for venue: VenueId, _ in draft.district.venues {
+    spare.add(draft.kit(venue), -draft.days_to_seat(venue, draft.sites[venue].booked.priority))
+  }
+
+  spare
+}
+
+// Returns how many more priority people a venue could seat if it were given these days.
+fn seats_for_priority(draft: Draft, venue: VenueId, days: Days) -> i128 {
+  booked = draft.sites[venue].booked.priority
+  all_days = draft.days_to_seat(venue, booked) + days.pay_for(draft.kit(venue))
+  i128(all_days) * draft.district.venues[venue].capacity - booked
 }
 
 // Hands each camp's seats to the nearer people of each standing, and lets those who lose them take
@@ -160,7 +218,7 @@ fn close(edit draft: Draft, venue: VenueId) {
 fn swap_camp(edit draft: Draft, from: VenueId, to: VenueId) {
   days = draft.sites[to].days + draft.sites[from].days
   close(edit draft, from)
-  days_to_fill = draft.sites[to].pool.total().ceil_div(draft.district.venues[to].capacity)
+  days_to_fill = draft.days_to_seat(to, draft.sites[to].pool.total())
   draft.set_days(to, min(days, days_to_fill))
 }
 

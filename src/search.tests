@@ -177,6 +177,55 @@ test "priority villages come first even if the search is cut short" {
   }
 }
 
+// Here about half of the venues lack power, half lack signal, and some places have no road.
+fn unequipped_district(edit rng: random.Rng) -> District {
+  var district = crowded_district(edit rng)
+  for edit path in district.paths {
+    if rng.chance(0.5) { path.kind = :footpath }
+  }
+
+  for edit venue in district.venues {
+    venue.has_power = rng.chance(0.5)
+    venue.has_signal = rng.chance(0.5)
+  }
+
+  district
+}
+
+fn hiring_limits(edit rng: random.Rng) -> Limits {
+  Limits {
+    team_days: u32(rng.between(1, 8)),
+    max_minutes: 60,
+    generator_days: u32(rng.between(0, 3)),
+    dish_days: u32(rng.between(0, 3)),
+  }
+}
+
+test "priority villages come first for hired days too, even if the search is cut short" {
+  var rng = random.new(17)
+  for _ in 0..2_000 {
+    limits = hiring_limits(edit rng)
+    expect make_plan(unequipped_district(edit rng), limits, stage_effort: 0) succeeds
+  }
+}
+
+// Its first day goes to the shed, which seats more, and then the generator days are spent.
+test "a priority village leaves its camp if others' team days would serve more of it elsewhere" {
+  district = district_of(
+    ["Hill,90,yes", "Port,70,"],
+    ["Hill,Town,10,road"],
+    ["Shed,Hill,no,yes,40", "Hall,Town,yes,yes,30", "Dock,Port,yes,yes,70"],
+  )
+  limits = Limits { team_days: 2, max_minutes: 10, generator_days: 1 }
+  var atlas = travel.Atlas(district)
+  reach = atlas.reach(limits)
+  var draft = Draft(district, reach, limits)
+  villages = draft.admit(is_priority: true) + draft.admit(is_priority: false)
+  expect draft.totals.served == Headcount { priority: 40, others: 70 }
+  take_better_camps(edit draft, villages)
+  expect draft.totals.served == Headcount { priority: 60 }
+}
+
 test "no village is left with a better camp to go to, even if the search is cut short" (
   seed: u64,
   budget: Few,
