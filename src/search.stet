@@ -35,10 +35,36 @@ pub fn best_draft(district: District, reach: Reach, limits: Limits, stage_effort
   var villages = draft.admit(is_priority: true)
   improve(edit draft, villages, :coverage, stage_effort, edit rng)
   villages.append(draft.admit(is_priority: false))
+  if draft.is_hiring() { try_plan_without_hiring(edit draft, limits, stage_effort) }
   improve(edit draft, villages, :coverage, stage_effort, edit rng)
   improve(edit draft, villages, :coverage_then_travel, stage_effort, edit rng)
   take_better_camps(edit draft, villages)
   draft
+}
+
+// A search with more venues to choose from can end up worse. So this makes the very plan that the
+// district gets with nothing to hire, and goes on from that, unless the draft is better already.
+// Nothing after it lowers the draft's merit.
+fn try_plan_without_hiring(edit draft: Draft, limits: Limits, stage_effort: Int) {
+  var reach = copy draft.reach
+  for edit trips in reach.items { trips.retain(trip => draft.kit(trip.venue) is :nothing) }
+  no_hiring = Limits { ..limits, generator_days: 0, dish_days: 0 }
+  var plain = best_draft(draft.district, reach, no_hiring, stage_effort)
+  seat_nearer_first(edit plain)
+
+  before = draft.totals.merit()
+  draft.attempt((edit it) => adopt(edit it, plain), after => after.merit() >= before)
+}
+
+fn adopt(edit draft: Draft, other: Draft) {
+  for venue: VenueId, _ in other.district.venues { draft.set_days(venue, other.sites[venue].days) }
+  for village: VillageId, _ in other.district.villages {
+    if other.bookings[village] is some(one) {
+      draft.book(one.trip, one.people)
+    } else {
+      draft.unbook(village)
+    }
+  }
 }
 
 // Random attempts can miss an obvious move, so this makes sure that no village could be better off

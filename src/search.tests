@@ -6,8 +6,8 @@ import ./samples { Few, Sketch, district_of, plain_minutes }
 // Priority people served, all people served, and team days left over. Greater is better.
 type Standing = (Int, Int, Int)
 
-fn planned(district: District, limits: Limits) -> Standing {
-  approved = make_plan(district, limits).approved
+fn planned(district: District, limits: Limits, stage_effort: Int = most_effort) -> Standing {
+  approved = make_plan(district, limits, stage_effort).approved
   var priority = 0
   for id: VillageId, village in district.villages {
     if village.is_priority { priority += approved.served[id] }
@@ -206,6 +206,17 @@ test "priority villages come first for hired days too, even if the search is cut
   for _ in 0..2_000 {
     limits = hiring_limits(edit rng)
     expect make_plan(unequipped_district(edit rng), limits, stage_effort: 0) succeeds
+  }
+}
+
+// Cutting the search short stands in for a very large district.
+test "offering hired days never gives a worse plan than offering none" {
+  var rng = random.new(19)
+  for _ in 0..2_000 {
+    (district, limits) = (unequipped_district(edit rng), hiring_limits(edit rng))
+    no_hiring = Limits { ..limits, generator_days: 0, dish_days: 0 }
+    stage_effort = if rng.chance(0.5) { 0 } else { 300 }
+    expect planned(district, limits, stage_effort) >= planned(district, no_hiring, stage_effort)
   }
 }
 
