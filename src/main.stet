@@ -1,4 +1,5 @@
-// camp-sites FOLDER --team-days DAYS --max-travel MINUTES
+// camp-sites FOLDER --team-days DAYS --max-travel MINUTES [--generator-days DAYS] [--dish-days
+// DAYS]
 //
 // Reads a district's survey, and prints the camps to hold and the villages still unserved.
 import cli
@@ -13,14 +14,18 @@ import ./survey { Sheet }
 // Chooses where help desks should stand, and for how long, so that villages can reach one.
 data Options {
   folder: cli.File,  // holds villages.csv, paths.csv and venues.csv
-  team_days: u32,    // the budget: one team at one venue for one day is a team day
-  max_travel: u32,   // the longest that anyone may travel to a camp, one way
+  team_days: u32,  // the budget: one team at one venue for one day is a team day
+  max_travel: u32,  // the longest that anyone may travel to a camp, one way
+  generator_days: u32 = 0,  // the days that generators can be hired for, at venues with no power
+  dish_days: u32 = 0,  // the days that satellite dishes can be hired for, at venues with no signal
 }
 
 Options is cli.Cli {
   folder as "FOLDER"
   team_days as "--team-days DAYS"
   max_travel as "--max-travel MINUTES"
+  generator_days as "--generator-days DAYS"
+  dish_days as "--dish-days DAYS"
 }
 
 type Failure = bad_survey(Text) | read_failed(Text) | write_failed(Text)
@@ -49,7 +54,13 @@ fn run(options: Options) {
     tell("warning: \"{name}\" is on one path, and has no village or venue. Is it misspelled?")
   }
 
-  limits = Limits { team_days: options.team_days, max_minutes: options.max_travel }
+  limits = Limits {
+    team_days: options.team_days,
+    max_minutes: options.max_travel,
+    generator_days: options.generator_days,
+    dish_days: options.dish_days,
+  }
+
   text = report.write(planner.make_plan(district, limits))
   io.with_stdout(add => add(text)) catch e {
     fail Failure.write_failed("the output is incomplete: {e.text()}")

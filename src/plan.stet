@@ -17,7 +17,6 @@ pub data Journey { venue: VenueId, route: List<PathId> }
 
 pub fn Day.people(self) -> Int { @visits.sum(visit => Int(visit.people)) }
 pub fn Camp.people(self) -> Int { @days.sum(day => day.people()) }
-pub fn Plan.team_days(self) -> Int { @camps.sum(camp => camp.days.size) }
 
 pub fn Journey.minutes(self, district: District) -> Int {
   @route.sum(path => Int(district.paths[path].minutes))

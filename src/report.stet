@@ -3,7 +3,7 @@ import printf
 import unicode
 import ./audit { Approved }
 import ./district { District, VenueId, VillageId }
-import ./hiring { Budget }
+import ./hiring { Budget, Days, Kit }
 import ./plan { Camp, Journey }
 import ./planner { Outcome }
 import ./travel { Trip }
@@ -24,8 +24,14 @@ fn summary(approved: Approved) -> Text {
   }
 
   camps = approved.plan.camps.size.with_noun("camp")
-  text.add("Team days: {approved.plan.team_days()} of {approved.limits.team_days}, at {camps}\n")
-  text.add("Travel limit: {approved.limits.max_minutes} min each way\n")
+  (spent, limits) = (Days.spent_on(approved.district, approved.plan.camps), approved.limits)
+  text.add("Team days: {spent.team} of {limits.team_days}, at {camps}\n")
+  if limits.generator_days > 0 {
+    text.add("Generator days: {spent.generator} of {limits.generator_days}\n")
+  }
+
+  if limits.dish_days > 0 { text.add("Dish days: {spent.dish} of {limits.dish_days}\n") }
+  text.add("Travel limit: {limits.max_minutes} min each way\n")
   text
 }
 
@@ -57,12 +63,20 @@ fn camp_section(approved: Approved, number: Int, camp: Camp) -> Text {
   }
 
   days = camp.days.size.with_noun("day")
-  capacity = district.venues[camp.venue].capacity
+  venue = district.venues[camp.venue]
   heading = "Camp {number}: {venue_label(district, camp.venue)}. "
-    + "{days}, {count_of_people(camp.people())}, up to {capacity} a day"
+    + "{days}, {count_of_people(camp.people())}, up to {venue.capacity} a day"
+    + equipment(hiring.kit_for(venue))
   printf.replace_control_chars(heading)
     + "\n"
     + unicode.format_table(rows, [:right, :left, :right, :right])
+}
+
+table equipment(kit: Kit) -> Str {
+  :nothing   => ""
+  :generator => ", with a generator"
+  :dish      => ", with a dish"
+  :both      => ", with a generator and a dish"
 }
 
 fn directions(district: District, village: VillageId, journey: Journey) -> Text {

@@ -13,7 +13,8 @@ fn planned(district: District, limits: Limits, stage_effort: Int = most_effort) 
     if village.is_priority { priority += approved.served[id] }
   }
 
-  (priority, approved.served.items.sum(), Int(limits.team_days) - approved.plan.team_days())
+  spent = Days.spent_on(district, approved.plan.camps)
+  (priority, approved.served.items.sum(), Int(limits.team_days) - spent.team)
 }
 
 // The best that any plan can do. It tries every way to give each village one venue, lines each
