@@ -132,12 +132,13 @@ fn Draft.days_left(self, budget: Budget) -> Int { @budget.of(budget) - @totals.d
 // Once the days fit in the budgets, each step leaves the draft better, so this ends.
 pub fn Draft.settle(edit self) {
   loop {
-    while @unsettled.pop_front() is some(venue) { @settle_site(venue) }
+    @settle_sites()
 
     // Hired days come first, since a team day goes with each one that's dropped.
-    if [Budget.generator, :dish, :team].first_where(budget => @days_left(budget) < 0)
-        is some(budget) {
-      @drop_days(budget)
+    overspent = [Budget.generator, :dish, :team].first_where(budget => @days_left(budget) < 0)
+    if overspent is some(budget) {
+      // Only hiring can overspend by more than a few days.
+      @drop_days(budget, at_most: if @is_hiring() { -@days_left(budget) } else { 1 })
     } else if @best_trade() is some(trade) {
       @move_days(trade)
     } else {
@@ -146,16 +147,30 @@ pub fn Draft.settle(edit self) {
   }
 }
 
-// Takes days that overspend this budget from the camp that would miss them least.
-fn Draft.drop_days(edit self, budget: Budget) {
+fn Draft.settle_sites(edit self) {
+  while @unsettled.pop_front() is some(venue) { @settle_site(venue) }
+}
+
+// Drops days until what's left would hire this usable venue's kit for one more, even if they serve
+// more than that one would.
+pub fn Draft.free_kit_for(edit self, venue: VenueId) {
+  for budget in [Budget.generator, :dish] {
+    if not @kit(venue).needs(budget) { continue }
+    @settle_sites()
+    while @days_left(budget) < 1 {
+      @drop_days(budget, at_most: 1 - @days_left(budget))
+      @settle_sites()
+    }
+  }
+}
+
+// Takes days of this budget from the camp that would miss them least.
+fn Draft.drop_days(edit self, budget: Budget, at_most: Int) {
   (_, weakest) = Kit.all
       .filter_map(kit => if kit.needs(budget) { copy @last_days[Int(kit)].first() } else { none })
       .min()
     else panic("the days are at some camp")
-
-  // Only hiring can overspend by more than a few days.
-  days = if @is_hiring() { min(-@days_left(budget), @like_last_day(weakest)) } else { 1 }
-  @set_days(weakest, @sites[weakest].days - days)
+  @set_days(weakest, @sites[weakest].days - min(at_most, @like_last_day(weakest)))
 }
 
 // Days go to the venue with the kit `to` that would serve the most with them. They come from the

@@ -1,5 +1,5 @@
-// camp-sites FOLDER --team-days DAYS --max-travel MINUTES [--generator-days DAYS] [--dish-days
-// DAYS]
+// camp-sites FOLDER --team-days DAYS --max-travel MINUTES
+//            [--generator-days DAYS] [--dish-days DAYS]
 //
 // Reads a district's survey, and prints the camps to hold and the villages still unserved.
 import cli

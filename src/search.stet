@@ -221,7 +221,7 @@ fn shake(edit draft: Draft, start: VillageId, edit rng: random.Rng) {
     trip = pick(draft.reach[village], edit rng)
     days = draft.sites[trip.venue].days
     match pick(Move.all, edit rng) {
-      :add_day => draft.set_days(trip.venue, days + 1)
+      :add_day => add_day(edit draft, trip.venue)
       :drop_day => if days > 0 { draft.set_days(trip.venue, days - 1) }
       :close_camp => close(edit draft, trip.venue)
       :swap_venue => if draft.camp_of(village) is some(camp) and camp != trip.venue {
@@ -233,6 +233,13 @@ fn shake(edit draft: Draft, start: VillageId, edit rng: random.Rng) {
     if rng.below(3) == 0 { return }
     village = pick(draft.sites[trip.venue].trips, edit rng).village
   }
+}
+
+// Settling would undo a day that's worth less than the one whose kit it needs. But a generator day
+// and a dish day may together be worth more than one day with both, so the kit is freed first.
+fn add_day(edit draft: Draft, venue: VenueId) {
+  draft.free_kit_for(venue)
+  draft.set_days(venue, draft.sites[venue].days + 1)
 }
 
 fn close(edit draft: Draft, venue: VenueId) {

@@ -1,10 +1,11 @@
 import ./district { Link, PlaceId, Venue, Village }
 import ./plan { Limits }
 import ./planner { make_plan }
-import ./samples { Few, Sketch, district_of, plain_minutes }
+import ./samples { Few, Sketch, district_of, is_plainly_usable, plain_minutes }
 
-// Priority people served, all people served, and team days left over. Greater is better.
-type Standing = (Int, Int, Int)
+// Priority people served, all people served, team days left over, and minus the hired days. Greater
+// is better.
+type Standing = (Int, Int, Int, Int)
 
 fn planned(district: District, limits: Limits, stage_effort: Int = most_effort) -> Standing {
   approved = make_plan(district, limits, stage_effort).approved
@@ -14,18 +15,24 @@ fn planned(district: District, limits: Limits, stage_effort: Int = most_effort) 
   }
 
   spent = Days.spent_on(district, approved.plan.camps)
-  (priority, approved.served.items.sum(), Int(limits.team_days) - spent.team)
+  (
+    priority,
+    approved.served.items.sum(),
+    Int(limits.team_days) - spent.team,
+    -spent.generator - spent.dish,
+  )
 }
 
 // The best that any plan can do. It tries every way to give each village one venue, lines each
-// venue's people up with the priority ones first, and takes the best days from all those lines.
+// venue's people up with the priority ones first, and takes the best days from all those lines, for
+// every number of days with each kit that the budgets allow.
 fn best_possible(district: District, limits: Limits) -> Standing {
   var ways: List<List<Int>> = [[]]
   for village in district.villages {
     var options = List<Int>()
     for number, venue in district.venues {
       minutes = plain_minutes(district, village.place, venue.place) else continue
-      if venue.has_power and venue.has_signal and minutes <= limits.max_minutes {
+      if is_plainly_usable(district, limits, venue) and minutes <= limits.max_minutes {
         options.push(number)
       }
     }
@@ -34,9 +41,10 @@ fn best_possible(district: District, limits: Limits) -> Standing {
     ways = ways.flat_map(way => options.map(option => way + [option]))
   }
 
-  var best: Standing = (0, 0, 0)
+  var best: Standing = (0, 0, 0, 0)
   for way in ways {
-    var days = List<(Int, Int)>()
+    // The days at venues that lack nothing, power, signal and both.
+    var days = List.filled(4, List<(Int, Int)>())
     for number, venue in district.venues {
       var priority = 0, everyone = 0
       for at, village in district.villages {
@@ -47,15 +55,39 @@ fn best_possible(district: District, limits: Limits) -> Standing {
 
       while everyone > 0 {
         day = (min(priority, venue.capacity), min(everyone, venue.capacity))
-        days.push(day)
+        days[(if venue.has_power { 0 } else { 1 }) + (if venue.has_signal { 0 } else { 2 })].push(
+          day
+        )
         priority -= day.0
         everyone -= day.1
       }
     }
 
-    days.sort()
-    held = days.last_items(limits.team_days)
-    best = max(best, (held.sum(day => day.0), held.sum(day => day.1), limits.team_days - held.size))
+    for edit line in days { line.sort() }
+    best = max(best, best_choice(days, limits))
+  }
+
+  best
+}
+
+fn best_choice(days: [List<(Int, Int)>], limits: Limits) -> Standing {
+  var best: Standing = (0, 0, 0, 0)
+  for both in 0..=min(days[3].size, Int(min(limits.generator_days, limits.dish_days))) {
+    for generators in 0..=min(days[1].size, limits.generator_days - both) {
+      for dishes in 0..=min(days[2].size, limits.dish_days - both) {
+        left = limits.team_days - both - generators - dishes
+        if left < 0 { continue }
+        held = days[0].last_items(left)
+          + days[1].last_items(generators)
+          + days[2].last_items(dishes)
+          + days[3].last_items(both)
+        hired = generators + dishes + 2 * both
+        best = max(
+          best,
+          (held.sum(day => day.0), held.sum(day => day.1), limits.team_days - held.size, -hired),
+        )
+      }
+    }
   }
 
   best
@@ -81,9 +113,20 @@ test "of two venues that serve as many, it takes the one with less travel" {
   expect plan.camps.map(camp => (Int(camp.venue), camp.people())) == [(0, 11)]
 }
 
-test "with days enough, it serves everyone who can be served" (sketch: Sketch, max_minutes: Few) {
-  limits = Limits { team_days: 100, max_minutes }
-  (priority, everyone, _) = planned(sketch.district(), limits)
+test "with days enough, it serves everyone who can be served" (
+  sketch: Sketch,
+  max_minutes: Few,
+  hires: (Bool, Bool),
+) {
+  (generator, dish) = each((false, false), hires)
+  limits = Limits {
+    team_days: 100,
+    max_minutes,
+    generator_days: if generator { 100 } else { 0 },
+    dish_days: if dish { 100 } else { 0 },
+  }
+
+  (priority, everyone, _, _) = planned(sketch.district(), limits)
   best = best_possible(sketch.district(), limits)
   expect priority == best.0 and everyone == best.1
 }
@@ -142,7 +185,21 @@ test "the largest numbers don't overflow, even where a tiny venue is swapped for
     ["Stall,A,yes,yes,1", "Stadium,A,yes,yes,{most}"],
   )
   limits = Limits { team_days: most, max_minutes: most }
-  expect planned(district, limits) == (Int(most), 2 * Int(most), most - 2)
+  expect planned(district, limits) == (Int(most), 2 * Int(most), most - 2, 0)
+}
+
+test "nor do they overflow with hiring, or take long" {
+  most = u32.max_value()
+  (stall, stadium, hired) =
+    each(("no,no", "yes,yes", 0), ("yes,yes", "no,no", 4), ("no,yes", "yes,no", 2))
+  district = district_of(
+    ["A,{most},yes", "B,{most},"],
+    ["A,B,{most},road"],
+    ["Stall,A,{stall},1", "Stadium,A,{stadium},{most}"],
+  )
+  days = each(2, most)
+  limits = Limits { team_days: most, max_minutes: most, generator_days: days, dish_days: days }
+  expect planned(district, limits) == (Int(most), 2 * Int(most), most - 2, -hired)
 }
 
 // Without the random stages, which would usually find these moves first.
@@ -200,6 +257,25 @@ fn hiring_limits(edit rng: random.Rng) -> Limits {
     generator_days: u32(rng.between(0, 3)),
     dish_days: u32(rng.between(0, 3)),
   }
+}
+
+test "finds the best plan for each of 100 districts with hiring" {
+  set_time_limit(120s)
+  var rng = random.new(23)
+  for _ in 0..100 {
+    (district, limits) = (unequipped_district(edit rng), hiring_limits(edit rng))
+    expect planned(district, limits) == best_possible(district, limits)
+  }
+}
+
+test "a generator and a dish go to two venues far apart, if they serve more than together at one" {
+  district = district_of(
+    ["A,50,", "B,30,", "C,30,"],
+    ["A,B,99,road", "B,C,99,road"],
+    ["Ruin,A,no,no,50", "Shed,B,no,yes,50", "Barn,C,yes,no,50"],
+  )
+  limits = Limits { team_days: 2, max_minutes: 60, generator_days: 1, dish_days: 1 }
+  expect planned(district, limits) == (0, 60, 0, -2)
 }
 
 test "priority villages come first for hired days too, even if the search is cut short" {
@@ -293,6 +369,7 @@ fn standing_of(draft: Draft) -> Standing {
     draft.totals.served.priority,
     draft.totals.served.total(),
     draft.budget.team - draft.totals.days.team,
+    -draft.totals.days.hired(),
   )
 }
 
@@ -309,6 +386,18 @@ test "in any district, it can only cost people where it serves more priority peo
   var rng = random.new(seed)
   (before, after) = around_reseating(edit rng)
   expect after >= before and after.2 >= before.2
+}
+
+// A village that loses all its seats may then be owed a day that was left over, so days can rise.
+test "with hiring, it never leaves a worse plan" (seed: u64) {
+  var rng = random.new(seed)
+  (district, limits) = (unequipped_district(edit rng), hiring_limits(edit rng))
+  var atlas = travel.Atlas(district)
+  reach = atlas.reach(limits)
+  var draft = best_draft(district, reach, limits, stage_effort: 0)
+  before = standing_of(draft)
+  seat_nearer_first(edit draft)
+  expect standing_of(draft) >= before
 }
 
 // Starts from one day at each of the first two venues, with each village's venue and people as
