@@ -112,7 +112,11 @@ pub fn Draft.attempt(edit self, change: fn(edit Draft), is_kept: fn(Totals) -> B
 pub fn Draft.people_from(self, village: VillageId) -> Int { @bookings[village]?.people else 0 }
 
 pub fn Draft.guests(self, venue: VenueId) -> List<VillageId> {
-  @sites[venue].trips.map(trip => trip.village).filter(village => @camp_of(village) == venue)
+  @sites[venue].trips.filter_map(trip => if @camp_of(trip.village) == venue {
+    trip.village
+  } else {
+    none
+  })
 }
 
 pub fn Draft.seats(self, venue: VenueId) -> Int {
@@ -133,10 +137,10 @@ fn Draft.days_left(self, budget: Budget) -> Int { @budget.of(budget) - @totals.d
 pub fn Draft.settle(edit self) {
   loop {
     @settle_sites()
+    if not @totals.days.fit_in(@budget) {
+      // Hired days come first, since a team day goes with each one that's dropped.
+      budget = [Budget.generator, :dish].first_where(one => @days_left(one) < 0) else :team
 
-    // Hired days come first, since a team day goes with each one that's dropped.
-    overspent = [Budget.generator, :dish, :team].first_where(budget => @days_left(budget) < 0)
-    if overspent is some(budget) {
       // Only hiring can overspend by more than a few days.
       @drop_days(budget, at_most: if @is_hiring() { -@days_left(budget) } else { 1 })
     } else if @best_trade() is some(trade) {
@@ -166,10 +170,14 @@ pub fn Draft.free_kit_for(edit self, venue: VenueId) {
 
 // Takes days of this budget from the camp that would miss them least.
 fn Draft.drop_days(edit self, budget: Budget, at_most: Int) {
-  (_, weakest) = Kit.all
-      .filter_map(kit => if kit.needs(budget) { copy @last_days[Int(kit)].first() } else { none })
-      .min()
-    else panic("the days are at some camp")
+  var least: (Headcount, VenueId)? = none
+  for kit in Kit.all {
+    if not kit.needs(budget) { continue }
+    last_day = @last_days[Int(kit)].first() else continue
+    least = min(last_day, least else last_day)
+  }
+
+  (_, weakest) = least else panic("the days are at some camp")
   @set_days(weakest, @sites[weakest].days - min(at_most, @like_last_day(weakest)))
 }
 
@@ -189,9 +197,10 @@ const payers: List<List<Kit>> = [
 // Returns the trade that gains the most for a day, or none if no trade gains anything.
 fn Draft.best_trade(self) -> Trade? {
   var best: Trade? = none, best_merit = @totals.merit()
+  choices = if @is_hiring() { payers.size } else { 2 }  // The other payers all have kits.
   for to in Kit.all {
     if @next_days[Int(to)].is_empty() { continue }
-    for from in 0..payers.size {
+    for from in 0..choices {
       trade = Trade { to, from }
       if @totals_after(trade) is some(totals) and totals.merit() > best_merit {
         best = trade
@@ -212,13 +221,15 @@ fn Draft.totals_after(self, trade: Trade) -> Totals? {
     after.days.add(kit, -1)
   }
 
+  after.days.add(trade.to, 1)
+  if not after.days.fit_in(@budget) { return none }
+
   takes_from_priority = after.served.priority < @totals.served.priority
   (gain, _) = try @next_days[Int(trade.to)].last()
   after.served = after.served.plus(gain)
-  after.days.add(trade.to, 1)
   serves_fewer = after.served.total() < @totals.served.total()
   if not @may_serve_fewer and takes_from_priority and serves_fewer { return none }
-  if after.days.fit_in(@budget) { after } else { none }
+  after
 }
 
 // Makes a trade for as many days as gain the same.
