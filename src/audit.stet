@@ -4,6 +4,7 @@ import ./district { District, VillageId }
 import ./hiring { Budget, Days }
 import ./plan { Camp, Journey, Limits, Plan, Visit }
 import ./routes { walk }
+import ./travel
 
 pub type Approved {
   pub readonly district: District,
@@ -156,6 +157,33 @@ spec fn people_from(village: Int, camps: [Camp]) -> Int {
 
 pub spec fn people_among(village: Int, visits: [Visit]) -> Int {
   visits.sum(visit => if Int(visit.village) == village { Int(visit.people) } else { 0 })
+}
+
+// A village with anyone served has a journey to a usable venue that it can reach.
+pub proof fn those_served_have_a_camp(approved: Approved, village: VillageId) {
+  require Int(village) < approved.district.villages.size
+  claim approved.served.items[Int(village)] >= 0
+  claim if approved.served.items[Int(village)] > 0 {
+    approved.plan.journeys.items.get(Int(village)) is some(some(journey))
+      and hiring.is_usable(approved.district, approved.limits, journey.venue)
+      and travel.can_reach(approved.district, village, journey.venue, approved.limits.max_minutes)
+  }
+
+  if approved.served.items[Int(village)] <= 0 { return }
+  prove any camp in approved.plan.camps {
+    any day in camp.days {
+      any visit in day.visits { visit.village == village }
+    }
+  }
+
+  if approved.plan.journeys.items.get(Int(village)) is some(some(journey)) {
+    prove arrives_in_time(approved.district, village, journey, approved.limits.max_minutes)
+    spec home = approved.district.villages[Int(village)].place
+    spec end = approved.district.venues[Int(journey.venue)].place
+    spec route = routes.Route { steps: journey.route }
+    prove routes.leads(approved.district.paths, home, route.steps, end, approved.limits.max_minutes)
+    prove routes.can_travel(approved.district.paths, home, end, approved.limits.max_minutes)
+  }
 }
 
 fn count_served(district: District, camps: [Camp]) -> SideTable<VillageId, Int> {

@@ -64,22 +64,18 @@ pub spec fn days_for_priority(district: District, camp: Camp) -> Int {
 // The seats that priority people leave on their last day at the venue, and those on as many more
 // days as the village could have there.
 pub spec fn seats_on_spare_days(approved: Approved, village: VillageId, venue: VenueId) -> Int {
-  team = days_open_to(approved, village, venue, :team)
-  generator = if needs(approved.district, venue, :generator) {
-    days_open_to(approved, village, venue, :generator)
-  } else {
-    team
-  }
-
-  dish = if needs(approved.district, venue, :dish) {
-    days_open_to(approved, village, venue, :dish)
-  } else {
-    team
-  }
-
   seated = priority_at(approved.district, approved.plan.camps, venue)
   capacity = daily_seats(approved.district, venue)
-  (seated.ceil_div(capacity) + min(team, min(generator, dish))) * capacity - seated
+  (seated.ceil_div(capacity) + days_paid_for(approved, village, venue)) * capacity - seated
+}
+
+// The fewest days that are open to the village, among the budgets that the venue needs.
+pub spec fn days_paid_for(approved: Approved, village: VillageId, venue: VenueId) -> Int {
+  team = days_open_to(approved, village, venue, :team)
+  generator = days_open_to(approved, village, venue, :generator)
+  dish = days_open_to(approved, village, venue, :dish)
+  days = if needs(approved.district, venue, :generator) { min(team, generator) } else { team }
+  if needs(approved.district, venue, :dish) { min(days, dish) } else { days }
 }
 
 // The spare days of this budget, and those that the village would free by leaving another camp.
@@ -213,7 +209,20 @@ fn count_needs(approved: Approved) -> Needs {
   district = approved.district
   var seated = SideTable<VenueId, Int>.filled(district.venues, 0)
   var spare = Days.offered_by(approved.limits)
-  for camp in approved.plan.camps {
+  for at, camp in approved.plan.camps {
+    invariant spare.team
+      == approved.limits.team_days - priority_days(district, approved.plan.camps[..at], :team)
+    invariant spare.generator
+      == approved.limits.generator_days
+        - priority_days(district, approved.plan.camps[..at], :generator)
+    invariant spare.dish
+      == approved.limits.dish_days - priority_days(district, approved.plan.camps[..at], :dish)
+    invariant every id: VenueId {
+      if seated.items.get(Int(id)) is some(count) {
+        count == priority_at(district, approved.plan.camps[..at], id)
+      }
+    }
+
     venue = district.venues[camp.venue]
     people = count_priority_people(district, camp)
     seated[camp.venue] += people
@@ -241,9 +250,16 @@ fn seats_on_offer(
     open.add(hiring.kit_for(from), freed)
   }
 
+  prove open.team == days_open_to(approved, village, venue, :team)
+  prove open.generator == days_open_to(approved, village, venue, :generator)
+  prove open.dish == days_open_to(approved, village, venue, :dish)
   to = approved.district.venues[venue]
-  days = needed.seated[venue].ceil_div(to.capacity) + open.pay_for(hiring.kit_for(to))
-  i128(days) * to.capacity - needed.seated[venue]
+  seated_there = needed.seated[venue]
+  prove seated_there == priority_at(approved.district, approved.plan.camps, venue)
+  prove to.capacity == daily_seats(approved.district, venue)
+  prove open.pay_for(hiring.kit_for(to)) == days_paid_for(approved, village, venue)
+  days = seated_there.ceil_div(to.capacity) + open.pay_for(hiring.kit_for(to))
+  i128(days) * to.capacity - seated_there
 }
 
 fn count_priority_people(district: District, camp: Camp) -> Int {
@@ -275,6 +291,51 @@ pub proof fn no_day_that_it_needs_goes_to_others(
   claim any budget: Budget {
     needs(approved.district, venue, budget) and is_spent_on_priority(approved, budget)
   }
+
+  prove every budget: Budget {
+    days_open_to(approved, village, venue, budget) == spare_days(approved, budget)
+  }
+
+  spec seated = priority_at(approved.district, approved.plan.camps, venue)
+  spec capacity = daily_seats(approved.district, venue)
+  prove seated.ceil_div(capacity) * capacity >= seated
+  prove if days_paid_for(approved, village, venue) > 0 {
+    seats_on_spare_days(approved, village, venue) > 0
+  }
+
+  prove days_paid_for(approved, village, venue) <= 0
+  none_spare_is_all_spent(approved, :team)
+  none_spare_is_all_spent(approved, :generator)
+  none_spare_is_all_spent(approved, :dish)
+}
+
+proof fn none_spare_is_all_spent(approved: Approved, budget: Budget) {
+  claim if spare_days(approved, budget) <= 0 { is_spent_on_priority(approved, budget) }
+
+  spec district = approved.district
+  spec camps = approved.plan.camps
+  if spare_days(approved, budget) > 0 { return }
+  prove every camp in camps { days_for_priority(district, camp) <= camp.days.size } by {
+    priority_people_fit(district, camp)
+  }
+
+  prove hiring.spent(district, camps, budget) <= priority_days(district, camps, budget)
+  no_camp_has_a_spare_day(district, camps, budget)
+}
+
+// If the days add up to no more than priority people need, no camp has one to spare.
+proof fn no_camp_has_a_spare_day(district: District, camps: [Camp], budget: Budget) {
+  require every camp in camps { days_for_priority(district, camp) <= camp.days.size }
+  claim priority_days(district, camps, budget) <= hiring.spent(district, camps, budget)
+  claim if hiring.spent(district, camps, budget) <= priority_days(district, camps, budget) {
+    every camp in camps {
+      if needs(district, camp.venue, budget) { camp.days.size == days_for_priority(district, camp) }
+    }
+  }
+
+  if camps.size > 0 {
+    no_camp_has_a_spare_day(district, camps[..camps.size - 1], budget)
+  }
 }
 
 // No day of this budget is unspent, and no camp that uses it lasts longer than its priority people
@@ -305,17 +366,19 @@ pub proof fn no_day_goes_to_others(approved: Approved, village: VillageId) {
     camp.days.size == days_for_priority(approved.district, camp)
   }
 
-  spec district = approved.district
-  spec camps = approved.plan.camps
-  prove every camp in camps { days_for_priority(district, camp) <= camp.days.size } by {
-    priority_people_fit(district, camp)
+  // The venue that settles it is the village's own camp if it has one, and otherwise any in reach.
+  audit.those_served_have_a_camp(approved, village)
+  prove every venue: VenueId {
+    if is_usable(approved.district, approved.limits, venue)
+        and can_reach(approved.district, village, venue, approved.limits.max_minutes)
+        and seats_elsewhere(approved, village, venue) == 0 {
+      is_spent_on_priority(approved, :team)
+    }
+  } by {
+    no_day_that_it_needs_goes_to_others(approved, village, venue)
   }
 
-  // The days add up to no more than priority people need, so no camp has one to spare.
-  prove every at, camp in camps { days_for_priority(district, camp) == camp.days.size } by {
-    sum_without(camps, at, one => one.days.size)
-    sum_without(camps, at, one => days_for_priority(district, one))
-  }
+  prove is_spent_on_priority(approved, :team)
 }
 
 // While its people wait, only priority people have seats at its camp. If it has no seats at all,

@@ -111,11 +111,15 @@ pub spec fn has_no_day_in_reach(approved: Approved, village: VillageId) -> Bool 
   every venue: VenueId {
     if hiring.is_usable(approved.district, approved.limits, venue)
         and can_reach(approved.district, village, venue, approved.limits.max_minutes) {
-      is_out(approved, venue, :team)
-        or is_out(approved, venue, :generator)
-        or is_out(approved, venue, :dish)
+      is_out_of_days(approved, venue)
     }
   }
+}
+
+pub spec fn is_out_of_days(approved: Approved, venue: VenueId) -> Bool {
+  is_out(approved, venue, :team)
+    or is_out(approved, venue, :generator)
+    or is_out(approved, venue, :dish)
 }
 
 pub spec fn lacks_a_road(approved: Approved, venue: VenueId) -> Bool {
@@ -200,7 +204,16 @@ fn count_vacancies(approved: Approved) -> Vacancies {
 
   district = approved.district
   var vacancies = Vacancies.filled(district.venues, none)
-  for camp in approved.plan.camps { vacancies[camp.venue] = count_empty_seats(district, camp) }
+  for at, camp in approved.plan.camps {
+    invariant every earlier in approved.plan.camps[..at] {
+      vacancies.items.get(Int(earlier.venue)) is some(some(seats))
+        and seats == empty_seats(district, earlier)
+    }
+
+    prove every earlier in approved.plan.camps[..at] { earlier.venue < camp.venue }
+    vacancies[camp.venue] = count_empty_seats(district, camp)
+  }
+
   vacancies
 }
 
@@ -244,20 +257,29 @@ fn why_left_waiting(
     return :own_camp_full(trip, budgets_out(approved, trip.venue, spent))
   }
 
-  for trip in trips {
-    check_full(vacancies[trip.venue] else 0)
-    _ = budgets_out(approved, trip.venue, spent)
-  }
-
+  for trip in trips { check_full(vacancies[trip.venue] else 0) }
+  check_no_day_is_left(approved, village, trips, spent)
   camp = trips.first_where(trip => vacancies[trip.venue] is not none)
     else return :no_camp(trips[0], budgets_out(approved, trips[0].venue, spent))
   :camps_full(camp, budgets_out(approved, camp.venue, spent))
 }
 
+fn check_no_day_is_left(approved: Approved, village: VillageId, trips: [Trip], spent: Days) {
+  proved require travel.are_right(trips, approved.district, village, approved.limits)
+  proved require hiring.are_spent(spent, approved.district, approved.plan.camps)
+  claim has_no_day_in_reach(approved, village)
+
+  for at, trip in trips {
+    invariant every earlier in trips[..at] { is_out_of_days(approved, earlier.venue) }
+
+    _ = budgets_out(approved, trip.venue, spent)
+  }
+}
+
 // Returns the budgets that stop this venue from having another day. Panics if none does.
 fn budgets_out(approved: Approved, venue: VenueId, spent: Days) -> List<Budget> {
   proved require hiring.are_spent(spent, approved.district, approved.plan.camps)
-  claim names_what_is_out(result, approved, venue)
+  claim names_what_is_out(result, approved, venue) and is_out_of_days(approved, venue)
 
   kit = hiring.kit_for(approved.district.venues[venue])
   offered = Days.offered_by(approved.limits)
