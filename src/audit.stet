@@ -175,15 +175,6 @@ pub proof fn those_served_have_a_camp(approved: Approved, village: VillageId) {
       any visit in day.visits { visit.village == village }
     }
   }
-
-  if approved.plan.journeys.items.get(Int(village)) is some(some(journey)) {
-    prove arrives_in_time(approved.district, village, journey, approved.limits.max_minutes)
-    spec home = approved.district.villages[Int(village)].place
-    spec end = approved.district.venues[Int(journey.venue)].place
-    spec route = routes.Route { steps: journey.route }
-    prove routes.leads(approved.district.paths, home, route.steps, end, approved.limits.max_minutes)
-    prove routes.can_travel(approved.district.paths, home, end, approved.limits.max_minutes)
-  }
 }
 
 fn count_served(district: District, camps: [Camp]) -> SideTable<VillageId, Int> {

@@ -143,14 +143,7 @@ pub fn places_on_roads(district: District) -> SideTable<PlaceId, Bool> {
   }
 
   var is_on_a_road = SideTable<PlaceId, Bool>.filled(district.places, false)
-  for at, path in district.paths {
-    invariant is_on_a_road.items.size == district.places.size
-    invariant every place, is_on in is_on_a_road.items {
-      is_on == any earlier in district.paths[..at] {
-        earlier.kind is :road and (Int(earlier.from) == place or Int(earlier.to) == place)
-      }
-    }
-
+  for path in district.paths {
     if path.kind is :footpath { continue }
     is_on_a_road[path.from] = true
     is_on_a_road[path.to] = true

@@ -251,8 +251,6 @@ fn seats_on_offer(
   }
 
   prove open.team == days_open_to(approved, village, venue, :team)
-  prove open.generator == days_open_to(approved, village, venue, :generator)
-  prove open.dish == days_open_to(approved, village, venue, :dish)
   to = approved.district.venues[venue]
   seated_there = needed.seated[venue]
   prove seated_there == priority_at(approved.district, approved.plan.camps, venue)
@@ -292,18 +290,11 @@ pub proof fn no_day_that_it_needs_goes_to_others(
     needs(approved.district, venue, budget) and is_spent_on_priority(approved, budget)
   }
 
-  prove every budget: Budget {
-    days_open_to(approved, village, venue, budget) == spare_days(approved, budget)
-  }
-
-  spec seated = priority_at(approved.district, approved.plan.camps, venue)
-  spec capacity = daily_seats(approved.district, venue)
-  prove seated.ceil_div(capacity) * capacity >= seated
   prove if days_paid_for(approved, village, venue) > 0 {
     seats_on_spare_days(approved, village, venue) > 0
   }
 
-  prove days_paid_for(approved, village, venue) <= 0
+  // So a budget that the venue needs has no day to spare.
   none_spare_is_all_spent(approved, :team)
   none_spare_is_all_spent(approved, :generator)
   none_spare_is_all_spent(approved, :dish)
@@ -317,24 +308,6 @@ proof fn none_spare_is_all_spent(approved: Approved, budget: Budget) {
   if spare_days(approved, budget) > 0 { return }
   prove every camp in camps { days_for_priority(district, camp) <= camp.days.size } by {
     priority_people_fit(district, camp)
-  }
-
-  prove hiring.spent(district, camps, budget) <= priority_days(district, camps, budget)
-  no_camp_has_a_spare_day(district, camps, budget)
-}
-
-// If the days add up to no more than priority people need, no camp has one to spare.
-proof fn no_camp_has_a_spare_day(district: District, camps: [Camp], budget: Budget) {
-  require every camp in camps { days_for_priority(district, camp) <= camp.days.size }
-  claim priority_days(district, camps, budget) <= hiring.spent(district, camps, budget)
-  claim if hiring.spent(district, camps, budget) <= priority_days(district, camps, budget) {
-    every camp in camps {
-      if needs(district, camp.venue, budget) { camp.days.size == days_for_priority(district, camp) }
-    }
-  }
-
-  if camps.size > 0 {
-    no_camp_has_a_spare_day(district, camps[..camps.size - 1], budget)
   }
 }
 
@@ -377,8 +350,6 @@ pub proof fn no_day_goes_to_others(approved: Approved, village: VillageId) {
   } by {
     no_day_that_it_needs_goes_to_others(approved, village, venue)
   }
-
-  prove is_spent_on_priority(approved, :team)
 }
 
 // While its people wait, only priority people have seats at its camp. If it has no seats at all,

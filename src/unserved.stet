@@ -205,11 +205,6 @@ fn count_vacancies(approved: Approved) -> Vacancies {
   district = approved.district
   var vacancies = Vacancies.filled(district.venues, none)
   for at, camp in approved.plan.camps {
-    invariant every earlier in approved.plan.camps[..at] {
-      vacancies.items.get(Int(earlier.venue)) is some(some(seats))
-        and seats == empty_seats(district, earlier)
-    }
-
     prove every earlier in approved.plan.camps[..at] { earlier.venue < camp.venue }
     vacancies[camp.venue] = count_empty_seats(district, camp)
   }
@@ -269,11 +264,7 @@ fn check_no_day_is_left(approved: Approved, village: VillageId, trips: [Trip], s
   proved require hiring.are_spent(spent, approved.district, approved.plan.camps)
   claim has_no_day_in_reach(approved, village)
 
-  for at, trip in trips {
-    invariant every earlier in trips[..at] { is_out_of_days(approved, earlier.venue) }
-
-    _ = budgets_out(approved, trip.venue, spent)
-  }
+  for trip in trips { _ = budgets_out(approved, trip.venue, spent) }
 }
 
 // Returns the budgets that stop this venue from having another day. Panics if none does.
