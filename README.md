@@ -27,6 +27,30 @@ report begins and ends like this:
 It exits with 0 for any plan, even one that leaves people unserved, with 1 for a mistake in a sheet,
 with 2 for a wrong option or a sheet that can't be read, and with 3 if output was lost.
 
+## Hiring generators and dishes
+`--generator-days` and `--dish-days` are two more budgets, which are 0 if left out. Besides its team
+day, each camp day spends a generator day if the venue has no power, and a dish day if it has no
+signal. A dish can go anywhere, but a generator only goes to a place at either end of a listed road.
+A venue is *usable* if whatever it lacks can go there and has a budget above 0.
+
+In the example, no number of team days reaches Kusumi, whose one venue has no signal. A dish does:
+
+    ./camp-sites example --team-days 10 --max-travel 60 --generator-days 2 --dish-days 1
+
+    Served: 415 of 465 people
+    Served from priority villages (*): 60 of 60 people
+    Team days: 9 of 10, at 5 camps
+    Generator days: 0 of 2
+    Dish days: 1 of 1
+    ...
+    Camp 4: Anganwadi at Kusumi. 1 day, 40 people, up to 40 a day, with a dish
+    ...
+    Kusumi            5      45  out of dish days: its camp, Anganwadi at Kusumi (0 min), is full
+
+A reason names every budget that another day at its venue needs and that's all spent, as in "out of
+team and dish days". If generator days were offered and the venue has neither power nor a road, "no
+usable venue in reach" ends with ", and no road for a generator".
+
 ## The survey
 The folder holds three CSV files in UTF-8, as example/ does. Columns may come in any order, and
 others are ignored.
@@ -47,19 +71,25 @@ error, which changes neither the report nor the exit code. The example has one t
 
 ## How it chooses
 It aims for the most people from priority villages, then the most people in all, then the fewest
-team days, and then the least travel. It gives each day to the venue that would serve the most, and
+team days, then the fewest hired days of both kinds together, and then the least travel. So it hires
+to save a team day, but not a walk. It gives each day to the venue that would serve the most, and
 then keeps opening, closing and swapping venues while that does no worse. Each village has one camp,
 so a village can be served in part while another camp has empty seats.
+
+Offering hired days never gives a worse plan than offering none: never fewer priority people, nor,
+with equally many of those, fewer people. It also makes the plan that hires nothing, and goes on from
+that unless it has a better one already.
 
 Last, it gives each camp's seats to the nearer people. Nobody with no other camp waits while a camp
 in their reach seats someone of the same standing from farther away. Two villages have the same
 standing if both are priorities, or neither is, so a priority village still comes before a nearer
-one that isn't. This step costs no priority people and no team day. It serves as many people too,
-with one rare exception that NOTES.md gives, in which it serves more priority people.
+one that isn't. This step costs no priority people. It serves as many people too, with one rare
+exception that NOTES.md gives, in which it serves more priority people. With nothing to hire it costs
+no team day, and otherwise it only spends more of them to serve more people, or more priority people.
 
 The plan is a good one, but isn't always the best possible: another choice of venues or camps might
 need less travel. The same files and options always give the same plan. It takes a few seconds for
-2,000 villages, and about a minute for 100,000.
+2,000 villages, and about a minute for 100,000, or about twice as long with hiring.
 
 ## What's proved, and what isn't
 **Checked on every run, by checks that are proved.** Neither the search for a plan nor the search of
@@ -67,18 +97,26 @@ the paths is proved. Their answers are checked, and one that failed would stop t
 before any plan was printed. It's proved that a plan which passes keeps these rules:
 - Everyone at a camp has a route of listed paths from their village to it, within the travel limit.
 - No village is counted for more than its demand, or comes to two camps.
-- Every camp has power and signal, and no day there is over its capacity.
-- The camps' days fit in the budget, and somebody is served on each of them.
-- While a priority village with a usable venue in reach has people waiting, every team day is spent,
-  and no camp has more days than its priority people need. Only priority people have seats at that
-  village's camp. At any other camp in reach, the seats that are empty or given to others are no
-  more than the village has now.
+- Every camp is at a usable venue, so no generator goes to a place without a road, and no day there is
+  over its capacity.
+- The camps' days fit in the team days, those at venues with no power in the generator days, and
+  those at venues with no signal in the dish days. Somebody is served on each of them.
+- While a priority village has people waiting, another day at its camp needs a budget that's all
+  spent, and no camp that uses that budget has more days than its priority people need. If it has no
+  camp, that goes for every usable venue in its reach. With nothing to hire, that budget is the team
+  days. If any team day is unspent or goes only to others, no venue in reach would give the village
+  more seats on the days that priority people don't need, even with those that its leaving would free.
+- Only priority people have seats at such a village's camp. At any other camp in reach, the seats that
+  are empty or given to others are no more than the village has now.
+- Nobody waits while the days left over would pay for another day at their camp or, if they have none,
+  at any usable venue in reach.
 - While a village has people waiting, its camp gives no seat to a village of the same standing that's
   farther from that camp. If it has no camp, that goes for every camp in its reach.
 - Every village that has people left is listed once, with how many, and no other village is.
-- Each reason is true. "Out of team days" means that they're all spent, a camp that's called full
-  has no empty seat, no route leads sooner to a venue of the kind that's called nearest, and the
-  minutes are those of the quickest route.
+- Each reason is true. The budgets that are said to be out are just those that the venue named needs
+  and that are all spent, and a road is said to be missing just where that keeps out a generator that
+  was offered. A camp that's called full has no empty seat, no route leads sooner to a venue of the
+  kind that's called nearest, and the minutes are those of the quickest route.
 
 In those rules, "in reach", "farther" and "nearest" are about every possible route along the survey's
 paths, and not just the ones that the program found.
@@ -97,8 +135,10 @@ ones.
 - The printing of the warnings.
 - The printed report. For districts of up to 10,000 villages, a script works out the routes, counts,
   priorities, who is nearer and the reasons again from the sheets, and compares them with the printed
-  text.
+  text. With hiring, it does that for up to 1,000 villages.
+- That offering hired days never gives a worse plan than offering none.
 - That the searches' answers pass the checks, even when the search for a plan is cut short.
 - That a village's printed route to its camp is the quickest, and that its days are consecutive.
 - What it costs to seat the nearer people first.
-- How good the plans are. Those for 100 small districts are compared with the best possible.
+- How good the plans are. Those for 200 small districts, half of them with hiring, are compared
+  with the best possible.

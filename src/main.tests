@@ -99,6 +99,16 @@ test "the README's example" with scenarios {
       == "camp-sites: warning: the village \"Sana Tapu\" is on no path. Is it misspelled?\n"
     expect result.stdout.starts_with("Served: 315 of 465 people\n")
     expect result.stdout.ends_with("it could use Primary School at Tikiri (0 min)\n")
+
+    hiring = run_command("example --team-days 10 --max-travel 60 --generator-days 2 --dish-days 1")
+    expect Set.of(hiring.stdout.lines()).has_all(Set.of([
+      "Served: 415 of 465 people",
+      "Team days: 9 of 10, at 5 camps",
+      "Generator days: 0 of 2",
+      "Dish days: 1 of 1",
+      "Camp 4: Anganwadi at Kusumi. 1 day, 40 people, up to 40 a day, with a dish",
+      "Kusumi            5      45  out of dish days: its camp, Anganwadi at Kusumi (0 min), is full",
+    ]))
   })
 }
 
