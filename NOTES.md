@@ -1,10 +1,14 @@
 # Notes
 
 ## Open questions about the spec
-None.
+- Should a trip that's over the travel limit, but rounds to it, be within reach? The ticket on decimal
+  times only rounds what the report shows, and rule 1 stands, so it isn't. With a limit of 60, a
+  village that's 60.4 minutes away is listed as "too far: the nearest usable venue is … (60 min)",
+  which can look like a mistake. Letting it in would loosen rule 1 by up to 0.49 minutes.
 
 ## Rules that must always hold
-1. No village is sent to a camp unless the listed paths lead there within the travel limit.
+1. No village is sent to a camp unless the listed paths lead there within the travel limit, before
+   any rounding.
 2. Nobody is counted twice: a village has one camp at most, and no more places than its demand.
 3. No day at a camp has more people than the venue can serve in a day.
 4. The plan never spends more team, generator or dish days than their budgets, and spends none on
@@ -22,6 +26,10 @@ None.
     none, at any usable venue in reach.
 11. Offering hired days never gives a worse plan than offering none: never fewer priority people,
     nor, with equally many of those, fewer people.
+12. The report never shows a fraction of a minute, and no trip's figure is more than half a minute
+    from the total of its paths.
+13. A survey in whole minutes gives exactly the report that it gave before decimals were allowed, and
+    as fast.
 
 ## Other rules that a user would notice
 - A village has one camp, though it may come on several days, and may be served in part. So a priority
@@ -45,13 +53,14 @@ None.
 - A team day is one desk at one venue for one day, without the team's own travel or setting up. Days
   are counted from 1 at each camp, with no dates or team rosters.
 - A trip of exactly the travel limit is within reach. Travel inside a village takes no time.
-- Nearer means fewer minutes by the quickest route. Of two villages that are equally near, either
-  may have the seats.
+- Nearer means fewer minutes by the quickest route, before rounding, so 10.2 is nearer than 10.4
+  though both show as 10. Of two villages that are equally near, either may have the seats.
 - Footpaths and roads count alike for people's trips.
 - Names match whatever their case, the spaces around them, the kind and number of spaces between
   their words, and any invisible characters, such as the joiners in Indic scripts. Two villages
   can't share a name, and two venues can only if they're in different places.
-- Numbers are whole, from 0 to 4,294,967,295, and a capacity is at least 1.
+- Numbers are from 0 to 4,294,967,295, and a capacity is at least 1. They're whole, but for a path's
+  minutes, which may end with a point and one or two digits. A third is a mistake even if it's 0.
 - The first mistake in a sheet stops the run, with its file and line. A path from a place to itself
   is a mistake, and so is a missing `priority` column, or two columns with a heading that's read.
 - A village on no path gets its warning whatever its demand, and even if it has a venue or really is
