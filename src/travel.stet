@@ -1,6 +1,6 @@
 // Finds the quickest ways from villages to venues, along the survey's paths.
-import graph
 import ./district { District, PathId, PlaceId, VenueId, VillageId }
+import ./explorer { Explorer }
 import ./hiring { is_usable }
 import ./plan { Limits }
 import ./ways { Arrival, Checker, Minutes, Ways, are_real, can_get_to, miss_nothing }
@@ -129,10 +129,8 @@ spec fn is_right_before(end: Int, reach: Reach, district: District, limits: Limi
 pub type Atlas {
   pub readonly district: read District,
   checker: Checker,
-  network: graph.Network,
-  minutes: List<u32>,  // for each path
+  explorer: Explorer,
   village_at: SideTable<PlaceId, VillageId?>,
-  search: graph.Search,
 }
   claim @checker.district == @district
   // village_at has each village at its place, and nowhere else.
@@ -148,23 +146,13 @@ pub type Atlas {
 pub fn Atlas.new(district: District) -> Atlas {
   claim result.district == district
 
-  ends = district.paths.map(path => (Int(path.from), Int(path.to)))
-  network = graph.Network.undirected(district.places.size, ends)
-    else panic("both ends of a path are places")
   var village_at = SideTable<PlaceId, VillageId?>.filled(district.places, none)
   for id: VillageId, village in district.villages {
     if village_at[village.place] is not none { panic("each village has its own place") }
     village_at[village.place] = id
   }
 
-  Atlas {
-    district,
-    checker: Checker(district),
-    network,
-    minutes: district.paths.map(path => path.minutes),
-    village_at,
-    search: graph.Search.new(district.places.size),
-  }
+  Atlas { district, checker: Checker(district), explorer: Explorer(district), village_at }
 }
 
 pub fn Atlas.reach(edit self, limits: Limits) -> Reach {
@@ -202,11 +190,7 @@ pub fn Atlas.routes(
   max_minutes: u32,
 ) -> List<List<PathId>> {
   _ = @search_from([venue], max_minutes)
-  villages.map(village => {
-    outward = @search.paths.path(Int(@district.villages[village].place))
-      else panic("the village is within reach")
-    outward.edges.reversed().map(edge => PathId(edge))
-  })
+  villages.map(village => @explorer.route_from(@district.villages[village].place))
 }
 
 // Returns each village's trip to the nearest venue that's wanted, however far that is.
@@ -288,19 +272,8 @@ fn Atlas.explore(edit self, venues: [VenueId], max_minutes: Minutes) -> Ways {
   }
 }
 
-// Searches outward from some venues as far as the limit, and leaves the ways it found in `search`.
+// Searches outward from some venues as far as the limit, and leaves the ways it found in
+// `explorer`.
 fn Atlas.search_from(edit self, venues: [VenueId], max_minutes: Minutes) -> List<Arrival> {
-  var arrivals = List<Arrival>()
-
-  // allow(slow-guard): it checks each start once, which is less than the search does.
-  @search.start(venues.map(venue => graph.Step { to: Int(@district.venues[venue].place), cost: 0 }))
-  while @search.next() is some((place, minutes)) and minutes <= max_minutes {
-    if @search.paths.last_step(place) is some((_, edge)) {
-      arrivals.push(Arrival { place: PlaceId(place), path: PathId(edge) })
-    }
-
-    @search.relax_out_edges(@network, @minutes, _ => 0)
-  }
-
-  arrivals
+  @explorer.search(venues.map(venue => @district.venues[venue].place), max_minutes)
 }

@@ -1,0 +1,76 @@
+// Searches outward along the survey's paths, by Dijkstra's algorithm. The graph library's own
+// search takes a u32 for each path, which is too small for the longest ones in hundredths of a
+// minute.
+import graph
+import ./district { District, PathId, PlaceId }
+import ./ways { Arrival }
+
+// It keeps its memory between searches, so that each only costs as much as it visits.
+pub type Explorer {
+  district: read District,
+  network: graph.Network,
+  minutes: List<u32>,  // for each path
+  labels: SideTable<PlaceId, Label?>,
+  labeled: List<PlaceId> = [],
+  queue: Heap<(Int, PlaceId)> = Heap(),
+}
+
+// The quickest way to a place so far, and its last path. A start has no last path.
+data Label { minutes: Int, path: PathId? }
+
+pub fn Explorer.new(district: District) -> Explorer {
+  ends = district.paths.map(path => (Int(path.from), Int(path.to)))
+  network = graph.Network.undirected(district.places.size, ends)
+    else panic("both ends of a path are places")
+  Explorer {
+    district,
+    network,
+    minutes: district.paths.map(path => path.minutes),
+    labels: SideTable.filled(district.places, none),
+  }
+}
+
+// Returns the arrival at each other place within the limit, nearest first. Ties decide which route
+// is printed: the earlier place is visited first, and the first way that's found is kept.
+pub fn Explorer.search(edit self, starts: [PlaceId], max_minutes: Int) -> List<Arrival> {
+  while @labeled.pop() is some(place) { @labels[place] = none }
+  for start in starts { @offer(start, Label { minutes: 0, path: none }) }
+
+  var arrivals = List<Arrival>()
+  while @queue.pop((a, b) => a < b) is some((minutes, place)) {
+    label = @labels[place] else panic("a queued place has a label")
+    if label.minutes < minutes { continue }  // A quicker way has been here since this was queued.
+    if label.path is some(path) { arrivals.push(Arrival { place, path }) }
+
+    for at in 0..@network.out_edges(Int(place)).size {
+      path = Int(@network.out_edges(Int(place))[at])
+      onward = minutes + @minutes[path]
+      if onward > max_minutes { continue }
+      next = PlaceId(Int(@network.successors(Int(place))[at]))
+      @offer(next, Label { minutes: onward, path: PathId(path) })
+    }
+  }
+
+  arrivals
+}
+
+fn Explorer.offer(edit self, place: PlaceId, label: Label) {
+  match @labels[place] {
+    some(known) => if known.minutes <= label.minutes { return }
+    none => @labeled.push(place)
+  }
+
+  @labels[place] = label
+  @queue.push((label.minutes, place), (a, b) => a < b)
+}
+
+// Returns the paths that lead back to the last search's start, from a place that it reached.
+pub fn Explorer.route_from(self, place: PlaceId) -> List<PathId> {
+  var route = List<PathId>(), here = place
+  loop {
+    label = @labels[here] else panic("the place is within reach")
+    path = label.path else return route
+    route.push(path)
+    here = @district.paths[path].other_end(here) else panic("the search came by this path")
+  }
+}

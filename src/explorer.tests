@@ -1,0 +1,34 @@
+import ./samples { Few, Sketch, Spot }
+
+// Reports were once made with the graph library's search, and have to keep the routes that it
+// chose.
+test "in whole minutes, it settles every tie as the graph library does" (
+  sketch: Sketch,
+  searches: List<(List<Spot>, Few)>,
+) {
+  var district = sketch.district()
+  if each(true, false) {
+    for edit path in district.paths { path.minutes %= 3 }  // This makes ties common.
+  }
+
+  var explorer = Explorer(district), search = graph.Search.new(district.places.size)
+  costs = district.paths.map(path => path.minutes)
+  for (starts, limit) in searches {
+    var expected = List<Arrival>()
+    search.start(starts.map(to => graph.Step { to, cost: 0 }))
+    while search.next() is some((place, minutes)) and minutes <= limit {
+      if search.paths.last_step(place) is some((_, edge)) {
+        expected.push(Arrival { place: PlaceId(place), path: PathId(edge) })
+      }
+
+      search.relax_out_edges(explorer.network, costs, _ => 0)
+    }
+
+    expect explorer.search(starts.map(start => PlaceId(start)), limit) == expected
+    for arrival in expected {
+      outward = search.paths.path(Int(arrival.place)) else panic("it was reached")
+      expect explorer.route_from(arrival.place)
+        == outward.edges.reversed().map(edge => PathId(edge))
+    }
+  }
+}
