@@ -1,6 +1,6 @@
 // Checks a finished plan against the survey, without trusting the search that made it. The spec
 // functions state the rules, and an Approved plan is proved to keep them.
-import ./district { District, VillageId }
+import ./district { District, GivenMinutes, Minutes, VillageId }
 import ./hiring { Budget, Days }
 import ./plan { Camp, Journey, Limits, Plan, Visit }
 import ./routes { walk }
@@ -69,7 +69,12 @@ pub fn approve(take district: District, limits: Limits, take plan: Plan) -> Appr
 
 // ## Travel
 
-spec fn is_reached_by_all(district: District, plan: Plan, camp: Camp, max_minutes: Int) -> Bool {
+spec fn is_reached_by_all(
+  district: District,
+  plan: Plan,
+  camp: Camp,
+  max_minutes: Minutes,
+) -> Bool {
   every day in camp.days {
     every visit in day.visits {
       plan.journeys.items.get(Int(visit.village)) is some(some(journey))
@@ -83,7 +88,7 @@ spec fn arrives_in_time(
   district: District,
   village: VillageId,
   journey: Journey,
-  max_minutes: Int,
+  max_minutes: Minutes,
 ) -> Bool {
   district.villages.get(Int(village)) is some(home)
     and district.venues.get(Int(journey.venue)) is some(venue)
@@ -92,7 +97,7 @@ spec fn arrives_in_time(
     and minutes <= max_minutes
 }
 
-fn check_journeys(district: District, plan: Plan, camp: Camp, max_minutes: u32) {
+fn check_journeys(district: District, plan: Plan, camp: Camp, max_minutes: GivenMinutes) {
   claim if succeeds { is_reached_by_all(district, plan, camp, max_minutes) }
 
   for day in camp.days {
@@ -104,11 +109,16 @@ fn check_journeys(district: District, plan: Plan, camp: Camp, max_minutes: u32) 
   }
 }
 
-fn check_route(district: District, village: VillageId, journey: Journey, max_minutes: u32) {
+fn check_route(
+  district: District,
+  village: VillageId,
+  journey: Journey,
+  max_minutes: GivenMinutes,
+) {
   claim if succeeds { arrives_in_time(district, village, journey, max_minutes) }
 
   home = district.villages[village].place
-  var here = home, minutes = 0
+  var here = home, minutes = Minutes(0)
   for at, id in journey.route {
     // The code has walked as far as the rule has, and in the same time.
     invariant walk(district.paths, home, journey.route[..at]) == some((here, minutes))

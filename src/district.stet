@@ -7,6 +7,13 @@ pub type VenueId = index of District.venues
 
 pub type Capacity = u32 where it >= 1
 
+// Times are exact, to a hundredth of a minute. Only the report rounds them.
+pub type Minutes = Decimal(2)
+pub const least_time: Minutes = 0.01
+
+// The time of one path, or the travel limit.
+pub type GivenMinutes = Minutes where 0 <= it <= 4_294_967_295
+
 pub data District {
   // The name of every village, and of every junction that a path mentions.
   places: List<Text>,
@@ -18,7 +25,7 @@ pub data District {
 pub data Village { place: PlaceId, demand: u32, is_priority: Bool }
 
 // A footpath or a road, which takes the same time in both directions.
-pub data Link { from: PlaceId, to: PlaceId, minutes: u32, kind: LinkKind }
+pub data Link { from: PlaceId, to: PlaceId, minutes: GivenMinutes, kind: LinkKind }
 pub type LinkKind = footpath | road
 
 pub data Venue {

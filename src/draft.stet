@@ -28,7 +28,11 @@ pub data Site {
   is_unsettled: Bool = false,
 }
 
-pub data Totals { served: Headcount = Headcount {}, days: Days = Days {}, travel_minutes: i128 = 0 }
+pub data Totals {
+  served: Headcount = Headcount {},
+  days: Days = Days {},
+  travel: i128 = 0,  // everyone's trips together, in hundredths of a minute
+}
 
 // Greater is better. This leaves out travel, which comes last.
 pub fn Totals.merit(self) -> (Headcount, Int, Int) { (@served, -@days.team, -@days.hired()) }
@@ -371,7 +375,7 @@ fn Draft.count(edit self, trip: Trip, people: Int) {
   is_priority = @district.villages[trip.village].is_priority
   @sites[trip.venue].booked.add(is_priority, people)
   @totals.served.add(is_priority, people)
-  @totals.travel_minutes += i128(people) * trip.minutes
+  @totals.travel += i128(people) * trip.minutes.units
   @unsettle(trip.venue)
 }
 

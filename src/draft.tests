@@ -34,7 +34,7 @@ fn Draft.expect_settled(self) {
       pool.add(village.is_priority, village.demand)
       booked.add(village.is_priority, people)
       totals.served.add(village.is_priority, people)
-      totals.travel_minutes += people * trip.minutes
+      totals.travel += people * trip.minutes.units
     }
 
     expect site.pool == pool and site.booked == booked

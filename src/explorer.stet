@@ -2,21 +2,21 @@
 // search takes a u32 for each path, which is too small for the longest ones in hundredths of a
 // minute.
 import graph
-import ./district { District, PathId, PlaceId }
+import ./district { District, GivenMinutes, Minutes, PathId, PlaceId }
 import ./ways { Arrival }
 
 // It keeps its memory between searches, so that each only costs as much as it visits.
 pub type Explorer {
   district: read District,
   network: graph.Network,
-  minutes: List<u32>,  // for each path
+  minutes: List<GivenMinutes>,  // for each path
   labels: SideTable<PlaceId, Label?>,
   labeled: List<PlaceId> = [],
-  queue: Heap<(Int, PlaceId)> = Heap(),
+  queue: Heap<(Minutes, PlaceId)> = Heap(),
 }
 
 // The quickest way to a place so far, and its last path. A start has no last path.
-data Label { minutes: Int, path: PathId? }
+data Label { minutes: Minutes, path: PathId? }
 
 pub fn Explorer.new(district: District) -> Explorer {
   ends = district.paths.map(path => (Int(path.from), Int(path.to)))
@@ -32,7 +32,7 @@ pub fn Explorer.new(district: District) -> Explorer {
 
 // Returns the arrival at each other place within the limit, nearest first. Ties decide which route
 // is printed: the earlier place is visited first, and the first way that's found is kept.
-pub fn Explorer.search(edit self, starts: [PlaceId], max_minutes: Int) -> List<Arrival> {
+pub fn Explorer.search(edit self, starts: [PlaceId], max_minutes: Minutes) -> List<Arrival> {
   while @labeled.pop() is some(place) { @labels[place] = none }
   for start in starts { @offer(start, Label { minutes: 0, path: none }) }
 

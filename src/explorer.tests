@@ -12,7 +12,7 @@ test "in whole minutes, it settles every tie as the graph library does" (
   }
 
   var explorer = Explorer(district), search = graph.Search.new(district.places.size)
-  costs = district.paths.map(path => path.minutes)
+  costs = district.paths.map(path => u32(path.minutes.to_int(:down)))
   for (starts, limit) in searches {
     var expected = List<Arrival>()
     search.start(starts.map(to => graph.Step { to, cost: 0 }))
@@ -24,7 +24,7 @@ test "in whole minutes, it settles every tie as the graph library does" (
       search.relax_out_edges(explorer.network, costs, _ => 0)
     }
 
-    expect explorer.search(starts.map(start => PlaceId(start)), limit) == expected
+    expect explorer.search(starts.map(start => PlaceId(start)), Minutes(limit)) == expected
     for arrival in expected {
       outward = search.paths.path(Int(arrival.place)) else panic("it was reached")
       expect explorer.route_from(arrival.place)

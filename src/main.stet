@@ -5,7 +5,7 @@
 import cli
 import io
 import system
-import ./district { District }
+import ./district { District, Minutes }
 import ./plan { Limits }
 import ./planner
 import ./report
@@ -56,7 +56,7 @@ fn run(options: Options) {
 
   limits = Limits {
     team_days: options.team_days,
-    max_minutes: options.max_travel,
+    max_minutes: Minutes(options.max_travel),
     generator_days: options.generator_days,
     dish_days: options.dish_days,
   }

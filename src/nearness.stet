@@ -1,7 +1,7 @@
 // Checks that each camp seats the nearer people first, without trusting the search that made the
 // plan. The spec functions state the rule in terms of the survey's own paths.
 import ./audit { Approved }
-import ./district { District, VenueId, VillageId }
+import ./district { District, Minutes, VenueId, VillageId }
 import ./plan { Camp, Visit }
 import ./priorities { seats_elsewhere }
 import ./travel { Reach, can_reach }
@@ -34,7 +34,7 @@ pub spec fn is_nearer(
   one: VillageId,
   other: VillageId,
 ) -> Bool {
-  any minutes: Int {
+  any minutes: Minutes {
     minutes <= approved.limits.max_minutes
       and can_reach(approved.district, one, venue, minutes)
       and not can_reach(approved.district, other, venue, minutes)
@@ -69,14 +69,18 @@ pub fn turned_away(approved: Approved, reach: Reach) -> VillageId? {
 }
 
 // Returns the most minutes that anyone of this standing travels to each venue.
-fn longest_trips(approved: Approved, reach: Reach, is_priority: Bool) -> SideTable<VenueId, Int> {
+fn longest_trips(
+  approved: Approved,
+  reach: Reach,
+  is_priority: Bool,
+) -> SideTable<VenueId, Minutes> {
   proved require travel.is_right(reach, approved.district, approved.limits)
   claim result.items.size == approved.district.venues.size
   claim every camp in approved.plan.camps {
     all_come_within(result.items[Int(camp.venue)], approved.district, camp, is_priority)
   }
 
-  var longest = SideTable<VenueId, Int>.filled(approved.district.venues, 0)
+  var longest = SideTable<VenueId, Minutes>.filled(approved.district.venues, 0)
   for camp in approved.plan.camps {
     longest[camp.venue] = longest_trip(approved, reach, camp, is_priority)
   }
@@ -84,11 +88,11 @@ fn longest_trips(approved: Approved, reach: Reach, is_priority: Bool) -> SideTab
   longest
 }
 
-fn longest_trip(approved: Approved, reach: Reach, camp: Camp, is_priority: Bool) -> Int {
+fn longest_trip(approved: Approved, reach: Reach, camp: Camp, is_priority: Bool) -> Minutes {
   proved require travel.is_right(reach, approved.district, approved.limits)
   claim all_come_within(result, approved.district, camp, is_priority)
 
-  var longest = 0
+  var longest = Minutes(0)
   for day in camp.days {
     for visit in day.visits {
       if visit.people == 0 or approved.district.villages[visit.village].is_priority != is_priority {
@@ -104,7 +108,12 @@ fn longest_trip(approved: Approved, reach: Reach, camp: Camp, is_priority: Bool)
   longest
 }
 
-spec fn all_come_within(minutes: Int, district: District, camp: Camp, is_priority: Bool) -> Bool {
+spec fn all_come_within(
+  minutes: Minutes,
+  district: District,
+  camp: Camp,
+  is_priority: Bool,
+) -> Bool {
   every day in camp.days {
     every visit in day.visits {
       if visit.people > 0 and priorities.has_priority(district, visit) == is_priority {

@@ -1,7 +1,12 @@
 // What a plan says: where the camps stand, who comes on each day, and how they get there.
-import ./district { District, PathId, VenueId, VillageId }
+import ./district { District, GivenMinutes, Minutes, PathId, VenueId, VillageId }
 
-pub data Limits { team_days: u32, max_minutes: u32, generator_days: u32 = 0, dish_days: u32 = 0 }
+pub data Limits {
+  team_days: u32,
+  max_minutes: GivenMinutes,
+  generator_days: u32 = 0,
+  dish_days: u32 = 0,
+}
 
 pub data Plan {
   camps: List<Camp>,  // in the order of their venues
@@ -18,6 +23,6 @@ pub data Journey { venue: VenueId, route: List<PathId> }
 pub fn Day.people(self) -> Int { @visits.sum(visit => Int(visit.people)) }
 pub fn Camp.people(self) -> Int { @days.sum(day => day.people()) }
 
-pub fn Journey.minutes(self, district: District) -> Int {
-  @route.sum(path => Int(district.paths[path].minutes))
+pub fn Journey.minutes(self, district: District) -> Minutes {
+  @route.sum(path => Minutes(district.paths[path].minutes))
 }

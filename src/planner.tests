@@ -1,4 +1,4 @@
-import ./district { PathId }
+import ./district { Minutes, PathId }
 import ./plan { Day }
 import ./samples { Few, Sketch, district_of }
 
@@ -30,6 +30,7 @@ test "an empty district has an empty plan" {
 }
 
 test "every district's plan passes the audit" (sketch: Sketch, team_days: Few, max_minutes: Few) {
-  approved = make_plan(sketch.district(), Limits { team_days, max_minutes }).approved
+  limits = Limits { team_days, max_minutes: Minutes(max_minutes) }
+  approved = make_plan(sketch.district(), limits).approved
   expect approved.plan.camps.all(camp => camp.days.all(day => day.people() > 0))
 }

@@ -2,7 +2,7 @@
 import printf
 import unicode
 import ./audit { Approved }
-import ./district { District, VenueId, VillageId }
+import ./district { District, Minutes, VenueId, VillageId }
 import ./hiring { Budget, Days, Kit }
 import ./plan { Camp, Journey }
 import ./planner { Outcome }
@@ -31,7 +31,7 @@ fn summary(approved: Approved) -> Text {
   }
 
   if limits.dish_days > 0 { text.add("Dish days: {spent.dish} of {limits.dish_days}\n") }
-  text.add("Travel limit: {limits.max_minutes} min each way\n")
+  text.add("Travel limit: {whole_minutes(limits.max_minutes)} min each way\n")
   text
 }
 
@@ -56,7 +56,7 @@ fn camp_section(approved: Approved, number: Int, camp: Camp) -> Text {
         "{date + 1}",
         village_label(district, visit.village),
         "{visit.people}",
-        "{journey.minutes(district)}",
+        "{whole_minutes(journey.minutes(district))}",
         directions(district, visit.village, journey),
       ])
     }
@@ -153,7 +153,14 @@ fn venue_label(district: District, id: VenueId) -> Text {
 }
 
 fn trip_label(district: District, trip: Trip) -> Text {
-  "{venue_label(district, trip.venue)} ({trip.minutes} min)"
+  "{venue_label(district, trip.venue)} ({whole_minutes(trip.minutes)} min)"
+}
+
+// Rounds to the nearest minute, with a half going up.
+fn whole_minutes(minutes: Minutes) -> Int {
+  claim if minutes >= 0 { 100 * result - 50 <= minutes.units < 100 * result + 50 }
+
+  minutes.to_int(:half_up)
 }
 
 fn count_of_people(count: Int) -> Text { count.with_noun("person", "people") }

@@ -94,3 +94,8 @@ test "a name can't add a line to the report, or control the terminal" {
   text = report_on(district_of(["{name},2,"], [], ["{name},{name},yes,yes,1"]), 1)
   expect not text.contains("\u{1b}") and not text.contains("A\n")
 }
+
+test "minutes are rounded to the nearest, with a half going up" {
+  times: List<Minutes> = [0, 0.49, 0.5, 1.5, 2.5, 31.2, 4294967294.5]
+  expect times.map(whole_minutes) == [0, 0, 1, 2, 3, 31, 4294967295]
+}

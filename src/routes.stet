@@ -1,10 +1,10 @@
 // What it means to be able to get somewhere. The claims about travel are stated in these terms,
 // which depend on nothing but the survey's paths.
-import ./district { Link, PathId, PlaceId }
+import ./district { Link, Minutes, PathId, PlaceId }
 
 // Where a route ends and how long it takes, or none if one of its paths doesn't exist or doesn't
 // join the one before.
-pub spec fn walk(paths: [Link], start: PlaceId, route: [PathId]) -> (PlaceId, Int)? {
+pub spec fn walk(paths: [Link], start: PlaceId, route: [PathId]) -> (PlaceId, Minutes)? {
   claim if result is some((_, minutes)) { minutes >= 0 }
 
   last = route.last() else return (start, 0)
@@ -18,7 +18,7 @@ pub spec fn walk(paths: [Link], start: PlaceId, route: [PathId]) -> (PlaceId, In
 pub spec data Route { steps: List<PathId> }
 
 // Some route leads from one place to the other in this many minutes, or fewer.
-pub spec fn can_travel(paths: [Link], from: PlaceId, to: PlaceId, max_minutes: Int) -> Bool {
+pub spec fn can_travel(paths: [Link], from: PlaceId, to: PlaceId, max_minutes: Minutes) -> Bool {
   opaque
   any route: Route { leads(paths, from, route.steps, to, max_minutes) }
 }
@@ -28,7 +28,7 @@ pub spec fn leads(
   from: PlaceId,
   route: [PathId],
   to: PlaceId,
-  max_minutes: Int,
+  max_minutes: Minutes,
 ) -> Bool {
   walk(paths, from, route) is some((end, minutes)) and end == to and minutes <= max_minutes
 }
@@ -43,7 +43,13 @@ pub proof fn staying_takes_no_time(paths: [Link], place: PlaceId) {
   claim can_travel(paths, place, place, 0)
 }
 
-pub proof fn more_time_is_enough(paths: [Link], from: PlaceId, to: PlaceId, less: Int, more: Int) {
+pub proof fn more_time_is_enough(
+  paths: [Link],
+  from: PlaceId,
+  to: PlaceId,
+  less: Minutes,
+  more: Minutes,
+) {
   about can_travel(paths, from, to, less), can_travel(paths, from, to, more)
   claim if can_travel(paths, from, to, less) and less <= more { can_travel(paths, from, to, more) }
 }
@@ -54,7 +60,7 @@ pub proof fn one_path_further(
   from: PlaceId,
   next: PlaceId,
   to: PlaceId,
-  minutes: Int,
+  minutes: Minutes,
 ) {
   require Int(id) < paths.size, joins(paths[Int(id)], from, next)
   require can_travel(paths, next, to, minutes)

@@ -1,5 +1,5 @@
 // Districts for the other modules' tests.
-import ./district { District, Link, LinkKind, PlaceId, Venue, Village }
+import ./district { District, Link, LinkKind, Minutes, PlaceId, Venue, Village }
 import ./plan { Limits }
 import ./survey
 
@@ -44,15 +44,15 @@ pub fn Sketch.district(self) -> District {
 
   paths = @paths.map(((from, to, minutes)) => {
     kind = if minutes % 2 == 0 { LinkKind.footpath } else { LinkKind.road }
-    Link { from: PlaceId(from), to: PlaceId(to), minutes, kind }
+    Link { from: PlaceId(from), to: PlaceId(to), minutes: Minutes(minutes), kind }
   })
 
   District { places: List.filled_by(place_count, place => "P{place}"), villages, paths, venues }
 }
 
 // The slow and obvious way to find a travel time: try every path until nothing gets shorter.
-pub fn plain_minutes(district: District, from: PlaceId, to: PlaceId) -> Int? {
-  var best = SideTable<PlaceId, Int?>.filled(district.places, none)
+pub fn plain_minutes(district: District, from: PlaceId, to: PlaceId) -> Minutes? {
+  var best = SideTable<PlaceId, Minutes?>.filled(district.places, none)
   best[from] = 0
   for _ in district.places {
     for path in district.paths {

@@ -24,7 +24,7 @@ type Aim = coverage | coverage_then_travel
 
 // Greater is better.
 fn merit(totals: Totals, aim: Aim) -> ((Headcount, Int, Int), i128) {
-  (totals.merit(), if aim is :coverage { 0 } else { -totals.travel_minutes })
+  (totals.merit(), if aim is :coverage { 0 } else { -totals.travel })
 }
 
 pub fn best_draft(district: District, reach: Reach, limits: Limits, stage_effort: Int) -> Draft {
@@ -162,12 +162,12 @@ pub fn seat_nearer_first(edit draft: Draft) {
   draft.may_serve_fewer = false
   villages = List.filled_by(draft.district.villages.size, at => VillageId(at))
   loop {
-    travel_before = draft.totals.travel_minutes
+    travel_before = draft.totals.travel
     for venue: VenueId, _ in draft.district.venues {
       for is_priority in [true, false] { reseat(edit draft, venue, is_priority) }
     }
 
-    if draft.totals.travel_minutes == travel_before { return }
+    if draft.totals.travel == travel_before { return }
     draft.settle()
     take_better_camps(edit draft, villages)
   }

@@ -1,4 +1,4 @@
-import ./district { Link, PlaceId, Venue, Village }
+import ./district { Link, Minutes, PlaceId, Venue, Village }
 import ./plan { Limits }
 import ./planner { make_plan }
 import ./samples { Few, Sketch, district_of, is_plainly_usable, plain_minutes }
@@ -121,7 +121,7 @@ test "with days enough, it serves everyone who can be served" (
   (generator, dish) = each((false, false), hires)
   limits = Limits {
     team_days: 100,
-    max_minutes,
+    max_minutes: Minutes(max_minutes),
     generator_days: if generator { 100 } else { 0 },
     dish_days: if dish { 100 } else { 0 },
   }
@@ -147,7 +147,7 @@ fn crowded_district(edit rng: random.Rng) -> District {
       district.paths.push(Link {
         from: place,
         to: PlaceId(to),
-        minutes: u32(rng.between(10, 60)),
+        minutes: Minutes(rng.between(10, 60)),
         kind: :road,
       })
     }
@@ -184,7 +184,7 @@ test "the largest numbers don't overflow, even where a tiny venue is swapped for
     ["A,B,{most},road"],
     ["Stall,A,yes,yes,1", "Stadium,A,yes,yes,{most}"],
   )
-  limits = Limits { team_days: most, max_minutes: most }
+  limits = Limits { team_days: most, max_minutes: Minutes(most) }
   expect planned(district, limits) == (Int(most), 2 * Int(most), most - 2, 0)
 }
 
@@ -198,7 +198,13 @@ test "nor do they overflow with hiring, or take long" {
     ["Stall,A,{stall},1", "Stadium,A,{stadium},{most}"],
   )
   days = each(2, most)
-  limits = Limits { team_days: most, max_minutes: most, generator_days: days, dish_days: days }
+  limits = Limits {
+    team_days: most,
+    max_minutes: Minutes(most),
+    generator_days: days,
+    dish_days: days,
+  }
+
   expect planned(district, limits) == (Int(most), 2 * Int(most), most - 2, -hired)
 }
 

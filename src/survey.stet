@@ -1,7 +1,7 @@
 // Reads a district from the three CSV sheets of a survey, and refuses anything doubtful.
 import csv
 import unicode
-import ./district { Capacity, District, Link, LinkKind, PlaceId, Venue, Village }
+import ./district { Capacity, District, Link, LinkKind, Minutes, PlaceId, Venue, Village }
 
 pub table Sheet | file_name: Str {
   villages      | "villages.csv"
@@ -104,7 +104,7 @@ fn Survey.add_path(edit self, row: Row) {
     fail row.mistake("the path starts and ends at the same place")
   }
 
-  minutes = row.number("minutes", least: 0)
+  minutes = Minutes(row.number("minutes", least: 0))
   kind = LinkKind.from_name(row.cell("kind").lower_ascii())
     else fail row.wrong_cell("kind", "footpath or road")
   @district.paths.push(Link { from, to, minutes, kind })

@@ -34,9 +34,11 @@ fn rows_of(district: District) -> (List<Text>, List<Text>, List<Text>) {
   villages = district.villages.map(
     one => "{names[Int(one.place)]},{one.demand},{yes_or_no(one.is_priority)}"
   )
-  paths = district.paths.map(
-    one => "{names[Int(one.from)]},{names[Int(one.to)]},{one.minutes},{one.kind.name}"
-  )
+  paths = district.paths.map(one => {
+    minutes = one.minutes.text().without_trailing_zeros()
+    "{names[Int(one.from)]},{names[Int(one.to)]},{minutes},{one.kind.name}"
+  })
+
   venues = district.venues.map(one => {
     "{one.name},{names[Int(one.place)]},{yes_or_no(one.has_power)},{yes_or_no(one.has_signal)},{one.capacity}"
   })
@@ -68,7 +70,7 @@ test "a district reads back just as it was written, unless it has a mistake" (sk
 test "the least and the largest numbers are read as they are" {
   number = each(u32(0), u32.max_value())
   district = district_of(["A,{number},"], ["A,B,{number},road"], [])
-  expect district.villages[0].demand == number and district.paths[0].minutes == number
+  expect district.villages[0].demand == number and district.paths[0].minutes == Minutes(number)
 }
 
 test "a misspelled priority column is refused, so that priorities can't be lost" {

@@ -1,12 +1,14 @@
 // Finds the quickest ways from villages to venues, along the survey's paths.
-import ./district { District, PathId, PlaceId, VenueId, VillageId }
+import ./district {
+  District, GivenMinutes, Minutes, PathId, PlaceId, VenueId, VillageId, least_time,
+}
 import ./explorer { Explorer }
 import ./hiring { is_usable }
 import ./plan { Limits }
-import ./ways { Arrival, Checker, Minutes, Ways, are_real, can_get_to, miss_nothing }
+import ./ways { Arrival, Checker, Horizon, Ways, are_real, can_get_to, miss_nothing }
 
 // The quickest way from a village to a venue takes this many minutes.
-pub data Trip { village: VillageId, venue: VenueId, minutes: Int }
+pub data Trip { village: VillageId, venue: VenueId, minutes: Minutes }
 
 // For each village, its trips to the usable venues within the travel limit, nearest first.
 pub type Reach = SideTable<VillageId, List<Trip>>
@@ -20,7 +22,7 @@ pub spec fn can_reach(
   district: District,
   village: VillageId,
   venue: VenueId,
-  max_minutes: Int,
+  max_minutes: Minutes,
 ) -> Bool {
   district.villages.get(Int(village)) is some(home)
     and can_get_to(district, home.place, venue, max_minutes)
@@ -28,7 +30,7 @@ pub spec fn can_reach(
 
 pub spec fn is_quickest(district: District, trip: Trip) -> Bool {
   can_reach(district, trip.village, trip.venue, trip.minutes)
-    and not can_reach(district, trip.village, trip.venue, trip.minutes - 1)
+    and not can_reach(district, trip.village, trip.venue, trip.minutes - least_time)
 }
 
 pub spec fn is_wanted(district: District, venue: VenueId, wanted: Wanted) -> Bool {
@@ -39,7 +41,7 @@ pub spec fn is_wanted(district: District, venue: VenueId, wanted: Wanted) -> Boo
 }
 
 pub spec fn has_none_within(
-  max_minutes: Int,
+  max_minutes: Minutes,
   district: District,
   village: VillageId,
   wanted: Wanted,
@@ -57,11 +59,11 @@ pub spec fn is_nearest(
   wanted: Wanted,
 ) -> Bool {
   trip = found
-    else return every minutes: Int { has_none_within(minutes, district, village, wanted) }
+    else return every minutes: Minutes { has_none_within(minutes, district, village, wanted) }
   trip.village == village
     and is_wanted(district, trip.venue, wanted)
     and can_reach(district, village, trip.venue, trip.minutes)
-    and has_none_within(trip.minutes - 1, district, village, wanted)
+    and has_none_within(trip.minutes - least_time, district, village, wanted)
 }
 
 pub spec fn is_right(reach: Reach, district: District, limits: Limits) -> Bool {
@@ -187,7 +189,7 @@ pub fn Atlas.routes(
   edit self,
   villages: [VillageId],
   venue: VenueId,
-  max_minutes: u32,
+  max_minutes: GivenMinutes,
 ) -> List<List<PathId>> {
   _ = @search_from([venue], max_minutes)
   villages.map(village => @explorer.route_from(@district.villages[village].place))
@@ -203,7 +205,7 @@ pub fn Atlas.nearest(edit self, wanted: Wanted) -> SideTable<VillageId, Trip?> {
     }
   }
 
-  found = @explore(wanted_venues(@district, wanted), Int.max_value())
+  found = @explore(wanted_venues(@district, wanted), Minutes.units(Int.max_value()))
   var trips = SideTable<VillageId, Trip?>.filled(@district.villages, none)
   for id: VillageId, village in @district.villages {
     way = found.get(village.place) else continue
@@ -230,7 +232,7 @@ fn wanted_venues(district: District, wanted: Wanted) -> List<VenueId> {
 }
 
 // Returns the trip to this venue from each village within the limit.
-fn Atlas.trips_to(edit self, venue: VenueId, max_minutes: u32) -> List<Trip> {
+fn Atlas.trips_to(edit self, venue: VenueId, max_minutes: GivenMinutes) -> List<Trip> {
   claim @district == old @district
   claim every trip in result {
     trip.venue == venue and is_quickest(@district, trip) and trip.minutes <= max_minutes
@@ -261,7 +263,7 @@ fn Atlas.trips_to(edit self, venue: VenueId, max_minutes: u32) -> List<Trip> {
 
 // Returns the way to the nearest of these venues from each place within the limit. Panics if the
 // search got any of that wrong.
-fn Atlas.explore(edit self, venues: [VenueId], max_minutes: Minutes) -> Ways {
+fn Atlas.explore(edit self, venues: [VenueId], max_minutes: Horizon) -> Ways {
   claim @district == old @district and @village_at == old @village_at
   claim are_real(result, @district, venues, max_minutes)
   claim miss_nothing(result, @district, venues, max_minutes)
@@ -274,6 +276,6 @@ fn Atlas.explore(edit self, venues: [VenueId], max_minutes: Minutes) -> Ways {
 
 // Searches outward from some venues as far as the limit, and leaves the ways it found in
 // `explorer`.
-fn Atlas.search_from(edit self, venues: [VenueId], max_minutes: Minutes) -> List<Arrival> {
+fn Atlas.search_from(edit self, venues: [VenueId], max_minutes: Horizon) -> List<Arrival> {
   @explorer.search(venues.map(venue => @district.venues[venue].place), max_minutes)
 }

@@ -1,6 +1,6 @@
 import ./samples { Few, Sketch, district_of, is_plainly_usable, plain_minutes }
 
-fn minutes_in_reach(district: District, max_minutes: u32) -> List<List<Int>> {
+fn minutes_in_reach(district: District, max_minutes: GivenMinutes) -> List<List<Minutes>> {
   var atlas = Atlas(district)
   atlas.reach(Limits { team_days: 1, max_minutes }).items
     .map(trips => trips.map(trip => trip.minutes))
@@ -21,9 +21,9 @@ test "the longest paths add up without wrapping" {
     ["A,B,4294967295,road", "B,C,4294967295,road"],
     ["Hall,A,yes,yes,5"],
   )
-  expect minutes_in_reach(district, u32.max_value()) == [[0], [4294967295], []]
+  expect minutes_in_reach(district, 4294967295) == [[0], [4294967295], []]
   var atlas = Atlas(district)
-  expect atlas.nearest(:any_venue)[VillageId(2)]?.minutes == 2 * 4294967295
+  expect atlas.nearest(:any_venue)[VillageId(2)]?.minutes == Minutes(2 * 4294967295)
 }
 
 test "a route takes the quicker way around, from the village to the venue" {
@@ -36,7 +36,8 @@ test "a route takes the quicker way around, from the village to the venue" {
   expect atlas.routes([VillageId(0), VillageId(1)], VenueId(0), 60) == [[PathId(2), PathId(1)], []]
 }
 
-test "reach and nearest agree with a plain search" (sketch: Sketch, max_minutes: Few) {
+test "reach and nearest agree with a plain search" (sketch: Sketch, limit: Few) {
+  max_minutes = Minutes(limit)
   district = sketch.district()
   var atlas = Atlas(district)
   limits = Limits { team_days: 1, max_minutes, generator_days: each(0, 1), dish_days: each(0, 1) }

@@ -1,6 +1,6 @@
 // Says who a plan leaves unserved, and why.
 import ./audit { Approved }
-import ./district { District, PlaceId, VenueId, VillageId }
+import ./district { District, PlaceId, VenueId, VillageId, least_time }
 import ./hiring { Budget, Days }
 import ./plan { Camp }
 import ./travel { Atlas, Reach, Trip, can_reach, has_none_within, is_nearest, is_quickest }
@@ -66,7 +66,7 @@ pub spec fn is_true(reason: Reason, approved: Approved, village: VillageId) -> B
         and every camp in camps {
           if can_reach(district, village, camp.venue, limit) {
             empty_seats(district, camp) == 0
-              and not can_reach(district, village, camp.venue, trip.minutes - 1)
+              and not can_reach(district, village, camp.venue, trip.minutes - least_time)
           }
         }
     }

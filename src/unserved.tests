@@ -1,3 +1,4 @@
+import ./district { Minutes }
 import ./plan { Limits }
 import ./planner { make_plan }
 import ./samples { Few, Sketch, is_plainly_usable, plain_minutes }
@@ -5,10 +6,11 @@ import ./samples { Few, Sketch, is_plainly_usable, plain_minutes }
 test "everyone left is listed, and each reason is true" (
   sketch: Sketch,
   team_days: Few,
-  max_minutes: Few,
+  limit: Few,
   hired: (Few, Few),
 ) {
   district = sketch.district()
+  max_minutes = Minutes(limit)
   budget = each(team_days, team_days % 3)  // Small budgets leave more people waiting.
   (generator_days, dish_days) = each((0, 0), (hired.0 % 3, hired.1 % 3))
   limits = Limits { team_days: budget, max_minutes, generator_days, dish_days }

@@ -1,12 +1,12 @@
 // Checks what a search of the paths found, without trusting the search. The ways that pass are
 // proved to exist, to be the quickest, and to leave out no place that's within the limit.
-import ./district { District, Link, PathId, PlaceId, VenueId }
+import ./district { District, GivenMinutes, Link, Minutes, PathId, PlaceId, VenueId }
 import ./routes { Route, can_travel, walk }
 
-pub type Minutes = Int where it >= 0
+pub type Horizon = Minutes where it >= 0
 
 // A place's nearest venue, among those that the search started from.
-pub data Way { venue: VenueId, minutes: Int }
+pub data Way { venue: VenueId, minutes: Minutes }
 pub type Ways = Map<PlaceId, Way>
 
 // A search reached this place by this path, from a place that it had reached before.
@@ -18,14 +18,19 @@ pub spec fn can_get_to(
   district: District,
   place: PlaceId,
   venue: VenueId,
-  max_minutes: Int,
+  max_minutes: Minutes,
 ) -> Bool {
   district.venues.get(Int(venue)) is some(site)
     and can_travel(district.paths, place, site.place, max_minutes)
 }
 
 // Each way leads to one of the venues in the time that it says, which is within the limit.
-pub spec fn are_real(ways: Ways, district: District, venues: [VenueId], max_minutes: Int) -> Bool {
+pub spec fn are_real(
+  ways: Ways,
+  district: District,
+  venues: [VenueId],
+  max_minutes: Minutes,
+) -> Bool {
   every place, way in ways {
     venues.has(way.venue)
       and 0 <= way.minutes <= max_minutes
@@ -38,11 +43,11 @@ pub spec fn miss_nothing(
   ways: Ways,
   district: District,
   venues: [VenueId],
-  max_minutes: Int,
+  max_minutes: Minutes,
 ) -> Bool {
   every venue in venues {
     every place: PlaceId {
-      every minutes: Int {
+      every minutes: Minutes {
         if minutes <= max_minutes and can_get_to(district, place, venue, minutes) {
           ways.get(place) is some(way) and way.minutes <= minutes
         }
@@ -55,7 +60,7 @@ pub spec fn miss_nothing(
 pub type Checker { pub readonly district: read District, exits: SideTable<PlaceId, List<Exit>> }
   claim lists_all(@exits.items, @district.paths)
 
-data Exit { to: PlaceId, minutes: u32 }
+data Exit { to: PlaceId, minutes: GivenMinutes }
 
 spec fn lists_all(exits: [List<Exit>], paths: [Link]) -> Bool {
   every path in paths {
@@ -64,7 +69,7 @@ spec fn lists_all(exits: [List<Exit>], paths: [Link]) -> Bool {
   }
 }
 
-spec fn has_exit(exits: [List<Exit>], from: PlaceId, to: PlaceId, minutes: u32) -> Bool {
+spec fn has_exit(exits: [List<Exit>], from: PlaceId, to: PlaceId, minutes: GivenMinutes) -> Bool {
   exits.get(Int(from)) is some(here) and here.has(Exit { to, minutes })
 }
 
@@ -82,7 +87,7 @@ pub fn Checker.new(district: District) -> Checker {
 
 // Returns the ways that a search from these venues found, given its arrivals in the order that it
 // made them. Fails with a Flaw if they're wrong or incomplete.
-pub fn Checker.confirm(self, venues: [VenueId], max_minutes: Minutes, arrivals: [Arrival]) -> Ways {
+pub fn Checker.confirm(self, venues: [VenueId], max_minutes: Horizon, arrivals: [Arrival]) -> Ways {
   claim if succeeds { are_real(result, @district, venues, max_minutes) }
   claim if succeeds { miss_nothing(result, @district, venues, max_minutes) }
 
@@ -96,7 +101,7 @@ pub fn Checker.confirm(self, venues: [VenueId], max_minutes: Minutes, arrivals: 
 fn retrace(
   district: District,
   venues: [VenueId],
-  max_minutes: Minutes,
+  max_minutes: Horizon,
   arrivals: [Arrival],
 ) -> Ways {
   claim if succeeds { are_real(result, district, venues, max_minutes) }
@@ -135,7 +140,7 @@ fn retrace(
 }
 
 // If no single path improves on the ways, then no route does.
-fn Checker.check_no_shortcut(self, ways: Ways, max_minutes: Minutes) {
+fn Checker.check_no_shortcut(self, ways: Ways, max_minutes: Horizon) {
   claim if succeeds { have_no_shortcut(ways, @district.paths, max_minutes) }
 
   for place, way in ways {
@@ -164,7 +169,7 @@ spec fn start_at(ways: Ways, district: District, venues: [VenueId]) -> Bool {
   }
 }
 
-spec fn have_no_shortcut(ways: Ways, paths: [Link], max_minutes: Int) -> Bool {
+spec fn have_no_shortcut(ways: Ways, paths: [Link], max_minutes: Minutes) -> Bool {
   every path in paths {
     is_followed(ways, path.from, path.to, path.minutes, max_minutes)
       and is_followed(ways, path.to, path.from, path.minutes, max_minutes)
@@ -176,8 +181,8 @@ spec fn is_followed(
   ways: Ways,
   place: PlaceId,
   next: PlaceId,
-  minutes: Int,
-  max_minutes: Int,
+  minutes: Minutes,
+  max_minutes: Minutes,
 ) -> Bool {
   if ways.get(place) is some(way) and way.minutes + minutes <= max_minutes {
     ways.get(next) is some(found) and found.minutes <= way.minutes + minutes
@@ -188,7 +193,7 @@ proof fn no_shortcut_misses_nothing(
   ways: Ways,
   district: District,
   venues: [VenueId],
-  max_minutes: Int,
+  max_minutes: Minutes,
 ) {
   require start_at(ways, district, venues), have_no_shortcut(ways, district.paths, max_minutes)
   claim miss_nothing(ways, district, venues, max_minutes)
@@ -207,7 +212,7 @@ proof fn no_shortcut_misses_nothing(
 proof fn no_route_is_a_shortcut(
   ways: Ways,
   paths: [Link],
-  max_minutes: Int,
+  max_minutes: Minutes,
   start: PlaceId,
   route: [PathId],
 ) {

@@ -11,7 +11,7 @@ const to_ford = Arrival { place: ford, path: PathId(0) }
 const to_hill = Arrival { place: hill, path: PathId(1) }
 const direct = Arrival { place: hill, path: PathId(2) }
 
-fn confirmed(venues: [VenueId], max_minutes: Minutes, arrivals: [Arrival]) -> Ways {
+fn confirmed(venues: [VenueId], max_minutes: Horizon, arrivals: [Arrival]) -> Ways {
   district = district_of(
     ["Town,5,", "Hill,8,"],
     ["Ford,Town,10,road", "Ford,Hill,20,footpath", "Hill,Town,31,footpath"],
