@@ -649,3 +649,201 @@ test "a hired budget takes the same numbers as the team days" with scenarios {
     expect result.exit_code == 2 and result.stdout == "" and result.stderr.contains(option)
   })
 }
+
+// ## Times with decimals
+
+test "path times may have decimals, and the report shows whole minutes" with scenarios {
+  stdout = """
+    Served: 95 of 95 people
+    Served from priority villages (*): 25 of 25 people
+    Team days: 1 of 1, at 1 camp
+    Travel limit: 60 min each way
+
+    Camp 1: School at Ambapani. 1 day, 95 people, up to 100 a day
+    Day  Village      People  Minutes  Route
+      1  Ambapani         40        0  in the village
+      1  Bhalupada *      25       13  footpath to Ambapani
+      1  Chandpur         15        7  road to Ambapani
+      1  Dongar           10       30  footpath to Ambapani
+      1  Gudari            5       18  road to Ambapani
+
+    Still unserved: nobody
+
+    """
+  with_rows(
+    ["Ambapani,40,no", "Bhalupada,25,yes", "Chandpur,15,no", "Dongar,10,no", "Gudari,5,no"],
+    [
+      "Bhalupada,Ambapani,12.5,footpath", "Chandpur,Ambapani,7.25,road",
+      "Dongar,Ambapani,30.0,footpath", "Gudari,Ambapani,18,road",
+    ],
+    ["School,Ambapani,yes,yes,100"],
+    () => {
+      options = "--team-days 1 --max-travel 60"
+      expect run_command("survey {options}") == CommandResult { stdout }
+    },
+  )
+}
+
+test "a trip's paths are added up before it's rounded" with scenarios {
+  stdout = """
+    Served: 95 of 95 people
+    Team days: 1 of 1, at 1 camp
+    Travel limit: 60 min each way
+
+    Camp 1: School at Ambapani. 1 day, 95 people, up to 100 a day
+    Day  Village    People  Minutes  Route
+      1  Ambapani       40        0  in the village
+      1  Bhalupada      25       31  footpath to Ford, footpath to Bridge, road to Ambapani
+      1  Chandpur       15       11  footpath to Crossing, road to Ambapani
+      1  Dongar         10        9  footpath to Crossing, road to Ambapani
+      1  Gudari          5        0  footpath to Ambapani
+
+    Still unserved: nobody
+
+    """
+  with_rows(
+    ["Ambapani,40,no", "Bhalupada,25,no", "Chandpur,15,no", "Dongar,10,no", "Gudari,5,no"],
+    [
+      "Bhalupada,Ford,10.4,footpath", "Ford,Bridge,10.4,footpath", "Bridge,Ambapani,10.4,road",
+      "Chandpur,Crossing,5.5,footpath", "Crossing,Ambapani,5.50,road",
+      "Dongar,Crossing,3.99,footpath", "Gudari,Ambapani,0.05,footpath",
+    ],
+    ["School,Ambapani,yes,yes,100"],
+    () => {
+      options = "--team-days 1 --max-travel 60"
+      expect run_command("survey {options}") == CommandResult { stdout }
+    },
+  )
+}
+
+test "of two routes, the quicker is the one with the smaller total before rounding" with scenarios {
+  stdout = """
+    Served: 65 of 65 people
+    Team days: 1 of 1, at 1 camp
+    Travel limit: 45 min each way
+
+    Camp 1: School at Ambapani. 1 day, 65 people, up to 100 a day
+    Day  Village    People  Minutes  Route
+      1  Ambapani       40        0  in the village
+      1  Bhalupada      25       23  footpath to Ford, road to Bridge, road to Ambapani
+
+    Still unserved: nobody
+
+    """
+  with_rows(
+    ["Ambapani,40,no", "Bhalupada,25,no"],
+    [
+      "Bhalupada,Ambapani,23.4,footpath", "Bhalupada,Ford,7.5,footpath", "Ford,Bridge,7.5,road",
+      "Bridge,Ambapani,7.5,road",
+    ],
+    ["School,Ambapani,yes,yes,100"],
+    () => {
+      options = "--team-days 1 --max-travel 45"
+      expect run_command("survey {options}") == CommandResult { stdout }
+    },
+  )
+}
+
+test "the minutes in every reason are rounded" with scenarios {
+  stdout = """
+    Served: 50 of 100 people
+    Team days: 1 of 1, at 1 camp
+    Generator days: 0 of 1
+    Dish days: 1 of 1
+    Travel limit: 60 min each way
+
+    Camp 1: School at Ambapani. 1 day, 50 people, up to 50 a day, with a dish
+    Day  Village    People  Minutes  Route
+      1  Ambapani       30        0  in the village
+      1  Bhalupada      20       21  footpath to Ambapani
+
+    Still unserved: 50 people in 5 villages
+    Village    Unserved  Demand  Reason
+    Bhalupada         5      25  out of team and dish days: its camp, School at Ambapani (21 min), is full
+    Chandpur         15      15  out of team and dish days: every camp in reach is full, the nearest being School at Ambapani (33 min)
+    Dongar           10      10  too far: the nearest usable venue is School at Ambapani (76 min)
+    Gudari           12      12  no usable venue in reach: Anganwadi at Hilltop (14 min) has no power, and no road for a generator
+    Kusumi            8       8  out of team days: it could use Hall at Market (10 min)
+
+    """
+  with_rows(
+    [
+      "Ambapani,30,no", "Bhalupada,25,no", "Chandpur,15,no", "Dongar,10,no", "Gudari,12,no",
+      "Kusumi,8,no",
+    ],
+    [
+      "Bhalupada,Ambapani,20.75,footpath", "Chandpur,Ambapani,33.3,footpath",
+      "Dongar,Ambapani,75.5,footpath", "Gudari,Hilltop,14.25,footpath",
+      "Hilltop,Ambapani,90.1,footpath", "Kusumi,Market,9.5,road", "Market,Ambapani,120,road",
+    ],
+    ["School,Ambapani,yes,no,50", "Anganwadi,Hilltop,no,yes,40", "Hall,Market,yes,yes,40"],
+    () => {
+      options = "--team-days 1 --max-travel 60 --generator-days 1 --dish-days 1"
+      expect run_command("survey {options}") == CommandResult { stdout }
+    },
+  )
+}
+
+test "the longest times may have decimals too" with scenarios {
+  stdout = """
+    Served: 65 of 80 people
+    Team days: 1 of 1, at 1 camp
+    Travel limit: 4294967295 min each way
+
+    Camp 1: School at Ambapani. 1 day, 65 people, up to 100 a day
+    Day  Village    People     Minutes  Route
+      1  Ambapani       40           0  in the village
+      1  Bhalupada      25  4294967294  road to Ambapani
+
+    Still unserved: 15 people in 1 village
+    Village   Unserved  Demand  Reason
+    Chandpur        15      15  too far: the nearest usable venue is School at Ambapani (8589934589 min)
+
+    """
+  with_rows(
+    ["Ambapani,40,no", "Bhalupada,25,no", "Chandpur,15,no"],
+    ["Bhalupada,Ambapani,4294967293.5,road", "Chandpur,Bhalupada,4294967295.00,road"],
+    ["School,Ambapani,yes,yes,100"],
+    () => {
+      options = "--team-days 1 --max-travel 4294967295"
+      expect run_command("survey {options}") == CommandResult { stdout }
+    },
+  )
+}
+
+test "a time with three decimals, or below 0, exits with 1" with scenarios {
+  minutes = each("12.345", "-0.5")
+  stderr = "camp-sites: paths.csv, line 3: minutes must be a number from 0 to 4294967295, "
+    + "with up to two decimals after a point, not \"{minutes}\"\n"
+  with_rows(
+    ["Ambapani,40,no", "Bhalupada,25,no", "Chandpur,15,no"],
+    ["Chandpur,Ambapani,7.5,road", "Bhalupada,Ambapani,{minutes},footpath"],
+    ["School,Ambapani,yes,yes,100"],
+    () => {
+      expect run_command("survey --team-days 1 --max-travel 60")
+        == CommandResult { exit_code: 1, stderr }
+    },
+  )
+}
+
+test "a demand stays a whole number" with scenarios {
+  stderr = "camp-sites: villages.csv, line 3: "
+    + `demand must be a whole number from 0 to 4294967295, not "25.5"`
+    + "\n"
+  with_rows(
+    ["Ambapani,40,no", "Bhalupada,25.5,no", "Chandpur,15,no"],
+    ["Chandpur,Ambapani,7.5,road", "Bhalupada,Ambapani,12,footpath"],
+    ["School,Ambapani,yes,yes,100"],
+    () => {
+      expect run_command("survey --team-days 1 --max-travel 60")
+        == CommandResult { exit_code: 1, stderr }
+    },
+  )
+}
+
+test "the travel limit stays a whole number" with scenarios {
+  with_survey(() => {
+    result = run_command("block --team-days 3 --max-travel {each("40.5", "40.0")}")
+    expect result.exit_code == 2 and result.stdout == "" and result.stderr.contains("--max-travel")
+  })
+}

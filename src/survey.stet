@@ -1,7 +1,9 @@
 // Reads a district from the three CSV sheets of a survey, and refuses anything doubtful.
 import csv
 import unicode
-import ./district { Capacity, District, Link, LinkKind, Minutes, PlaceId, Venue, Village }
+import ./district {
+  Capacity, District, GivenMinutes, Link, LinkKind, Minutes, PlaceId, Venue, Village,
+}
 
 pub table Sheet | file_name: Str {
   villages      | "villages.csv"
@@ -104,7 +106,8 @@ fn Survey.add_path(edit self, row: Row) {
     fail row.mistake("the path starts and ends at the same place")
   }
 
-  minutes = Minutes(row.number("minutes", least: 0))
+  minutes = parse_minutes(row.cell("minutes"))
+    else fail row.wrong_cell("minutes", "a number from 0 to {u32.max_value()}, {decimals_allowed}")
   kind = LinkKind.from_name(row.cell("kind").lower_ascii())
     else fail row.wrong_cell("kind", "footpath or road")
   @district.paths.push(Link { from, to, minutes, kind })
@@ -184,6 +187,20 @@ fn Row.number(self, column: Str, least: u32) -> u32 {
   }
 
   fail @wrong_cell(column, "a whole number from {least} to {u32.max_value()}")
+}
+
+const decimals_allowed = "with up to two decimals after a point"
+
+// Reads a whole number, which may end with a point and one or two digits. `Minutes.read` alone
+// would also take 12., .5, 12.500 and 1e2.
+fn parse_minutes(text: Str) -> GivenMinutes? {
+  (whole, decimals) = text.cut('.')
+  if whole.to_int() is none { return none }
+  if decimals is some(digits) and (digits.size > 2 or digits.parse_digits(10) is none) {
+    return none
+  }
+
+  GivenMinutes.of(try Minutes.read(text))
 }
 
 fn Row.yes_or_no(self, column: Str) -> Bool {

@@ -224,8 +224,62 @@ test "refuses a number that's out of range or isn't whole" {
   number = each("-1", "4294967296", "1.5", "many", "")
   expect complaint(["Amba,{number},"])
     == "villages 2: demand must be a whole number from 0 to 4294967295, not \"{number}\""
-  expect complaint([], ["A,B,{number},road"])
-    == "paths 2: minutes must be a whole number from 0 to 4294967295, not \"{number}\""
+  expect complaint(["A,1,"], [], ["Hall,A,yes,yes,{number}"])
+    == "venues 2: capacity must be a whole number from 1 to 4294967295, not \"{number}\""
+}
+
+test "a path's minutes may end with a point and one or two digits" {
+  (cell, hundredths) = each(
+    ("12.5", 1250),
+    ("7.25", 725),
+    ("30.0", 3000),
+    ("0.05", 5),
+    ("5.50", 550),
+    (" 0.29 ", 29),
+    ("4294967294.99", 429496729499),
+    ("4294967295.00", 429496729500),
+  )
+  expect district_of([], ["A,B,{cell},road"], []).paths[0].minutes.units == hundredths
+}
+
+test "minutes may be spelled as any whole number may, with or without decimals" {
+  whole = each("12", "+12", "012", "-0", "+0", "0000000000000000000000012")
+  district = district_of(["A,{whole},"], ["A,B,{whole}{each("", ".0", ".00")},road"], [])
+  expect district.paths[0].minutes == Minutes(district.villages[0].demand)
+}
+
+test "refuses minutes that are out of range or written another way" {
+  cell = each(
+    "12.345",
+    "12.",
+    ".5",
+    "12,5",
+    "-0.5",
+    "4294967295.01",
+    "-1",
+    "4294967296",
+    "many",
+    "",
+    "12.500",
+    "-0.01",
+    "+.5",
+    ".",
+    "1e2",
+    "1.e1",
+    "1.5e1",
+    "1.+5",
+    "1.-0",
+    "1. 5",
+    "1 .5",
+    "1.2.3",
+    "1..5",
+    "92233720368547759",
+    "99999999999999999999.5",
+    "१२.५",
+  )
+  expect complaint([], ["A,B,\"{cell}\",road"])
+    == "paths 2: minutes must be a number from 0 to 4294967295, "
+      + "with up to two decimals after a point, not \"{cell}\""
 }
 
 test "refuses a row with too few cells or too many, as a stray comma would make" {
