@@ -150,9 +150,7 @@ fn each_row(sheet: Sheet, text: Str, columns: [Str], handle: fn(Row) fails Mista
 
     while reader.next() {
       row = Row { sheet, headings, reader }
-      if reader.row.size != headings.size {
-        fail row.mistake("a row has a different number of cells than the header")
-      }
+      if reader.row.size != headings.size { fail row.wrong_size() }
 
       // A spreadsheet saves a blank row as a line of commas.
       if not reader.row.all(cell => cell.is_blank()) { handle(row) }
@@ -170,10 +168,24 @@ fn Row.wrong_cell(self, column: Str, expected: Str) -> Mistake {
   @mistake("{column} must be {expected}, not \"{@cell(column)}\"")
 }
 
-fn Row.cell(self, column: Str) -> Str {
-  at = @headings.find_where(heading => heading == column) else panic("each_row checks the header")
-  unicode.trim(@reader.row[at])
+// A time that's typed as 12,5, with no quotes around it, is split into two cells.
+fn Row.wrong_size(self) -> Mistake {
+  message = "a row has a different number of cells than the header"
+  if @sheet is :paths and @reader.row.size == @headings.size + 1 {
+    (whole, decimals) = (@cell("minutes"), unicode.trim(@reader.row[@position("minutes") + 1]))
+    if parse_minutes("{whole}.{decimals}") is not none {
+      return @mistake("{message}. Write minutes {decimals_allowed}, not as \"{whole},{decimals}\"")
+    }
+  }
+
+  @mistake(message)
 }
+
+fn Row.position(self, column: Str) -> Int {
+  @headings.find_where(heading => heading == column) else panic("each_row checks the header")
+}
+
+fn Row.cell(self, column: Str) -> Str { unicode.trim(@reader.row[@position(column)]) }
 
 fn Row.name(self, column: Str) -> Str {
   name = @cell(column)

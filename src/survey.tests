@@ -287,6 +287,21 @@ test "refuses a row with too few cells or too many, as a stray comma would make"
     == "villages 3: a row has a different number of cells than the header"
 }
 
+test "minutes that a decimal comma splits in two are refused with a word on decimals" {
+  paths = each("from,to,minutes,kind\nA,B,12,5,road\n", "from,to,kind,minutes\nA,B,road,12,5\n")
+  expect read_district("name,demand,priority\n", paths, "") fails Mistake {
+    sheet: :paths,
+    line: 2,
+    message: "a row has a different number of cells than the header. "
+      + `Write minutes with up to two decimals after a point, not as "12,5"`,
+  }
+}
+
+test "other paths with too few cells or too many get no word on decimals" {
+  expect complaint([], [each("A,B", "A,B,12", "A,B,12,road,", "A,B,C,12,road", "A,B,1,000,road")])
+    == "paths 2: a row has a different number of cells than the header"
+}
+
 test "refuses an empty sheet" {
   expect read_district("", "", "") fails Mistake {
     sheet: :villages,
