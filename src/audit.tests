@@ -37,6 +37,12 @@ test "refuses a route that's too slow, stops short or has a gap" {
   expect approve(valley(), limits, tight_plan(route: routes[each(0..5)])) fails :out_of_reach
 }
 
+test "refuses a route that's over the limit by a hundredth of a minute" {
+  var district = valley()
+  district.paths[0].minutes = 20.01
+  expect approve(district, limits, tight_plan()) fails :out_of_reach
+}
+
 test "refuses a visit by a village that has no camp, or has another" {
   var plan = tight_plan()
   plan.journeys[hill] = if each(true, false) {

@@ -6,7 +6,7 @@ test "in whole minutes, it settles every tie as the graph library does" (
   sketch: Sketch,
   searches: List<(List<Spot>, Few)>,
 ) {
-  var district = sketch.district()
+  var district = Sketch { ..sketch, fractions: none }.district()
   if each(true, false) {
     for edit path in district.paths { path.minutes %= 3 }  // This makes ties common.
   }

@@ -99,3 +99,29 @@ test "minutes are rounded to the nearest, with a half going up" {
   times: List<Minutes> = [0, 0.49, 0.5, 1.5, 2.5, 31.2, 4294967294.5]
   expect times.map(whole_minutes) == [0, 0, 1, 2, 3, 31, 4294967295]
 }
+
+// As floats, Edge's three paths could come to more than 60.
+test "a trip that's over the limit is too far, even if it rounds to the limit" {
+  district = district_of(
+    ["Edge,1,", "Over,1,"],
+    ["Town,Ford,16.1,road", "Ford,Mill,32.2,road", "Mill,Edge,11.7,road", "Edge,Over,0.01,road"],
+    ["Hall,Town,yes,yes,9"],
+  )
+  text = report_on(district, 1)
+  expect text.contains("Edge          1       60  road to Mill")
+  expect text.ends_with(
+    "Over            1       1  too far: the nearest usable venue is Hall at Town (60 min)\n"
+  )
+}
+
+test "the nearer village has the seats, even if both trips show the same minutes" {
+  (east, west, waiting) = each(("10.4", "10.2", "East"), ("10.2", "10.4", "West"))
+  district = district_of(
+    ["East,5,", "West,5,"],
+    ["East,Town,{east},road", "West,Town,{west},road"],
+    ["Hall,Town,yes,yes,5"],
+  )
+  expect report_on(district, 1).lines().last() is some(line)
+    and line.starts_with(waiting)
+    and line.ends_with("the nearest being Hall at Town (10 min)")
+}

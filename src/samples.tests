@@ -13,9 +13,24 @@ pub fn district_of(villages: [Str], paths: [Str], venues: [Str]) -> District {
 }
 
 // A generated district, with so few places that its paths and venues often meet. Each village takes
-// the next place, and the places that are left over are junctions. A path is a road if its minutes
-// are odd.
-pub data Sketch { villages: SketchedVillages, paths: SketchedPaths, venues: SketchedVenues }
+// the next place, and the places that are left over are junctions. A path is a road if its whole
+// minutes are odd. Any fractions are added to the paths' minutes, in order.
+pub data Sketch {
+  villages: SketchedVillages,
+  paths: SketchedPaths,
+  venues: SketchedVenues,
+  fractions: SketchedFractions?,
+}
+
+// These often add up to a tie or a whole minute, or miss one by the least amount.
+pub table Fraction | minutes: Minutes {
+  least            | 0.01
+  quarter          | 0.25
+  under_half       | 0.49
+  half             | 0.5
+  three_quarters   | 0.75
+  most             | 0.99
+}
 
 const place_count = 7
 
@@ -24,6 +39,7 @@ pub type Few = u32 where it <= 12
 pub type Lack = nothing | power | signal | both
 pub type SketchedVillages = List<(Few, Bool)> where it.size <= 6
 pub type SketchedPaths = List<(Spot, Spot, Few)> where it.size <= 12
+pub type SketchedFractions = List<Fraction?> where it.size <= 12
 pub type SketchedVenues = List<(Spot, Few, Lack?)> where it.size <= 4
 
 pub fn Sketch.district(self) -> District {
@@ -42,10 +58,14 @@ pub fn Sketch.district(self) -> District {
     })
   }
 
-  paths = @paths.map(((from, to, minutes)) => {
+  var paths = @paths.map(((from, to, minutes)) => {
     kind = if minutes % 2 == 0 { LinkKind.footpath } else { LinkKind.road }
     Link { from: PlaceId(from), to: PlaceId(to), minutes: Minutes(minutes), kind }
   })
+
+  for at, fraction in @fractions else [] {
+    if at < paths.size { paths[at].minutes += fraction?.minutes else 0 }
+  }
 
   District { places: List.filled_by(place_count, place => "P{place}"), villages, paths, venues }
 }

@@ -113,6 +113,17 @@ test "of two venues that serve as many, it takes the one with less travel" {
   expect plan.camps.map(camp => (Int(camp.venue), camp.people())) == [(0, 11)]
 }
 
+test "travel is compared before rounding" {
+  (first, second, best) = each(("10.4", "10.2", 1), ("10.2", "10.4", 0))
+  district = district_of(
+    ["A,9,"],
+    ["A,East,{first},road", "A,West,{second},road"],
+    ["Hall,East,yes,yes,20", "Hall,West,yes,yes,20"],
+  )
+  plan = make_plan(district, Limits { team_days: 1, max_minutes: 30 }).approved.plan
+  expect plan.camps.map(camp => Int(camp.venue)) == [best]
+}
+
 test "with days enough, it serves everyone who can be served" (
   sketch: Sketch,
   max_minutes: Few,
@@ -355,6 +366,13 @@ test "nobody waits while their camp seats someone of their standing from farther
       }
     }
   }
+}
+
+// Here many trips differ by less than a minute. make_plan panics if a plan breaks a rule.
+test "plans keep the rules when times have decimals, even if the search is cut short" (seed: u64) {
+  var rng = random.new(seed), district = unequipped_district(edit rng)
+  for edit path in district.paths { path.minutes = Minutes.units(rng.between(2_950, 3_050)) }
+  expect make_plan(district, hiring_limits(edit rng), stage_effort: each(0, 1_000)) succeeds
 }
 
 // Returns a crowded district's standing before and after the nearer people are seated first. The

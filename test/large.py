@@ -1,6 +1,7 @@
 #!/usr/bin/env python3
 # Plans large districts with the built program, and checks the printed report against the sheets.
 import collections
+import decimal
 import heapq
 import math
 import os
@@ -14,12 +15,13 @@ def write_sheet(name, header, rows):
         sheet.write(header + "\n" + "".join(",".join(map(str, row)) + "\n" for row in rows))
 
 
-def make_district(size, equipped, road_share):
+def make_district(size, equipped, road_share, decimals):
     """Lays villages out on a grid with some paths missing, and gives a quarter of them a venue."""
     rng, width = random.Random(size), math.isqrt(size)
     demand = {f"V{at}": int(rng.lognormvariate(3.5, 0.8)) for at in range(size)}
+    scale = 10 ** decimals
     paths = {
-        (f"V{at}", f"V{to}"): rng.randint(10, 45)
+        (f"V{at}", f"V{to}"): decimal.Decimal(rng.randint(10 * scale, 45 * scale)) / scale
         for at in range(size)
         for to in (at + 1, at + width)
         if to < size and rng.random() < 0.8
@@ -44,6 +46,11 @@ def needs(venue):
     """The budgets that each day at a venue spends, in the report's order."""
     has_power, has_signal, _ = venue
     return ["team"] + ["generator"] * (not has_power) + ["dish"] * (not has_signal)
+
+
+def shown(minutes):
+    """The nearest whole minute, with a half going up."""
+    return (2 * minutes + 1) // 2
 
 
 def places_by_time(neighbors, start):
@@ -75,7 +82,7 @@ def true_reasons(around, venues, all_usable, roadless, left, max_travel, own_cam
     """Every wording that the report may give a village. There's one for each venue in a tie."""
     def nearest(places):
         least = min(around[place] for place in places)
-        return {at: f"Hall at {at} ({least} min)" for at in places if around[at] == least}
+        return {at: f"Hall at {at} ({shown(least)} min)" for at in places if around[at] == least}
 
     def out_of(place):
         *others, last = [budget for budget in needs(venues[place]) if left[budget] == 0]
@@ -123,9 +130,10 @@ def people_served(report):
     return [int(count.replace(",", "")) for count in reversed(counts)]
 
 
-def check(size, team_days, max_travel, generator=0, dish=0, equipped=0.9, road_share=1, out="team"):
+def check(size, team_days, max_travel, generator=0, dish=0, equipped=0.9, road_share=1, out="team",
+          decimals=0):
     """`out` is a budget that's too small to serve everyone."""
-    demand, priority, paths, venues, on_roads = make_district(size, equipped, road_share)
+    demand, priority, paths, venues, on_roads = make_district(size, equipped, road_share, decimals)
     budgets = {"team": team_days, "generator": generator, "dish": dish}
     roadless = {at for at in venues if generator and not venues[at][0] and at not in on_roads}
     usable = {at for at in venues if all(budgets[one] for one in needs(venues[at]))} - roadless
@@ -156,7 +164,8 @@ def check(size, team_days, max_travel, generator=0, dish=0, equipped=0.9, road_s
             day, village, people, minutes, route = row.replace("*", "").split(maxsplit=4)
             stops = [village] + re.findall(r"(?:road|footpath) to (\w+)", route)
             legs = [paths.get((a, b)) or paths[b, a] for a, b in zip(stops, stops[1:])]
-            assert stops[-1] == place and sum(legs) == int(minutes) <= max_travel, row
+            assert stops[-1] == place and sum(legs) <= max_travel, row
+            assert int(minutes) == shown(sum(legs)), row
             around = venues_around(neighbors, venues, usable, village, max_travel)
             assert around[place] == sum(legs), row
             assert camp_of.setdefault(village, place) == place, row
@@ -165,7 +174,7 @@ def check(size, team_days, max_travel, generator=0, dish=0, equipped=0.9, road_s
             assert ("*" in row) == (village in priority), row
             priority_people += int(people) if village in priority else 0
             seats = (place, village in priority)
-            longest_trip[seats] = max(longest_trip[seats], int(minutes))
+            longest_trip[seats] = max(longest_trip[seats], sum(legs))
         assert len(load) == int(days) and max(load.values()) <= capacity, heading
         empty_seats[place] = len(load) * capacity - sum(load.values())
         yieldable_seats[place] = len(load) * capacity - priority_people
@@ -229,3 +238,8 @@ check(size=1_000, team_days=1_000, max_travel=60, generator=5, dish=3, equipped=
       out="dish")
 # One hired day gains less than two searches differ by.
 check(size=500, team_days=100, max_travel=60, generator=1)
+
+# Times have decimals. Tenths make many halves and ties, and hundredths make many near misses.
+check(size=2_000, team_days=400, max_travel=60, decimals=2)
+check(size=1_000, team_days=200, max_travel=60, generator=20, dish=20, equipped=0.6, road_share=0.4,
+      decimals=1)
