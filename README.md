@@ -61,6 +61,15 @@ others are ignored.
 | paths.csv | `from`, `to`, `minutes`, and `kind`, which is footpath or road |
 | venues.csv | `name`, `place`, `power` and `signal` as yes or no, and `capacity` in people a day |
 
+A path's `minutes` is a number from 0 to 4294967295, which may end with a point and one or two digits,
+as in 12, 12.5 or 0.05. `12.345`, `12.`, `.5` and `12,5` are mistakes. Demands, capacities and the
+options are whole numbers.
+
+The report shows whole minutes. It adds up a trip's paths first, and then rounds to the nearest minute,
+with a half going up, so three paths of 10.4 show as 31. Only what's shown is rounded: the quicker
+route, the nearer village and the travel limit all go by the exact totals. So with a limit of 60, a trip
+of 60.4 is too far, though its reason shows it as 60 min.
+
 A path goes both ways, and joins villages or junctions. Any name that isn't a village's is a
 junction. A venue's place is a village or a junction.
 
@@ -119,11 +128,12 @@ before any plan was printed. It's proved that a plan which passes keeps these ru
   kind that's called nearest, and the minutes are those of the quickest route.
 
 In those rules, "in reach", "farther" and "nearest" are about every possible route along the survey's
-paths, and not just the ones that the program found.
+paths, and not just the ones that the program found. All times in them are exact, before any rounding.
 
 **Proved.** Putting a camp's villages on days loses nobody, repeats nobody, overfills no day, and
 takes as few days as hold them. The villages that are picked out for a warning are just those that no
-path mentions, in the order of villages.csv.
+path mentions, in the order of villages.csv. Rounding a time gives the nearest whole minute, with a
+half going up.
 
 **Where the proofs stop.** They begin with the sheets and options as they were read, and end before
 the report is worded. They don't say that a run finishes, or that its plan passes the checks. Nor do
@@ -135,7 +145,9 @@ ones.
 - The printing of the warnings.
 - The printed report. For districts of up to 10,000 villages, a script works out the routes, counts,
   priorities, who is nearer and the reasons again from the sheets, and compares them with the printed
-  text. With hiring, it does that for up to 1,000 villages.
+  text. With hiring, it does that for up to 1,000 villages, and with decimals for up to 2,000.
+- That each figure of minutes in the report is its trip's total, rounded once.
+- That times in whole minutes give the same routes as before decimals were allowed, even in a tie.
 - That offering hired days never gives a worse plan than offering none.
 - That the searches' answers pass the checks, even when the search for a plan is cut short.
 - That a village's printed route to its camp is the quickest, and that its days are consecutive.
