@@ -61,6 +61,8 @@
   can't share a name, and two venues can only if they're in different places.
 - Numbers are from 0 to 4,294,967,295, and a capacity is at least 1. They're whole, but for a path's
   minutes, which may end with a point and one or two digits. A third is a mistake even if it's 0.
+- A route's exact total has to stay under about 92 thousand million million minutes, which takes over
+  21 million of the longest paths in a row. Beyond that the run stops with 101.
 - The first mistake in a sheet stops the run, with its file and line. A path from a place to itself
   is a mistake, and so is a missing `priority` column, or two columns with a heading that's read.
 - A village on no path gets its warning whatever its demand, and even if it has a venue or really is

@@ -12,11 +12,20 @@ pub type Explorer {
   minutes: List<GivenMinutes>,  // for each path
   labels: SideTable<PlaceId, Label?>,
   labeled: List<PlaceId> = [],
-  queue: Heap<(Minutes, PlaceId)> = Heap(),
+  queue: Heap<QueueKey> = Heap(),
 }
 
 // The quickest way to a place so far, and its last path. A start has no last path.
 data Label { minutes: Minutes, path: PathId? }
+
+// A time and then a place, as one number, which the heap compares faster than a pair.
+type QueueKey = i128
+
+fn pack(minutes: Minutes, place: PlaceId) -> QueueKey { (i128(minutes.units) << 32) | Int(place) }
+
+fn unpack(key: QueueKey) -> (Minutes, PlaceId) {
+  (Minutes.units(Int(key >> 32)), PlaceId(Int(key & 0xffff_ffff)))
+}
 
 pub fn Explorer.new(district: District) -> Explorer {
   ends = district.paths.map(path => (Int(path.from), Int(path.to)))
@@ -37,7 +46,8 @@ pub fn Explorer.search(edit self, starts: [PlaceId], max_minutes: Minutes) -> Li
   for start in starts { @offer(start, Label { minutes: 0, path: none }) }
 
   var arrivals = List<Arrival>()
-  while @queue.pop((a, b) => a < b) is some((minutes, place)) {
+  while @queue.pop((a, b) => a < b) is some(key) {
+    (minutes, place) = unpack(key)
     label = @labels[place] else panic("a queued place has a label")
     if label.minutes < minutes { continue }  // A quicker way has been here since this was queued.
     if label.path is some(path) { arrivals.push(Arrival { place, path }) }
@@ -61,7 +71,7 @@ fn Explorer.offer(edit self, place: PlaceId, label: Label) {
   }
 
   @labels[place] = label
-  @queue.push((label.minutes, place), (a, b) => a < b)
+  @queue.push(pack(label.minutes, place), (a, b) => a < b)
 }
 
 // Returns the paths that lead back to the last search's start, from a place that it reached.

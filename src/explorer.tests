@@ -32,3 +32,9 @@ test "in whole minutes, it settles every tie as the graph library does" (
     }
   }
 }
+
+test "a queue key holds any time and any place that a network can have" {
+  minutes = Minutes.units(each(0, 1, 429_496_729_500, Int.max_value()))
+  place = PlaceId(each(0, 1, 1 << 30))
+  expect unpack(pack(minutes, place)) == (minutes, place)
+}

@@ -108,6 +108,7 @@ fn retrace(
   claim if succeeds { start_at(result, district, venues) }
 
   var ways = Ways()
+  ways.reserve(venues.size + arrivals.size)
   for at, venue in venues {
     invariant start_at(ways, district, venues[..at])
     invariant every _, way in ways { way.minutes == 0 }
