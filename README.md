@@ -97,52 +97,60 @@ exception that NOTES.md gives, in which it serves more priority people. With not
 no team day, and otherwise it only spends more of them to serve more people, or more priority people.
 
 The plan is a good one, but isn't always the best possible: another choice of venues or camps might
-need less travel. The same files and options always give the same plan. It takes a few seconds for
-2,000 villages, and about a minute for 100,000, or about twice as long with hiring.
+serve more people, even priority ones, or need fewer days or less travel. The same files and options
+always give the same plan. It takes a few seconds for 2,000 villages, and about a minute for 100,000,
+or about twice as long with hiring.
 
 ## What's proved, and what isn't
-**Checked on every run, by checks that are proved.** Neither the search for a plan nor the search of
-the paths is proved. Their answers are checked, and one that failed would stop the program with 101
-before any plan was printed. It's proved that a plan which passes keeps these rules:
+**Checked on every run, by checks that are proved.** The searches for routes and for a plan aren't
+proved, but their answers are checked. If a check fails, the program exits with 101 and prints no plan.
+It's proved that a plan which passes keeps the rules below. In them, "in reach", "farther" and "nearest"
+go by exact times, over every possible route along the survey's paths.
+
+Camps and budgets:
 - Everyone at a camp has a route of listed paths from their village to it, within the travel limit.
 - No village is counted for more than its demand, or comes to two camps.
-- Every camp is at a usable venue, so no generator goes to a place without a road, and no day there is
-  over its capacity.
-- The camps' days fit in the team days, those at venues with no power in the generator days, and
-  those at venues with no signal in the dish days. Somebody is served on each of them.
-- While a priority village has people waiting, another day at its camp needs a budget that's all
-  spent, and no camp that uses that budget has more days than its priority people need. If it has no
-  camp, that goes for every usable venue in its reach. With nothing to hire, that budget is the team
-  days. If any team day is unspent or goes only to others, no venue in reach would give the village
-  more seats on the days that priority people don't need, even with those that its leaving would free.
-- Only priority people have seats at such a village's camp. At any other camp in reach, the seats that
-  are empty or given to others are no more than the village has now.
-- Nobody waits while the days left over would pay for another day at their camp or, if they have none,
-  at any usable venue in reach.
-- While a village has people waiting, its camp gives no seat to a village of the same standing that's
-  farther from that camp. If it has no camp, that goes for every camp in its reach.
+- Every camp is at a usable venue, so no generator goes to a place without a road.
+- Every camp day serves somebody, and no more people than the venue's capacity.
+- The plan keeps within the team days, the generator days and the dish days.
+
+While a village has people waiting, these hold for its camp. If it has no camp, they hold for every
+usable venue in its reach:
+- No seat there is empty, and the days left over wouldn't pay for another day there.
+- No seat there goes to a village of the same standing that's farther away.
+- If it's a priority village, only priority people have seats there. Another day there would need a
+  budget that's all spent on days that priority people need.
+
+A village isn't split between camps, so a priority village that's served in part can wait while others
+are served elsewhere in its reach. While it waits:
+- No other camp in its reach has more seats for it than it has now, counting those that are empty or
+  given to villages with no priority.
+- No other usable venue in its reach would seat more of it, using the days that priority people don't
+  need and those that its leaving would free. This isn't checked when priority people need every team
+  day, and a large district can then miss such a move.
+
+Those still unserved:
 - Every village that has people left is listed once, with how many, and no other village is.
-- Each reason is true. The budgets that are said to be out are just those that the venue named needs
-  and that are all spent, and a road is said to be missing just where that keeps out a generator that
-  was offered. A camp that's called full has no empty seat, no route leads sooner to a venue of the
-  kind that's called nearest, and the minutes are those of the quickest route.
+- Each reason is true. A camp that's called full has no empty seat, a venue that's called nearest is the
+  nearest of its kind, and the minutes are those of the quickest route.
+- "Out of … days" names just the budgets that the venue needs and that are all spent.
+- "No usable venue in reach" mentions a road just when generator days were offered, and the venue that
+  it names has neither power nor a road.
 
-In those rules, "in reach", "farther" and "nearest" are about every possible route along the survey's
-paths, and not just the ones that the program found. All times in them are exact, before any rounding.
+**Proved.**
+- Putting a camp's villages on days loses nobody, repeats nobody, overfills no day, and takes as few days
+  as hold them.
+- The villages that are picked out for a warning are just those that no path mentions, in the order of
+  villages.csv. A village that's spelled right on one path and wrong on others isn't among them.
+- Rounding a time gives the nearest whole minute, with a half going up.
 
-**Proved.** Putting a camp's villages on days loses nobody, repeats nobody, overfills no day, and
-takes as few days as hold them. The villages that are picked out for a warning are just those that no
-path mentions, in the order of villages.csv. Rounding a time gives the nearest whole minute, with a
-half going up.
-
-**Where the proofs stop.** They begin with the sheets and options as they were read, and end before
-the report is worded. They don't say that a run finishes, or that its plan passes the checks. Nor do
-they say that it's the best plan: another choice of venues might serve more people, even priority
-ones.
+**Where the proofs stop.** They begin with the sheets and options as they were read, so two junctions
+with the same name count as one place. They end before the report is worded. They don't say that a run
+finishes, that its plan passes the checks, or that it's the best plan.
 
 **Only tested.**
 - Reading the sheets. Generated districts are written out and have to read back the same.
-- The printing of the warnings.
+- Picking out the junctions to warn of, and printing the warnings.
 - The printed report. For districts of up to 10,000 villages, a script works out the routes, counts,
   priorities, who is nearer and the reasons again from the sheets, and compares them with the printed
   text. With hiring, it does that for up to 1,000 villages, and with decimals for up to 2,000.
