@@ -59,3 +59,75 @@ Each of these looks deliberate, was seen, and could hurt a user.
 - 35 ways to write `minutes`. Sheets with byte-order marks, other encodings and line ends, stray quotes,
   control characters, Indic spellings, a row of totals or their contents twice. A sheet cut short, sheets
   and folders behind links, and a report given back as a sheet.
+
+## 2027-01-07, at 6d0031f
+
+A second review of the same code, which looked where the first didn't. One more small bug, in speed.
+No panic or wrong report. The bug above is still there.
+
+### Bug: a table of times between all villages takes over a minute, and a third longer than before decimals
+
+A map app can give the time between every two villages. This makes such a survey, in whole minutes:
+
+    mkdir survey
+    python3 - <<'END'
+    import math, random
+    random.seed(1); n = 2000
+    at = [(random.uniform(0, 150), random.uniform(0, 150)) for _ in range(n)]
+    def save(name, *lines): print(*lines, sep="\n", file=open(f"survey/{name}.csv", "w"))
+    save("villages", "name,demand,priority", *(f"V{i},{50 + i % 100}," for i in range(n)))
+    save("venues", "name,place,power,signal,capacity", *(f"School,V{i},yes,yes,80" for i in range(n)))
+    save("paths", "from,to,minutes,kind",
+         *(f"V{i},V{j},{int(math.dist(at[i], at[j])) + 1},road" for i in range(n) for j in range(i)))
+    END
+    time tmp/main survey --team-days 800 --max-travel 120 > /dev/null
+
+**The right answer** comes as fast as it did before decimals, as the ticket and rule 13 of NOTES.md
+require. README.md also says that 2,000 villages take a few seconds. That's within reach: a plain C
+program read these paths and found every quickest time within the limit in 6.5 seconds.
+
+**What it did:** it printed the same report as the build from before decimals, e90acbc, but was slower
+in every run. Both came from `stet build`, and they ran in turn on an idle machine.
+
+| Survey | e90acbc | Now |
+|-|-|-|
+| As above | 57 and 63 s | 77 and 85 s |
+| With `n = 1000` | 7.4 to 7.9 s | 10.7 to 11.8 s |
+| As above, with only the paths of 15 minutes or less | 4.5 s | 4.5 s |
+
+A grid of 5,000 villages and a map of about 360,000 junctions were about as fast as before.
+
+### For the owner to decide
+Each of these was seen, and could hurt a user. None breaks a written rule, or is in the list above.
+- **A path that's listed each way gets the quicker time both ways.** With Hill to Town at 40 minutes, and
+  the climb back at 110, Hill is sent to Town under a limit of 60, "each way", with no warning.
+- **Listing each way also hides a misspelling.** With "Hil,Town" and "Town,Hil" there's no warning of
+  a dead end. Priority village Hill, which has another path, is told that "no path leads to a venue".
+- **A village that's missing from villages.csv becomes a junction.** If it has a venue or two paths,
+  there's no warning, and the report can say "Still unserved: nobody". Ditto marks (") that were typed
+  by hand in a notes column, on two rows running, lost priority village Hill's row in this way.
+- **Hours and minutes are read as minutes.** `1.30`, for an hour and a half, was refused before decimals.
+  Now it's a trip of 1 minute.
+- **A larger budget can give a worse plan.** One more team, generator or dish day did so in 27 of 1,500
+  districts of 12 to 120 villages. In one, 33 team days served 2,591 people where 32 served 2,741, and
+  14 fewer priority people. Rule 11 only compares hiring with no hiring.
+- **Sorting the sheets can change how many are served.** Shuffling the rows did so in 147 of those
+  districts, by as many as 110 people. In 7 it changed the priority people, by up to 15.
+- **One camp per village holds even for two venues in that village.** Hill has 500 people, a school with
+  no power and a hall with no signal, each for 50 a day. With 10 team days and 5 of each hired kind,
+  250 wait, "out of dish days", while 5 team days and all 5 generator days are unspent.
+- **Priority villages may come last at their camp.** Hill's 20 priority people get day 6 of 6, after 400
+  others, so they're the ones to lose if the camp ends early.
+
+### What was tried
+- 20,000 districts of up to 9 villages, many with long camps and hiring, against exhaustive search on
+  team days and hired days as well as people. All served the most priority people possible. One served
+  10 people too few, two spent a team day too many, and one spent two hired days too many.
+- Over 600 districts of 10 to 3,000 villages, searched for one simple move that would improve the plan.
+  None of those moves would have served more people. Ten plans, all for 2,000 villages or more, could
+  have saved a few days by changing a venue.
+- About 3,000 districts of 4 to 20,000 villages, for panics and time alone, with large villages, short
+  roads and wide limits. All gave a plan. The slowest took 37 seconds, for 20,000 villages.
+- Options in other orders, repeated or cut short, and 17 odd names for the folder. Standard error full
+  or closed, and 100,000 warnings into a slow pipe, of which none was lost. A mistake's line number after
+  a cell of two lines.
