@@ -847,3 +847,95 @@ test "the travel limit stays a whole number" with scenarios {
     expect result.exit_code == 2 and result.stdout == "" and result.stderr.contains("--max-travel")
   })
 }
+
+// ## Paths listed each way
+
+test "a village isn't sent down a path whose climb home is over the limit" with scenarios {
+  stdout = """
+    Served: 30 of 70 people
+    Served from priority villages (*): 0 of 40 people
+    Team days: 1 of 3, at 1 camp
+    Travel limit: 60 min each way
+
+    Camp 1: Hall at Town. 1 day, 30 people, up to 100 a day
+    Day  Village  People  Minutes  Route
+      1  Town         30        0  in the village
+
+    Still unserved: 40 people in 1 village
+    Village  Unserved  Demand  Reason
+    Hill *         40      40  too far: the nearest usable venue is Hall at Town (110 min)
+
+    """
+  with_rows(
+    ["Hill,40,yes", "Town,30,no"],
+    ["Hill,Town,40,footpath", "Town,Hill,110,footpath"],
+    ["Hall,Town,yes,yes,100"],
+    () => {
+      options = "--team-days 3 --max-travel 60"
+      expect run_command("survey {options}") == CommandResult { stdout }
+    },
+  )
+}
+
+test "only rows of one kind that go both ways are one path" with scenarios {
+  stdout = """
+    Served: 82 of 82 people
+    Team days: 1 of 1, at 1 camp
+    Travel limit: 60 min each way
+
+    Camp 1: Hall at Town. 1 day, 82 people, up to 100 a day
+    Day  Village  People  Minutes  Route
+      1  Town         30        0  in the village
+      1  Dongar       16       50  footpath to Town
+      1  Chanda       14       35  footpath to Town
+      1  Bela         12       20  road to Town
+      1  Amba         10       46  footpath to Town
+
+    Still unserved: nobody
+
+    """
+  with_rows(
+    ["Amba,10,no", "Bela,12,no", "Chanda,14,no", "Dongar,16,no", "Town,30,no"],
+    [
+      "Amba,Town,45.5,footpath", "Town,Amba,25,footpath", "Bela,Town,20,road",
+      "Town,Bela,90,footpath", "Chanda,Town,80,footpath", "Chanda,Town,35,footpath",
+      "Dongar,Town,95,footpath", "Dongar,Town,40,footpath", "Town,Dongar,50,footpath",
+      "Town,Dongar,100,footpath",
+    ],
+    ["Hall,Town,yes,yes,100"],
+    () => {
+      options = "--team-days 1 --max-travel 60"
+      expect run_command("survey {options}") == CommandResult { stdout }
+    },
+  )
+}
+
+test "a path that's listed each way is one path for the warnings" with scenarios {
+  stdout = """
+    Served: 30 of 75 people
+    Served from priority villages (*): 0 of 40 people
+    Team days: 1 of 3, at 1 camp
+    Travel limit: 60 min each way
+
+    Camp 1: Hall at Town. 1 day, 30 people, up to 100 a day
+    Day  Village  People  Minutes  Route
+      1  Town         30        0  in the village
+
+    Still unserved: 45 people in 2 villages
+    Village  Unserved  Demand  Reason
+    Hill *         40      40  no path leads to a venue with power and signal
+    Amba            5       5  no path leads to a venue with power and signal
+
+    """
+  stderr = `camp-sites: warning: "Hil" is on one path, and has no village or venue. `
+    + "Is it misspelled?\n"
+  with_rows(
+    ["Hill,40,yes", "Town,30,no", "Amba,5,no"],
+    ["Hil,Town,40,footpath", "Town,Hil,40,footpath", "Hill,Amba,10,footpath"],
+    ["Hall,Town,yes,yes,100"],
+    () => {
+      options = "--team-days 3 --max-travel 60"
+      expect run_command("survey {options}") == CommandResult { stdout, stderr }
+    },
+  )
+}
