@@ -8,7 +8,7 @@
 
 ## Rules that must always hold
 1. No village is sent to a camp unless the listed paths lead there within the travel limit, before
-   any rounding.
+   any rounding. Nobody's trip is over the limit, going or coming home.
 2. Nobody is counted twice: a village has one camp at most, and no more places than its demand.
 3. No day at a camp has more people than the venue can serve in a day.
 4. The plan never spends more team, generator or dish days than their budgets, and spends none on
@@ -56,6 +56,8 @@
 - Nearer means fewer minutes by the quickest route, before rounding, so 10.2 is nearer than 10.4
   though both show as 10. Of two villages that are equally near, either may have the seats.
 - Footpaths and roads count alike for people's trips.
+- The slower direction is taken path by path, so a trip that climbs and then descends can count for more
+  than it takes either way.
 - Names match whatever their case, the spaces around them, the kind and number of spaces between
   their words, and any invisible characters, such as the joiners in Indic scripts. Two villages
   can't share a name, and two venues can only if they're in different places.

@@ -73,6 +73,11 @@ of 60.4 is too far, though its reason shows it as 60 min.
 A path goes both ways, and joins villages or junctions. Any name that isn't a village's is a
 junction. A venue's place is a village or a junction.
 
+Rows of one kind that join two places in both directions are one path, which takes the slower
+direction's time. So `Hill,Town,40,footpath` and `Town,Hill,110,footpath` are one footpath of 110
+minutes. A direction with several rows has its quickest. A road and a footpath stay separate, as do rows
+that all go one way. It's one path for the warnings too.
+
 A village that no path mentions may be misspelled in paths.csv, so it gets a warning on standard
 error, which changes neither the report nor the exit code. The example has one that really is cut off:
 
@@ -142,6 +147,8 @@ Those still unserved:
   as hold them.
 - The villages that are picked out for a warning are just those that no path mentions, in the order of
   villages.csv. A village that's spelled right on one path and wrong on others isn't among them.
+- Every path is a row of paths.csv. If rows of its kind go the other way, it's no quicker than the
+  quickest of those.
 - Rounding a time gives the nearest whole minute, with a half going up.
 
 **Where the proofs stop.** They begin with the sheets and options as they were read, so two junctions
@@ -150,6 +157,8 @@ finishes, that its plan passes the checks, or that it's the best plan.
 
 **Only tested.**
 - Reading the sheets. Generated districts are written out and have to read back the same.
+- That rows which go both ways make exactly one path, with just the slower time, and that no other row is
+  lost. Trips are also added up from the rows, going and coming home, and have to be within the limit.
 - Picking out the junctions to warn of, and printing the warnings.
 - The printed report. For districts of up to 10,000 villages, a script works out the routes, counts,
   priorities, who is nearer and the reasons again from the sheets, and compares them with the printed

@@ -4,6 +4,7 @@ import unicode
 import ./district {
   Capacity, District, GivenMinutes, Link, LinkKind, Minutes, PlaceId, Venue, Village,
 }
+import ./two_way
 
 pub table Sheet | file_name: Str {
   villages      | "villages.csv"
@@ -18,6 +19,7 @@ pub fn read_district(villages: Str, paths: Str, venues: Str) -> District {
   var survey = Survey {}
   each_row(:villages, villages, ["name", "demand", "priority"], row => survey.add_village(row))
   each_row(:paths, paths, ["from", "to", "minutes", "kind"], row => survey.add_path(row))
+  survey.district.paths = two_way.paths_from(survey.district.paths)
   venue_columns: List<Str> = ["name", "place", "power", "signal", "capacity"]
   each_row(:venues, venues, venue_columns, row => survey.add_venue(row))
   take survey.district

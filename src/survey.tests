@@ -50,9 +50,18 @@ fn rows_of(district: District) -> (List<Text>, List<Text>, List<Text>) {
   (villages, paths, venues)
 }
 
+// Turns each row to match the first that joins the same places, so that none are read as one path.
+fn one_way_rows(rows: [Link]) -> List<Link> {
+  rows.map(row => {
+    first = rows.first_where(other => other.other_end(row.from) == row.to) else row
+    Link { ..row, from: first.from, to: first.to }
+  })
+}
+
 // Every proof starts from the district, so none of them would notice a cell that was misread.
 test "a district reads back just as it was written, unless it has a mistake" (sketch: Sketch) {
   var district = sketch.district()
+  district.paths = one_way_rows(district.paths)
   if each(true, false) { district.paths.retain(path => path.from != path.to) }
   known = district.villages.map(village => village.place)
     + district.paths.flat_map(path => [path.from, path.to])
@@ -444,4 +453,15 @@ test "rows that go both ways are one path, and all others are read as they are" 
       }
     }
   }
+}
+
+test "listing a path again the other way, in the same time, changes no route" (
+  rows: CrowdedRows,
+  again: u8,
+) {
+  drawn = links_of(rows)
+  links = drawn.filter(row => times_between(drawn, row.from, row.to, row.kind).size == 1)
+  if links.is_empty() { return }
+  row = links[Int(again) % links.size]
+  expect read_links(links + [Link { ..row, from: row.to, to: row.from }]) == read_links(links)
 }
