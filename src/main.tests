@@ -114,14 +114,24 @@ test "the README's example" with scenarios {
 
 // ## Who gets the seats
 
-// Runs a test's commands on a machine whose folder `survey` has these rows, below their headers.
-fn with_rows(villages: [Str], paths: [Str], venues: [Str], scene: fn()) {
-  files: List<(Str, Text)> = [
-    ("survey/villages.csv", "name,demand,priority\n" + villages.join("\n")),
-    ("survey/paths.csv", "from,to,minutes,kind\n" + paths.join("\n")),
-    ("survey/venues.csv", "name,place,power,signal,capacity\n" + venues.join("\n")),
+// Runs a test's commands on a machine whose folder `survey` has these sheets.
+fn with_sheets(villages: Str, paths: Str, venues: Str, scene: fn()) {
+  files: List<(Str, Str)> = [
+    ("survey/villages.csv", villages),
+    ("survey/paths.csv", paths),
+    ("survey/venues.csv", venues),
   ]
   scenarios.run(main, autostart: false, files: files.map(x => (x.0, x.1.bytes)), scene)
+}
+
+// The same, given just the rows below their headers.
+fn with_rows(villages: [Str], paths: [Str], venues: [Str], scene: fn()) {
+  with_sheets(
+    "name,demand,priority\n" + villages.join("\n"),
+    "from,to,minutes,kind\n" + paths.join("\n"),
+    "name,place,power,signal,capacity\n" + venues.join("\n"),
+    scene,
+  )
 }
 
 test "a camp seats its own village before people from farther away" with scenarios {
@@ -938,4 +948,71 @@ test "a path that's listed each way is one path for the warnings" with scenarios
       expect run_command("survey {options}") == CommandResult { stdout, stderr }
     },
   )
+}
+
+// ## Rows of several lines
+
+test "warns of ditto marks that swallow a village's row" with scenarios {
+  stdout = """
+    Served: 35 of 35 people
+    Team days: 1 of 3, at 1 camp
+    Travel limit: 60 min each way
+
+    Camp 1: Hall at Town. 1 day, 35 people, up to 100 a day
+    Day  Village  People  Minutes  Route
+      1  Town         30        0  in the village
+      1  Amba          5       50  footpath to Hill, footpath to Town
+
+    Still unserved: nobody
+
+    """
+  stderr = "camp-sites: warning: villages.csv, lines 2 to 3 are read as one row. "
+    + "Is there a stray quote?\n"
+  with_sheets(
+    "name,demand,priority,notes\nTown,30,no,\"\nHill,40,yes,\"\nAmba,5,no,\n",
+    "from,to,minutes,kind\nHill,Town,40,footpath\nHill,Amba,10,footpath\n",
+    "name,place,power,signal,capacity\nHall,Town,yes,yes,100\n",
+    () => {
+      options = "--team-days 3 --max-travel 60"
+      expect run_command("survey {options}") == CommandResult { stdout, stderr }
+    },
+  )
+}
+
+test "a real note of several lines is read, with a warning" with scenarios {
+  stdout = """
+    Served: 70 of 70 people
+    Served from priority villages (*): 40 of 40 people
+    Team days: 1 of 3, at 1 camp
+    Travel limit: 60 min each way
+
+    Camp 1: Hall at Town. 1 day, 70 people, up to 100 a day
+    Day  Village  People  Minutes  Route
+      1  Hill *       40       40  footpath to Town
+      1  Town         30        0  in the village
+
+    Still unserved: nobody
+
+    """
+  stderr = "camp-sites: warning: venues.csv, lines 3 to 5 are read as one row. "
+    + "Is there a stray quote?\n"
+  with_sheets(
+    "name,demand,priority\nHill,40,yes\nTown,30,no\n",
+    "from,to,minutes,kind\nHill,Town,40,footpath\n",
+    "name,place,notes,power,signal,capacity\r\nShed,Hill,,no,no,20\r\nHall,Town,\"Ask for the key\r\nat the shop,\r\nbefore nine\",yes,yes,100\r\n",
+    () => {
+      options = "--team-days 3 --max-travel 60"
+      expect run_command("survey {options}") == CommandResult { stdout, stderr }
+    },
+  )
+}
+
+test "a run that stops at a mistake gives no warning of a row of several lines" with scenarios {
+  with_rows(["\"A\nB\",1,"], [], ["Hall,Ford,yes,yes,5"], () => {
+    expect run_command("survey {limits}") == CommandResult {
+      exit_code: 1,
+      stderr: "camp-sites: venues.csv, line 2: "
+        + "the place \"Ford\" is neither a village nor on any path\n",
+    }
+  })
 }
