@@ -1,4 +1,5 @@
 // These tests run the real main on a simulated machine.
+import random
 import server/scenarios { CommandResult, run_command, start_command, write_file }
 import ./samples { Sketch }
 
@@ -1014,5 +1015,75 @@ test "a run that stops at a mistake gives no warning of a row of several lines" 
       stderr: "camp-sites: venues.csv, line 2: "
         + "the place \"Ford\" is neither a village nor on any path\n",
     }
+  })
+}
+
+// Writes a sheet with a column of notes at each end. Any cell may be quoted and have line breaks
+// around its text, and there may be blank lines and blank rows. Returns the sheet and its warnings,
+// for which it counts the lines as it writes them.
+fn untidy_sheet(file_name: Str, rows: [Str], edit rng: random.Rng) -> (Text, Text) {
+  line_ends: List<Str> = ["\n", "\r\n"]
+  notes: List<Str> = ["", "x", "\"\"", "Hill,40,yes,"]
+  var sheet = if rng.chance(0.2) { "\u{feff}" } else { "" }, warnings = "", line = 1
+  for at, row in rows {
+    is_blank = row.trim_chars(",").is_empty()
+    if rng.chance(0.2) {
+      sheet.add(line_ends[rng.below(2)])
+      line += 1
+    }
+
+    first_line = line
+    var cells = List<Text>()
+    for cell in ",{row},".split(',') {
+      if rng.chance(0.85) {
+        cells.push(cell)
+        continue
+      }
+
+      var quoted = if cell.is_empty() and not is_blank { "{notes[rng.below(4)]}" } else { "{cell}" }
+      for _ in 0..rng.below(4) {
+        end = line_ends[rng.below(2)]
+        quoted = if rng.chance(0.5) { "{end}{quoted}" } else { "{quoted}{end}" }
+        line += 1
+      }
+
+      cells.push("\"{quoted}\"")
+    }
+
+    if line > first_line {
+      warnings.add("camp-sites: warning: {file_name}, lines {first_line} to {line} ")
+      warnings.add("are read as one row. Is there a stray quote?\n")
+    }
+
+    sheet.add(cells.join(","))
+    if at < rows.size - 1 or rng.chance(0.5) { sheet.add(line_ends[rng.below(2)]) }
+    line += 1
+  }
+
+  (sheet, warnings)
+}
+
+test "every row of several lines is warned of, first and in order, and nothing else changes" (
+  seed: u64,
+) with scenarios {
+  sheets: List<(Str, List<Str>)> = [
+    ("villages.csv", ["name,demand,priority", "Town,30,", ",,", "Hill,40,yes", "Isle,5,no"]),
+    ("paths.csv", ["from,to,minutes,kind", "Hill,Town,9,road", "Town,Hil,9,road", ",,,"]),
+    ("venues.csv", ["name,place,power,signal,capacity", ",,,,", "Hall,Town,yes,yes,50"]),
+  ]
+  tidy = sheets.map(sheet => sheet.1.join("\n"))
+  with_sheets(tidy[0], tidy[1], tidy[2], () => {
+    usual = run_command("survey {limits}")
+    expect usual.exit_code == 0 and usual.stderr.lines().size == 2
+
+    var rng = random.new(seed), stderr = ""
+    for (file_name, rows) in sheets {
+      (sheet, warnings) = untidy_sheet(file_name, rows, edit rng)
+      write_file("survey/{file_name}", sheet)
+      stderr.add(warnings)
+    }
+
+    expect run_command("survey {limits}")
+      == CommandResult { ..usual, stderr: stderr + usual.stderr }
   })
 }
