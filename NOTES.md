@@ -30,6 +30,7 @@
     from the total of its paths.
 13. A survey in whole minutes gives exactly the report that it gave before decimals were allowed, and
     as fast.
+14. No line of a sheet is swallowed by another without a warning.
 
 ## Other rules that a user would notice
 - A village has one camp, though it may come on several days, and may be served in part. So a priority
@@ -67,6 +68,7 @@
   21 million of the longest paths in a row. Beyond that the run stops with 101.
 - The first mistake in a sheet stops the run, with its file and line. A path from a place to itself
   is a mistake, and so is a missing `priority` column, or two columns with a heading that's read.
+- A line ends with LF or CR LF. A CR by itself is a mistake, or inside quotes just part of the cell.
 - A village on no path gets its warning whatever its demand, and even if it has a venue or really is
   cut off. These warnings are in the order of villages.csv, and come before any about junctions.
 - A junction on just one path, with no venue, gets a warning as a likely misspelling.

@@ -83,6 +83,15 @@ error, which changes neither the report nor the exit code. The example has one t
 
     camp-sites: warning: the village "Sana Tapu" is on no path. Is it misspelled?
 
+A cell in quotes may have several lines, as a real note may. But a stray quote, such as a ditto mark ("),
+swallows the rows down to the next one. So every row that runs over several lines gets a warning, in any
+sheet, even a header:
+
+    camp-sites: warning: villages.csv, lines 2 to 3 are read as one row. Is there a stray quote?
+
+These come before the other warnings, in the order villages, paths, venues, and then by line. They change
+neither the report nor the exit code. A run that stops at a mistake prints only that.
+
 ## How it chooses
 It aims for the most people from priority villages, then the most people in all, then the fewest
 team days, then the fewest hired days of both kinds together, and then the least travel. So it hires
@@ -159,7 +168,7 @@ finishes, that its plan passes the checks, or that it's the best plan.
 - Reading the sheets. Generated districts are written out and have to read back the same.
 - That rows which go both ways make exactly one path, with just the slower time, and that no other row is
   lost. Trips are also added up from the rows, going and coming home, and have to be within the limit.
-- Picking out the junctions to warn of, and printing the warnings.
+- Picking out the junctions and the rows of several lines to warn of, and printing the warnings.
 - The printed report. For districts of up to 10,000 villages, a script works out the routes, counts,
   priorities, who is nearer and the reasons again from the sheets, and compares them with the printed
   text. With hiring, it does that for up to 1,000 villages, and with decimals for up to 2,000.

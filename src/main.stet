@@ -5,11 +5,11 @@
 import cli
 import io
 import system
-import ./district { District, Minutes }
+import ./district { Minutes }
 import ./plan { Limits }
 import ./planner
 import ./report
-import ./survey { Sheet }
+import ./survey { Reading, Sheet }
 
 // Chooses where help desks should stand, and for how long, so that villages can reach one.
 data Options {
@@ -34,17 +34,22 @@ fn read_sheet(folder: Path, sheet: Sheet) -> Text {
   io.read_text("{folder}/{sheet.file_name}") catch e { fail Failure.read_failed(e.unquoted()) }
 }
 
-fn read_survey(folder: Path) -> District {
+fn read_survey(folder: Path) -> Reading {
   villages = read_sheet(folder, :villages)
   paths = read_sheet(folder, :paths)
   venues = read_sheet(folder, :venues)
-  survey.read_district(villages, paths, venues) catch e {
+  survey.read_sheets(villages, paths, venues) catch e {
     fail Failure.bad_survey("{e.sheet.file_name}, line {e.line}: {e.message}")
   }
 }
 
 fn run(options: Options) {
-  district = read_survey(options.folder.path())
+  Reading { district, long_rows } = read_survey(options.folder.path())
+  for row in long_rows {
+    lines = "{row.sheet.file_name}, lines {row.first_line} to {row.last_line}"
+    tell("warning: {lines} are read as one row. Is there a stray quote?")
+  }
+
   for village in survey.pathless_villages(district) {
     name = district.places[village.place]
     tell("warning: the village \"{name}\" is on no path. Is it misspelled?")

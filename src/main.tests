@@ -381,7 +381,10 @@ test "warns first of each village that no path mentions, in order, and of no oth
 test "a village's name can't add a line to its warning" with scenarios {
   with_rows(["\"A\nB\",0,"], [], [], () => {
     expect run_command("survey {limits}").stderr
-      == `camp-sites: warning: the village "A\x0aB" is on no path. Is it misspelled?` + "\n"
+      == "camp-sites: warning: villages.csv, lines 2 to 3 are read as one row. "
+        + "Is there a stray quote?\n"
+        + `camp-sites: warning: the village "A\x0aB" is on no path. Is it misspelled?`
+        + "\n"
   })
 }
 

@@ -5,11 +5,11 @@ import ./survey
 
 // Reads a district from the rows of its three sheets, without their headers.
 pub fn district_of(villages: [Str], paths: [Str], venues: [Str]) -> District {
-  survey.read_district(
+  survey.read_sheets(
     "name,demand,priority\n" + villages.join("\n"),
     "from,to,minutes,kind\n" + paths.join("\n"),
     "name,place,power,signal,capacity\n" + venues.join("\n"),
-  )
+  ).district
 }
 
 // A generated district, with so few places that its paths and venues often meet. Each village takes

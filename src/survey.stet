@@ -14,15 +14,26 @@ pub table Sheet | file_name: Str {
 
 pub data Mistake { sheet: Sheet, line: Int, message: Text }
 
-// Returns the district that these three texts describe. Fails with the first Mistake in them.
-pub fn read_district(villages: Str, paths: Str, venues: Str) -> District {
-  var survey = Survey {}
-  each_row(:villages, villages, ["name", "demand", "priority"], row => survey.add_village(row))
-  each_row(:paths, paths, ["from", "to", "minutes", "kind"], row => survey.add_path(row))
+// A row that runs over several lines. It may have a real note, or stray quotes may have swallowed
+// the rows below it.
+pub data LongRow { sheet: Sheet, first_line: Int, last_line: Int }
+
+pub data Reading {
+  district: District,
+  long_rows: List<LongRow>,  // by sheet, and then by line
+}
+
+// Reads the district that these three texts describe. Fails with the first Mistake in them.
+pub fn read_sheets(villages: Str, paths: Str, venues: Str) -> Reading {
+  var survey = Survey {}, long_rows = List<LongRow>()
+  village_columns: List<Str> = ["name", "demand", "priority"]
+  each_row(:villages, villages, village_columns, edit long_rows, row => survey.add_village(row))
+  path_columns: List<Str> = ["from", "to", "minutes", "kind"]
+  each_row(:paths, paths, path_columns, edit long_rows, row => survey.add_path(row))
   survey.district.paths = two_way.paths_from(survey.district.paths)
   venue_columns: List<Str> = ["name", "place", "power", "signal", "capacity"]
-  each_row(:venues, venues, venue_columns, row => survey.add_venue(row))
-  take survey.district
+  each_row(:venues, venues, venue_columns, edit long_rows, row => survey.add_venue(row))
+  Reading { district: take survey.district, long_rows }
 }
 
 // Returns the villages that no path mentions, in the survey's order. Such a village may really be
@@ -138,12 +149,21 @@ fn Survey.add_venue(edit self, row: Row) {
 // The current row of a sheet whose header has been checked.
 type Row { sheet: Sheet, headings: [Text], reader: read csv.Reader }
 
-// This reads the header itself, because `csv.named_reader` refuses any heading that's repeated.
-fn each_row(sheet: Sheet, text: Str, columns: [Str], handle: fn(Row) fails Mistake) {
+// Handles each row below the header that isn't blank, and adds every row of several lines to
+// `long_rows`. This reads the header itself, because `csv.named_reader` refuses any heading that's
+// repeated.
+fn each_row(
+  sheet: Sheet,
+  text: Str,
+  columns: [Str],
+  edit long_rows: List<LongRow>,
+  handle: fn(Row) fails Mistake,
+) {
   {
     var reader = csv.reader(text, ',')
     headings: List<Text> = if reader.next() { reader.row.map(key_of) } else { [] }
     header = Row { sheet, headings, reader }
+    header.note_if_long(edit long_rows)
     for column in columns {
       count = headings.count(heading => heading == column)
       if count == 0 { fail header.mistake("there's no column named {column}") }
@@ -153,12 +173,21 @@ fn each_row(sheet: Sheet, text: Str, columns: [Str], handle: fn(Row) fails Mista
     while reader.next() {
       row = Row { sheet, headings, reader }
       if reader.row.size != headings.size { fail row.wrong_size() }
+      row.note_if_long(edit long_rows)
 
       // A spreadsheet saves a blank row as a line of commas.
       if not reader.row.all(cell => cell.is_blank()) { handle(row) }
     }
   } catch csv.ParseError(e) {
     fail Mistake { sheet, line: e.line, message: "{e.kind.message()}" }
+  }
+}
+
+fn Row.note_if_long(self, edit long_rows: List<LongRow>) {
+  first_line = @reader.line
+  last_line = first_line + @reader.row.sum(cell => cell.count("\n"))
+  if last_line > first_line {
+    long_rows.push(LongRow { sheet: @sheet, first_line, last_line })
   }
 }
 

@@ -12,11 +12,11 @@ fn complaint(villages: [Str], paths: [Str] = [], venues: [Str] = []) -> Text {
 }
 
 test "reads a spreadsheet's export, whatever its case, spaces and order of columns" {
-  district = read_district(
+  district = read_sheets(
     "\u{feff}Demand, Name ,Priority,Block\r\n120, Amba ,YES,x\r\n,,,\r\n0,सोनपुर,,x\r\n",
     "from,to,minutes,kind\nAMBA,\"Ford, north\",25,Footpath\n",
     "name,place,power,signal,capacity\nSchool,\"ford, north\",yes,no,80\n",
-  )
+  ).district
   expect district.places == ["Amba", "सोनपुर", "Ford, north"]
   expect district.villages == [
     Village { place: PlaceId(0), demand: 120, is_priority: true },
@@ -87,7 +87,7 @@ test "the least and the largest numbers are read as they are" {
 }
 
 test "a misspelled priority column is refused, so that priorities can't be lost" {
-  expect read_district("name,demand,priorty\nAmba,1,yes\n", "", "") fails Mistake {
+  expect read_sheets("name,demand,priorty\nAmba,1,yes\n", "", "") fails Mistake {
     sheet: :villages,
     line: 1,
     message: "there's no column named priority",
@@ -95,11 +95,11 @@ test "a misspelled priority column is refused, so that priorities can't be lost"
 }
 
 test "two columns that aren't read may share a heading" {
-  district = read_district(
+  district = read_sheets(
     "name,Remarks,demand,Remarks,priority\nAmba,hilly,70,from 2011,yes\n",
     "from,to,minutes,kind\n",
     "name,place,power,signal,capacity\n",
-  )
+  ).district
   expect rows_of(district).0 == ["Amba,70,yes"]
 }
 
@@ -115,7 +115,7 @@ fn read_columns(sheets: [List<(Str, Str)>]) -> District {
     "{columns.map(column => column.0).join(",")}\n{columns.map(column => column.1).join(",")}\n"
   })
 
-  read_district(texts[0], texts[1], texts[2])
+  read_sheets(texts[0], texts[1], texts[2]).district
 }
 
 const other_headings: List<Str> = ["Remarks", "remarks ", "", " ", "\u{200b}", "names", "ब्लॉक"]
@@ -302,7 +302,7 @@ test "refuses a row with too few cells or too many, as a stray comma would make"
 
 test "minutes that a decimal comma splits in two are refused with a word on decimals" {
   paths = each("from,to,minutes,kind\nA,B,12,5,road\n", "from,to,kind,minutes\nA,B,road,12,5\n")
-  expect read_district("name,demand,priority\n", paths, "") fails Mistake {
+  expect read_sheets("name,demand,priority\n", paths, "") fails Mistake {
     sheet: :paths,
     line: 2,
     message: "a row has a different number of cells than the header. "
@@ -316,7 +316,7 @@ test "other paths with too few cells or too many get no word on decimals" {
 }
 
 test "refuses an empty sheet" {
-  expect read_district("", "", "") fails Mistake {
+  expect read_sheets("", "", "") fails Mistake {
     sheet: :villages,
     line: 1,
     message: "there's no column named name",
@@ -362,7 +362,7 @@ test "a damaged sheet is read or refused, and never panics" (position: u16, new_
   index = Int(position) % sheet.size
   if new_byte is some(byte) { sheet[index] = byte } else { sheet.truncate(index) }
   texts = sheets.map(bytes => bytes.utf8_lossy())
-  _ = read_district(texts[0], texts[1], texts[2]) catch mistake {
+  _ = read_sheets(texts[0], texts[1], texts[2]) catch mistake {
     expect mistake.line >= 1
     return
   }
