@@ -1090,3 +1090,67 @@ test "every row of several lines is warned of, first and in order, and nothing e
       == CommandResult { ..usual, stderr: stderr + usual.stderr }
   })
 }
+
+// ## Trips just over the limit
+
+test "a trip that's over the limit but rounds to it is just over" with scenarios {
+  stdout = """
+    Served: 40 of 100 people
+    Served from priority villages (*): 0 of 12 people
+    Team days: 1 of 1, at 1 camp
+    Travel limit: 60 min each way
+
+    Camp 1: Hall at Town. 1 day, 40 people, up to 100 a day
+    Day  Village  People  Minutes  Route
+      1  Town         30        0  in the village
+      1  Amba         10       60  road to Town
+
+    Still unserved: 60 people in 4 villages
+    Village  Unserved  Demand  Reason
+    Bela *         12      12  too far: the nearest usable venue is Hall at Town (just over 60 min)
+    Chanda         14      14  too far: the nearest usable venue is Hall at Town (just over 60 min)
+    Dongar         16      16  too far: the nearest usable venue is Hall at Town (61 min)
+    Gudari         18      18  too far: the nearest usable venue is Hall at Town (61 min)
+
+    """
+  with_rows(
+    ["Amba,10,no", "Bela,12,yes", "Chanda,14,no", "Dongar,16,no", "Gudari,18,no", "Town,30,no"],
+    [
+      "Amba,Town,60,road", "Bela,Town,60.01,road", "Chanda,Ford,30.25,footpath",
+      "Ford,Town,30.24,road", "Dongar,Town,60.5,road", "Gudari,Town,61.4,road",
+    ],
+    ["Hall,Town,yes,yes,100"],
+    () => {
+      options = "--team-days 1 --max-travel 60"
+      expect run_command("survey {options}") == CommandResult { stdout }
+    },
+  )
+}
+
+test "a trip that's within the limit and rounds to it shows as the limit" with scenarios {
+  stdout = """
+    Served: 100 of 119 people
+    Team days: 1 of 1, at 1 camp
+    Travel limit: 45 min each way
+
+    Camp 1: Hall at Town. 1 day, 100 people, up to 100 a day
+    Day  Village  People  Minutes  Route
+      1  Town         70        0  in the village
+      1  Hill         30       45  footpath to Town
+
+    Still unserved: 19 people in 2 villages
+    Village  Unserved  Demand  Reason
+    Hill           10      40  out of team days: its camp, Hall at Town (45 min), is full
+    Amba            9       9  too far: the nearest usable venue is Hall at Town (just over 45 min)
+
+    """
+  with_rows(
+    ["Hill,40,no", "Town,70,no", "Amba,9,no"],
+    ["Hill,Town,44.6,footpath", "Amba,Town,45.4,footpath"],
+    ["Hall,Town,yes,yes,100"],
+    () => {
+      options = "--team-days 1 --max-travel 45"
+      expect run_command("survey {options}") == CommandResult { stdout }
+    },
+  )
+}
