@@ -1,6 +1,6 @@
 import ./plan { Limits }
 import ./planner { make_plan }
-import ./samples { district_of }
+import ./samples { Few, district_of }
 
 fn report_on(
   district: District,
@@ -124,4 +124,38 @@ test "the nearer village has the seats, even if both trips show the same minutes
   expect report_on(district, 1).lines().last() is some(line)
     and line.starts_with(waiting)
     and line.ends_with("the nearest being Hall at Town (10 min)")
+}
+
+// How far a trip is from the limit, in hundredths of a minute.
+type Margin = Int where -200 <= it <= 200
+
+// The time at the end of a village's reason, and whether it's said to be just over that.
+fn time_in_reason(text: Str, village: Str) -> (Int, Bool)? {
+  line = try text.lines().first_where(line => line.starts_with(village))
+  (figure, _) = (try line.cut('(').1).cut_text(" min)")
+  (try figure.trim_prefix("just over ").to_int(), figure.starts_with("just over "))
+}
+
+test "a reason's time reads as over the limit just when the village is too far" (
+  limit: Few,
+  margin: Margin,
+) {
+  minutes = Minutes(limit) + Minutes.units(each(margin, 0, 1, 49, 50, -50))
+  if minutes < 0 { return }
+
+  // Between them, these give every reason that has a time.
+  (flags, team_days, town) =
+    each(("yes,yes", 0, 0), ("yes,yes", 1, 0), ("yes,yes", 1, 5), ("no,yes", 1, 0))
+  district = district_of(
+    ["Hill,9,", "Town,{town},yes", "Far,0,"],
+    ["Hill,Town,{minutes},road", "Hill,Far,99,road"],
+    ["Hall,Town,{flags},5", "Hut,Far,yes,yes,5"],
+  )
+  limits = Limits { team_days: u32(team_days), max_minutes: Minutes(limit) }
+  text = write(make_plan(district, limits, stage_effort: 0))
+  (figure, is_just_over) = time_in_reason(text, "Hill") else panic("Hill has people left")
+  expect (figure > limit or is_just_over) == text.contains("too far")
+  if is_just_over {
+    expect figure == limit and 0 < (minutes - Minutes(limit)).units < 50
+  }
 }
