@@ -1,10 +1,7 @@
 # Notes
 
 ## Open questions about the spec
-- Should a trip that's over the travel limit, but rounds to it, be within reach? The ticket on decimal
-  times only rounds what the report shows, and rule 1 stands, so it isn't. With a limit of 60, a
-  village that's 60.4 minutes away is listed as "too far: the nearest usable venue is … (60 min)",
-  which can look like a mistake. Letting it in would loosen rule 1 by up to 0.49 minutes.
+None.
 
 ## Rules that must always hold
 1. No village is sent to a camp unless the listed paths lead there within the travel limit, before

@@ -68,7 +68,7 @@ options are whole numbers.
 The report shows whole minutes. It adds up a trip's paths first, and then rounds to the nearest minute,
 with a half going up, so three paths of 10.4 show as 31. Only what's shown is rounded: the quicker
 route, the nearer village and the travel limit all go by the exact totals. So with a limit of 60, a trip
-of 60.4 is too far, though its reason shows it as 60 min.
+of 60.4 is too far, and its reason says "(just over 60 min)".
 
 A path goes both ways, and joins villages or junctions. Any name that isn't a village's is a
 junction. A venue's place is a village or a junction.
@@ -172,7 +172,8 @@ finishes, that its plan passes the checks, or that it's the best plan.
 - The printed report. For districts of up to 10,000 villages, a script works out the routes, counts,
   priorities, who is nearer and the reasons again from the sheets, and compares them with the printed
   text. With hiring, it does that for up to 1,000 villages, and with decimals for up to 2,000.
-- That each figure of minutes in the report is its trip's total, rounded once.
+- That each figure of minutes in the report is its trip's total, rounded once, and that a trip which is
+  too far never reads as within the limit.
 - That times in whole minutes give the same routes as before decimals were allowed, even in a tie.
 - That offering hired days never gives a worse plan than offering none.
 - That the searches' answers pass the checks, even when the search for a plan is cut short.

@@ -13,7 +13,7 @@ pub fn write(outcome: Outcome) -> Text {
   approved = outcome.approved
   var sections: List<Text> = [summary(approved)]
   for at, camp in approved.plan.camps { sections.push(camp_section(approved, at + 1, camp)) }
-  sections.push(unserved_section(approved.district, outcome.shortfalls))
+  sections.push(unserved_section(approved, outcome.shortfalls))
   sections.join("\n")
 }
 
@@ -91,15 +91,16 @@ fn directions(district: District, village: VillageId, journey: Journey) -> Text 
   legs.join(", ")
 }
 
-fn unserved_section(district: District, shortfalls: [Shortfall]) -> Text {
+fn unserved_section(approved: Approved, shortfalls: [Shortfall]) -> Text {
   if shortfalls.is_empty() { return "Still unserved: nobody\n" }
+  district = approved.district
   var rows: List<List<Text>> = [["Village", "Unserved", "Demand", "Reason"]]
   for shortfall in shortfalls.sorted_by(one => not district.villages[one.village].is_priority) {
     rows.push([
       village_label(district, shortfall.village),
       "{shortfall.people}",
       "{district.villages[shortfall.village].demand}",
-      explain(district, shortfall.reason),
+      explain(district, shortfall.reason, approved.limits.max_minutes),
     ])
   }
 
@@ -108,7 +109,7 @@ fn unserved_section(district: District, shortfalls: [Shortfall]) -> Text {
     + unicode.format_table(rows, [:left, :right, :right])
 }
 
-fn explain(district: District, reason: Reason) -> Text {
+fn explain(district: District, reason: Reason, max_minutes: Minutes) -> Text {
   match reason {
     :own_camp_full(trip, budgets) =>
       "{out_of(budgets)}: its camp, {trip_label(district, trip)}, is full"
@@ -130,7 +131,12 @@ fn explain(district: District, reason: Reason) -> Text {
       road = if needs_road { ", and no road for a generator" } else { "" }
       "no usable venue in reach: {trip_label(district, trip)} has no {lack}{road}"
     }
-    :too_far(trip) => "too far: the nearest usable venue is {trip_label(district, trip)}"
+    :too_far(trip) => {
+      rounds_to_limit = whole_minutes(trip.minutes) == whole_minutes(max_minutes)
+      nearest =
+        trip_label(district, trip, qualifier: if rounds_to_limit { "just over " } else { "" })
+      "too far: the nearest usable venue is {nearest}"
+    }
     :no_path => "no path leads to a venue with power and signal"
   }
 }
@@ -152,8 +158,8 @@ fn venue_label(district: District, id: VenueId) -> Text {
   "{venue.name} at {district.places[venue.place]}"
 }
 
-fn trip_label(district: District, trip: Trip) -> Text {
-  "{venue_label(district, trip.venue)} ({whole_minutes(trip.minutes)} min)"
+fn trip_label(district: District, trip: Trip, qualifier: Str = "") -> Text {
+  "{venue_label(district, trip.venue)} ({qualifier}{whole_minutes(trip.minutes)} min)"
 }
 
 // Rounds to the nearest minute, with a half going up.

@@ -110,7 +110,7 @@ test "a trip that's over the limit is too far, even if it rounds to the limit" {
   text = report_on(district, 1)
   expect text.contains("Edge          1       60  road to Mill")
   expect text.ends_with(
-    "Over            1       1  too far: the nearest usable venue is Hall at Town (60 min)\n"
+    "Over            1       1  too far: the nearest usable venue is Hall at Town (just over 60 min)\n"
   )
 }
 

@@ -82,7 +82,8 @@ def true_reasons(around, venues, all_usable, roadless, left, max_travel, own_cam
     """Every wording that the report may give a village. There's one for each venue in a tie."""
     def nearest(places):
         least = min(around[place] for place in places)
-        return {at: f"Hall at {at} ({shown(least)} min)" for at in places if around[at] == least}
+        figure = f"just over {max_travel}" if least > max_travel == shown(least) else shown(least)
+        return {at: f"Hall at {at} ({figure} min)" for at in places if around[at] == least}
 
     def out_of(place):
         *others, last = [budget for budget in needs(venues[place]) if left[budget] == 0]
