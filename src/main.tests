@@ -1154,3 +1154,37 @@ test "a trip that's within the limit and rounds to it shows as the limit" with s
     },
   )
 }
+
+// ## A camp that's out of hired days
+
+test "a priority village goes where the hired days serve more of it" with scenarios {
+  stdout = """
+    Served: 270 of 290 people
+    Served from priority villages (*): 270 of 290 people
+    Team days: 3 of 3, at 1 camp
+    Generator days: 0 of 2
+    Dish days: 3 of 3
+    Travel limit: 60 min each way
+
+    Camp 1: Hall at Ford. 3 days, 270 people, up to 90 a day, with a dish
+    Day  Village  People  Minutes  Route
+      1  Hill *       90       40  road to Ford
+      2  Hill *       90       40  road to Ford
+      3  Hill *       50       40  road to Ford
+      3  Town *       40       30  road to Ford
+
+    Still unserved: 20 people in 1 village
+    Village  Unserved  Demand  Reason
+    Hill *         20     250  out of team and dish days: its camp, Hall at Ford (40 min), is full
+
+    """
+  with_rows(
+    ["Hill,250,yes", "Town,40,yes"],
+    ["Hill,Ford,40,road", "Town,Ford,30,road"],
+    ["Shed,Hill,no,yes,100", "Hall,Ford,yes,no,90"],
+    () => {
+      options = "--team-days 3 --max-travel 60 --generator-days 2 --dish-days 3"
+      expect run_command("survey {options}") == CommandResult { stdout }
+    },
+  )
+}

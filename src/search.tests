@@ -331,6 +331,18 @@ test "a priority village leaves its camp if others' team days would serve more o
   expect draft.totals.served == Headcount { priority: 60 }
 }
 
+// Hill's first two days go to the shed, and the third to Town at the hall. Cutting the search short
+// stands in for a very large district.
+test "it leaves a camp that's out of hired days, even if priority people need every team day" {
+  district = district_of(
+    ["Hill,250,yes", "Town,40,yes"],
+    ["Hill,Ford,40,road", "Town,Ford,30,road"],
+    ["Shed,Hill,no,yes,100", "Hall,Ford,yes,no,90"],
+  )
+  limits = Limits { team_days: 3, max_minutes: 60, generator_days: 2, dish_days: 3 }
+  expect planned(district, limits, stage_effort: -1) == (270, 270, 0, -3)
+}
+
 test "no village is left with a better camp to go to, even if the search is cut short" (
   seed: u64,
   budget: Few,

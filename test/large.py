@@ -226,6 +226,23 @@ def check(size, team_days, max_travel, generator=0, dish=0, equipped=0.9, road_s
     return report
 
 
+def check_hill_moves(size):
+    """Hill's shed runs out of generator days, among priority villages that need all the other days."""
+    others = [f"V{at}" for at in range(size)]
+    write_sheet("villages.csv", "name,demand,priority",
+                [("Hill", 250, "yes"), ("Town", 40, "yes")] + [(at, 100, "yes") for at in others])
+    write_sheet("paths.csv", "from,to,minutes,kind",
+                [("Hill", "Ford", 40, "road"), ("Town", "Ford", 30, "road")]
+                + [(at, "Market", 20, "road") for at in others])
+    write_sheet("venues.csv", "name,place,power,signal,capacity",
+                [("Shed", "Hill", "no", "yes", 100), ("Hall", "Ford", "yes", "no", 90)]
+                + [("School", at, "yes", "yes", 100) for at in others])
+    report, _ = plan(60, team=size + 3, generator=2, dish=3)
+    assert people_served(report) == [100 * size + 270] * 2, people_served(report)
+
+
+check_hill_moves(size=1_000)
+
 check(size=10_000, team_days=2_000, max_travel=60)
 # There aren't enough days even for the priority villages.
 check(size=2_000, team_days=60, max_travel=60)
