@@ -5,6 +5,7 @@ import ./district { District, VenueId, VillageId }
 import ./hiring { Budget, Days, is_usable, needs }
 import ./plan { Camp, Visit }
 import ./travel { Reach, can_reach }
+import ./unserved { is_out }
 
 // A priority village has people waiting, though it could use days or seats that aren't needed for
 // priority people.
@@ -13,14 +14,21 @@ pub spec fn is_passed_over(approved: Approved, village: VillageId) -> Bool {
     and (could_use_a_day(approved, village) or could_use_a_seat(approved, village))
 }
 
-// A team day is unspent or goes to others, and at some venue the days that priority people don't
-// need would give the village more seats. Hired days are no use to it without such a team day.
+// At some venue, the days that priority people don't need and those that the village's leaving frees
+// would give it more seats.
 pub spec fn could_use_a_day(approved: Approved, village: VillageId) -> Bool {
-  spare_days(approved, :team) > 0 and any venue: VenueId {
+  is_offered_days(approved, village) and any venue: VenueId {
     is_usable(approved.district, approved.limits, venue)
       and can_reach(approved.district, village, venue, approved.limits.max_minutes)
       and seats_on_spare_days(approved, village, venue) > seats_elsewhere(approved, village, venue)
   }
+}
+
+// A team day is unspent or goes to others, or the village's camp is out of hired days.
+pub spec fn is_offered_days(approved: Approved, village: VillageId) -> Bool {
+  if spare_days(approved, :team) > 0 { return true }
+  approved.plan.journeys.items.get(Int(village)) is some(some(journey))
+    and (is_out(approved, journey.venue, :generator) or is_out(approved, journey.venue, :dish))
 }
 
 pub spec fn could_use_a_seat(approved: Approved, village: VillageId) -> Bool {

@@ -1,3 +1,4 @@
+import ./audit { Approved }
 import ./district { Link, Minutes, PlaceId, Venue, Village }
 import ./plan { Limits }
 import ./planner { make_plan }
@@ -341,6 +342,58 @@ test "it leaves a camp that's out of hired days, even if priority people need ev
   )
   limits = Limits { team_days: 3, max_minutes: 60, generator_days: 2, dish_days: 3 }
   expect planned(district, limits, stage_effort: -1) == (270, 270, 0, -3)
+}
+
+// The seats that a village would have at another venue, in the words of NOTES.md: the other
+// priority people keep the days that they need, and it may have all the rest.
+fn seats_if_it_moved(approved: Approved, village: VillageId, to: VenueId) -> Int {
+  district = approved.district
+  var others = SideTable<VenueId, Int>.filled(district.venues, 0)
+  for id: VillageId, home in district.villages {
+    journey = approved.plan.journeys[id] else continue
+    if home.is_priority and id != village { others[journey.venue] += approved.served[id] }
+  }
+
+  var left = Days.offered_by(approved.limits)
+  for id: VenueId, venue in district.venues {
+    if id != to {
+      left.add(hiring.kit_for(venue), -others[id].ceil_div(venue.capacity))
+    }
+  }
+
+  venue = district.venues[to]
+  left.pay_for(hiring.kit_for(venue)) * venue.capacity - others[to]
+}
+
+// The villages are large and mostly priorities, so they often need every team day. With no random
+// search, these districts stand in for very large ones.
+test "a priority village whose camp is out of hired days has no venue that would seat more of it" {
+  var rng = random.new(29)
+  for _ in 0..5_000 {
+    var district = unequipped_district(edit rng)
+    for edit village in district.villages {
+      village.demand *= u32(rng.between(1, 3))
+      village.is_priority = rng.chance(0.8)
+    }
+
+    limits = Limits { ..hiring_limits(edit rng), dish_days: u32(rng.between(0, 8)) }
+    approved = make_plan(district, limits, stage_effort: -1).approved
+    spent = Days.spent_on(district, approved.plan.camps)
+    for id: VillageId, home in district.villages {
+      camp = district.venues[approved.plan.journeys[id]?.venue else continue]
+      is_out_of_hired_days = (not camp.has_power and spent.generator == limits.generator_days)
+        or (not camp.has_signal and spent.dish == limits.dish_days)
+      if not home.is_priority or not is_out_of_hired_days { continue }
+      for to: VenueId, venue in district.venues {
+        minutes = plain_minutes(district, home.place, venue.place) else continue
+        if minutes > limits.max_minutes or not is_plainly_usable(district, limits, venue) {
+          continue
+        }
+
+        expect min(seats_if_it_moved(approved, id, to), home.demand) <= approved.served[id]
+      }
+    }
+  }
 }
 
 test "no village is left with a better camp to go to, even if the search is cut short" (

@@ -210,7 +210,8 @@ def check(size, team_days, max_travel, generator=0, dish=0, equipped=0.9, road_s
                 assert longest <= minutes, f"{village} is nearer to {place} than someone seated there"
             if village in priority and minutes <= max_travel and place in usable:
                 given_up = 0 if place == own_camp else served[village]
-                if spare["team"]:
+                hired = needs(venues[own_camp])[1:] if own_camp else []
+                if spare["team"] or any(days_left[budget] == 0 for budget in hired):
                     assert generator or dish, f"{village} could use a team day"
                     seats = seats_on_spare_days(place, own_camp, given_up)
                     assert seats <= given_up, f"{village} could use a day at {place}"
