@@ -1,7 +1,9 @@
 # Notes
 
 ## Open questions about the spec
-None.
+- Should a priority village also have to move when its camp is only out of team days, and priority
+  people need them all? The rule below only speaks of hired days, and reports may only change for that,
+  so it doesn't have to. The search usually finds such a move, but can miss it in a large district.
 
 ## Rules that must always hold
 1. No village is sent to a camp unless the listed paths lead there within the travel limit, before
@@ -28,6 +30,7 @@ None.
 13. A survey in whole minutes gives exactly the report that it gave before decimals were allowed, and
     as fast.
 14. No line of a sheet is swallowed by another without a warning.
+15. A priority village moves when the rules below say that it does, however large the district.
 
 ## Other rules that a user would notice
 - A village has one camp, though it may come on several days, and may be served in part. So a priority
@@ -35,7 +38,8 @@ None.
   gives up. Otherwise the rest of its people wait, even while others have those seats.
 - The same goes for days. If such a village's camp is out of hired days, it moves to another venue
   when it would get more there, from the days that no priority people need and those that its leaving
-  frees. A priority village that waits only for equipment doesn't stop others from getting team days.
+  frees, even when priority people need every team day. A priority village that waits only for equipment
+  doesn't stop others from getting team days.
 - Priority is absolute, and is counted in people, not villages. One more person from a priority
   village outweighs any number of others, even if that person costs a whole team day or hired day.
 - Seating the nearer people first may serve fewer people where that serves more priority people, but

@@ -140,8 +140,9 @@ are served elsewhere in its reach. While it waits:
 - No other camp in its reach has more seats for it than it has now, counting those that are empty or
   given to villages with no priority.
 - No other usable venue in its reach would seat more of it, using the days that priority people don't
-  need and those that its leaving would free. This isn't checked when priority people need every team
-  day, and a large district can then miss such a move.
+  need and those that its leaving would free. That holds whenever its camp is out of hired days, or
+  a team day is unspent or goes to others. If priority people need every team day, and its camp is out
+  of nothing else, a large district can miss such a move.
 
 Those still unserved:
 - Every village that has people left is listed once, with how many, and no other village is.

@@ -105,6 +105,11 @@ pub fn Days.fit_in(self, budget: Days) -> Bool {
   @team <= budget.team and @generator <= budget.generator and @dish <= budget.dish
 }
 
+// Whether these are all the days on offer of something that this kit hires.
+pub fn Days.use_up_hiring_for(self, kit: Kit, budget: Days) -> Bool {
+  (kit.has_generator and @generator == budget.generator) or (kit.has_dish and @dish == budget.dish)
+}
+
 // Returns how many camp days with this kit these would pay for.
 pub fn Days.pay_for(self, kit: Kit) -> Int {
   days = if kit.has_generator { min(@team, @generator) } else { @team }

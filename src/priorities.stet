@@ -14,8 +14,8 @@ pub spec fn is_passed_over(approved: Approved, village: VillageId) -> Bool {
     and (could_use_a_day(approved, village) or could_use_a_seat(approved, village))
 }
 
-// At some venue, the days that priority people don't need and those that the village's leaving frees
-// would give it more seats.
+// At some venue, the days that priority people don't need and those that the village's leaving
+// frees would give it more seats.
 pub spec fn could_use_a_day(approved: Approved, village: VillageId) -> Bool {
   is_offered_days(approved, village) and any venue: VenueId {
     is_usable(approved.district, approved.limits, venue)
@@ -148,6 +148,7 @@ pub fn passed_over(approved: Approved, reach: Reach) -> VillageId? {
   district = approved.district
   yieldable = spare_seats(approved)
   needed = count_needs(approved)
+  spent = Days.spent_on(district, approved.plan.camps)
   for id: VillageId, village in district.villages {
     invariant every earlier: VillageId {
       if Int(earlier) < Int(id) { not is_passed_over(approved, earlier) }
@@ -155,18 +156,23 @@ pub fn passed_over(approved: Approved, reach: Reach) -> VillageId? {
 
     served = approved.served[id]
     if not village.is_priority or served == village.demand { continue }
+    has_offer = has_offer_of_days(approved, needed, spent, id)
     for at, trip in reach[id] {
       invariant every earlier in reach[id][..at] {
-        (needed.spare.team <= 0
+        (not has_offer
             or seats_on_spare_days(approved, id, earlier.venue)
               <= seats_elsewhere(approved, id, earlier.venue))
           and yieldable.items[Int(earlier.venue)] <= seats_elsewhere(approved, id, earlier.venue)
       }
 
       given_up = if approved.plan.journeys[id]?.venue == trip.venue { 0 } else { served }
-      if yieldable[trip.venue] > given_up { return id }
-      if needed.spare.team > 0
-          and seats_on_offer(approved, needed, id, trip.venue, given_up) > given_up {
+      if yieldable[trip.venue] > given_up {
+        prove could_use_a_seat(approved, id)
+        return id
+      }
+
+      if has_offer and seats_on_offer(approved, needed, id, trip.venue, given_up) > given_up {
+        prove could_use_a_day(approved, id)
         return id
       }
     }
@@ -238,6 +244,17 @@ fn count_needs(approved: Approved) -> Needs {
   }
 
   Needs { seated, spare }
+}
+
+fn has_offer_of_days(approved: Approved, needed: Needs, spent: Days, village: VillageId) -> Bool {
+  proved require are_counted(needed, approved)
+  proved require hiring.are_spent(spent, approved.district, approved.plan.camps)
+  claim result == is_offered_days(approved, village)
+
+  if needed.spare.team > 0 { return true }
+  journey = approved.plan.journeys[village] else return false
+  kit = hiring.kit_for(approved.district.venues[journey.venue])
+  spent.use_up_hiring_for(kit, Days.offered_by(approved.limits))
 }
 
 fn seats_on_offer(

@@ -125,3 +125,30 @@ test "it may not wait while spare team days, with its own, would give it more at
   expect verdict_with_hiring(3, 1, served: 6, hall_seats: 3) == hill
   expect verdict_with_hiring(u32.max_value(), 1, served: 6, hall_seats: u32.max_value()) == hill
 }
+
+// Hill has two days at its shed, which needs a generator, and Town has one at the hall, which needs
+// a dish. Both are priorities, and those are all the team days.
+fn verdict_with_no_spare_day(generator_days: u32, dish_days: u32) -> VillageId? {
+  district = district_of(
+    ["Hill,250,yes", "Town,40,yes"],
+    ["Hill,Town,30,road"],
+    ["Shed,Hill,no,yes,100", "Hall,Town,yes,no,90"],
+  )
+  var plan = Plan { camps: [], journeys: SideTable.filled(district.villages, none) }
+  for (village, people, days) in [(hill, u32(100), 2), (town, u32(40), 1)] {
+    venue = VenueId(Int(village))
+    plan.journeys[village] = Journey { venue, route: [] }
+    day = Day { visits: [Visit { village, people }] }
+    plan.camps.push(Camp { venue, days: List.filled(days, day) })
+  }
+
+  var atlas = Atlas(district)
+  limits = Limits { team_days: 3, max_minutes: 30, generator_days, dish_days }
+  passed_over(audit.approve(district, limits, plan), atlas.reach(limits))
+}
+
+test "out of hired days, it may not wait while its own team days would give it more elsewhere" {
+  expect verdict_with_no_spare_day(generator_days: 2, dish_days: 3) == hill
+  expect verdict_with_no_spare_day(generator_days: 2, dish_days: 2) is none
+  expect verdict_with_no_spare_day(generator_days: 3, dish_days: 3) is none
+}

@@ -99,16 +99,19 @@ fn better_booking(draft: Draft, trip: Trip) -> Booking? {
 }
 
 // A priority village whose camp is out of hired days may do better at a venue that needs other
-// budgets. Moves each such village, and returns whether there was one.
+// budgets, if only with the team days that its leaving frees. Moves each such village, and returns
+// whether there was one.
 fn take_spare_days(edit draft: Draft, villages: [VillageId]) -> Bool {
   var spare = spare_days(draft), has_moved = false
   for village in villages {
-    if spare.team == 0 { break }
     home = draft.district.villages[village]
     current = copy draft.bookings[village] else continue
     if not home.is_priority or current.people == home.demand { continue }
 
     from = current.trip.venue
+    is_out_of_hired_days = draft.totals.days.use_up_hiring_for(draft.kit(from), draft.budget)
+    if spare.team == 0 and not is_out_of_hired_days { continue }
+
     days_kept = draft.days_to_seat(from, draft.sites[from].booked.priority - current.people)
     var open = copy spare
     open.add(draft.kit(from), draft.sites[from].days - days_kept)
