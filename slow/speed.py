@@ -1,6 +1,6 @@
 #!/usr/bin/env python3
-# Checks that surveys in whole minutes get the report that they got before decimals were allowed, and
-# as fast. It takes minutes, and builds the old program from git. Run it on an idle machine.
+# Checks that large tables of whole minutes get the report that they got before decimals were allowed,
+# and as fast. It takes minutes, and builds the old program from git. Run it on an idle machine.
 import math
 import pathlib
 import random
@@ -37,6 +37,18 @@ def full_table(size, rng):
     return [(a, b, int(math.dist(spots[a], spots[b])) + 1) for a in range(size) for b in range(a)]
 
 
+def drawn_table(rng):
+    """A table of any size and spread, whose rows may be shuffled, incomplete or listed each way."""
+    size = rng.randint(700, 1_100)
+    share, stretch = rng.choice([0.7, 1]), rng.choice([1, 2, 1_000])
+    paths = [(a, b, stretch * minutes) for a, b, minutes in full_table(size, rng) if rng.random() < share]
+    if rng.random() < 0.5:
+        paths += [(b, a, minutes) for a, b, minutes in paths]
+    if rng.random() < 0.5:
+        rng.shuffle(paths)
+    return size, paths, stretch * rng.choice([80, 120, 1_000])
+
+
 def run(program, max_travel):
     """Returns the report, and the seconds that the processor spent on it."""
     before = resource.getrusage(resource.RUSAGE_CHILDREN)
@@ -65,4 +77,11 @@ build(folder / "old", "then")
 build(PROJECT, "now")
 
 results = [is_as_fast("a full table", 1_000, full_table(1_000, random.Random(1)), max_travel=120)]
+
+rng = random.Random(2)
+for _ in range(5):
+    size, paths, max_travel = drawn_table(rng)
+    name = f"{size} villages, {len(paths):,} rows, a limit of {max_travel}"
+    results.append(is_as_fast(name, size, paths, max_travel))
+
 assert all(results), "a survey is slower than it was before decimals"
