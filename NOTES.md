@@ -28,7 +28,8 @@
 12. The report never shows a fraction of a minute, and no trip's figure is more than half a minute
     from the total of its paths.
 13. A survey in whole minutes gives exactly the report that it gave before decimals were allowed, and
-    as fast.
+    at least as fast, even as a full table of times. Its report may only differ where a path is listed
+    each way, or where a priority village leaves a camp that's out of hired days.
 14. No line of a sheet is swallowed by another without a warning.
 15. A priority village moves when the rules below say that it does, however large the district.
 

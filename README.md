@@ -112,8 +112,12 @@ no team day, and otherwise it only spends more of them to serve more people, or 
 
 The plan is a good one, but isn't always the best possible: another choice of venues or camps might
 serve more people, even priority ones, or need fewer days or less travel. The same files and options
-always give the same plan. It takes a few seconds for 2,000 villages, and about a minute for 100,000,
-or about twice as long with hiring.
+always give the same plan.
+
+If the survey lists just the paths between neighbors, it takes a few seconds for 2,000 villages, and about
+a minute for 100,000, or about twice as long with hiring. A full table, with the time between every two
+villages, takes about 4 seconds for 1,000 villages and 25 for 2,000. That's with most of them in reach of
+each other. A limit that's far above every time in the table takes about twice as long.
 
 ## What's proved, and what isn't
 **Checked on every run, by checks that are proved.** The searches for routes and for a plan aren't
@@ -157,12 +161,13 @@ Those still unserved:
   as hold them.
 - The villages that are picked out for a warning are just those that no path mentions, in the order of
   villages.csv. A village that's spelled right on one path and wrong on others isn't among them.
-- Every path is a row of paths.csv. If rows of its kind go the other way, it's no quicker than the
-  quickest of those.
+- Joining the rows of paths.csv only gives paths that are among those rows. If rows of a path's kind go
+  the other way, it's no quicker than the quickest of them.
 - Rounding a time gives the nearest whole minute, with a half going up.
 
 **Where the proofs stop.** They begin with the sheets and options as they were read, so two junctions
-with the same name count as one place. They end before the report is worded. They don't say that a run
+with the same name count as one place, and a path that's listed one way takes as long coming back.
+They end before the report is worded. They don't say that a run
 finishes, that its plan passes the checks, or that it's the best plan.
 
 **Only tested.**
@@ -175,7 +180,8 @@ finishes, that its plan passes the checks, or that it's the best plan.
   text. With hiring, it does that for up to 1,000 villages, and with decimals for up to 2,000.
 - That each figure of minutes in the report is its trip's total, rounded once, and that a trip which is
   too far never reads as within the limit.
-- That times in whole minutes give the same routes as before decimals were allowed, even in a tie.
+- That paths in whole minutes give the same routes as before decimals were allowed, even in a tie.
+- That full tables of times are as fast as they were then. Run slow/speed.py by hand for that.
 - That offering hired days never gives a worse plan than offering none.
 - That the searches' answers pass the checks, even when the search for a plan is cut short.
 - That a village's printed route to its camp is the quickest, and that its days are consecutive.

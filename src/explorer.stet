@@ -1,15 +1,12 @@
 // Searches outward along the survey's paths, by Dijkstra's algorithm. The graph library's own
 // search takes a u32 for each path, which is too small for the longest ones in hundredths of a
 // minute.
-import graph
-import ./district { District, GivenMinutes, Minutes, PathId, PlaceId }
-import ./ways { Arrival }
+import ./district { District, Minutes, PathId, PlaceId }
+import ./ways { Arrival, Exits }
 
 // It keeps its memory between searches, so that each only costs as much as it visits.
 pub type Explorer {
   district: read District,
-  network: graph.Network,
-  minutes: List<GivenMinutes>,  // for each path
   labels: SideTable<PlaceId, Label?>,
   labeled: List<PlaceId> = [],
   queue: Heap<QueueKey> = Heap(),
@@ -28,20 +25,17 @@ fn unpack(key: QueueKey) -> (Minutes, PlaceId) {
 }
 
 pub fn Explorer.new(district: District) -> Explorer {
-  ends = district.paths.map(path => (Int(path.from), Int(path.to)))
-  network = graph.Network.undirected(district.places.size, ends)
-    else panic("both ends of a path are places")
-  Explorer {
-    district,
-    network,
-    minutes: district.paths.map(path => path.minutes),
-    labels: SideTable.filled(district.places, none),
-  }
+  Explorer { district, labels: SideTable.filled(district.places, none) }
 }
 
 // Returns the arrival at each other place within the limit, nearest first. Ties decide which route
 // is printed: the earlier place is visited first, and the first way that's found is kept.
-pub fn Explorer.search(edit self, starts: [PlaceId], max_minutes: Minutes) -> List<Arrival> {
+pub fn Explorer.search(
+  edit self,
+  exits: Exits,
+  starts: [PlaceId],
+  max_minutes: Minutes,
+) -> List<Arrival> {
   while @labeled.pop() is some(place) { @labels[place] = none }
   for start in starts { @offer(start, Label { minutes: 0, path: none }) }
 
@@ -52,12 +46,10 @@ pub fn Explorer.search(edit self, starts: [PlaceId], max_minutes: Minutes) -> Li
     if label.minutes < minutes { continue }  // A quicker way has been here since this was queued.
     if label.path is some(path) { arrivals.push(Arrival { place, path }) }
 
-    for at in 0..@network.out_edges(Int(place)).size {
-      path = Int(@network.out_edges(Int(place))[at])
-      onward = minutes + @minutes[path]
-      if onward > max_minutes { continue }
-      next = PlaceId(Int(@network.successors(Int(place))[at]))
-      @offer(next, Label { minutes: onward, path: PathId(path) })
+    for exit in exits[place] {
+      onward = minutes + exit.minutes
+      if onward > max_minutes { break }  // The rest take longer still.
+      @offer(exit.to, Label { minutes: onward, path: exit.path })
     }
   }
 

@@ -1,4 +1,6 @@
+import graph
 import ./samples { Few, Sketch, Spot }
+import ./ways
 
 // Reports were once made with the graph library's search, and have to keep the routes that it
 // chose.
@@ -12,6 +14,9 @@ test "in whole minutes, it settles every tie as the graph library does" (
   }
 
   var explorer = Explorer(district), search = graph.Search.new(district.places.size)
+  ends = district.paths.map(path => (Int(path.from), Int(path.to)))
+  network = graph.Network.undirected(district.places.size, ends) else panic("the ends are places")
+  exits = ways.Checker(district).exits
   costs = district.paths.map(path => u32(path.minutes.to_int(:down)))
   for (starts, limit) in searches {
     var expected = List<Arrival>()
@@ -21,10 +26,10 @@ test "in whole minutes, it settles every tie as the graph library does" (
         expected.push(Arrival { place: PlaceId(place), path: PathId(edge) })
       }
 
-      search.relax_out_edges(explorer.network, costs, _ => 0)
+      search.relax_out_edges(network, costs, _ => 0)
     }
 
-    expect explorer.search(starts.map(start => PlaceId(start)), Minutes(limit)) == expected
+    expect explorer.search(exits, starts.map(start => PlaceId(start)), Minutes(limit)) == expected
     for arrival in expected {
       outward = search.paths.path(Int(arrival.place)) else panic("it was reached")
       expect explorer.route_from(arrival.place)

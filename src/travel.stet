@@ -277,5 +277,5 @@ fn Atlas.explore(edit self, venues: [VenueId], max_minutes: Horizon) -> Ways {
 // Searches outward from some venues as far as the limit, and leaves the ways it found in
 // `explorer`.
 fn Atlas.search_from(edit self, venues: [VenueId], max_minutes: Horizon) -> List<Arrival> {
-  @explorer.search(venues.map(venue => @district.venues[venue].place), max_minutes)
+  @explorer.search(@checker.exits, venues.map(venue => @district.venues[venue].place), max_minutes)
 }

@@ -57,10 +57,23 @@ pub spec fn miss_nothing(
 }
 
 // Keeps the paths out of each place, so that a check only looks at what the search reached.
-pub type Checker { pub readonly district: read District, exits: SideTable<PlaceId, List<Exit>> }
+pub type Checker {
+  pub readonly district: read District,
+  pub readonly exits: Exits,
+  // During a check, the minutes of each place's way, which are quicker to look up here than in a
+  // Map.
+  times: SideTable<PlaceId, Minutes?>,
+}
+  claim every place: PlaceId { @times.items.get(Int(place)) is not some(some(_)) }
   claim lists_all(@exits.items, @district.paths)
+  // A check can stop at the first exit that leads beyond the limit.
+  claim every here in @exits.items { are_quickest_first(here) }
 
-data Exit { to: PlaceId, minutes: GivenMinutes }
+// The paths out of each place, quickest first, and in the survey's order if they tie. A full table
+// of times is too large for the processor's cache, so each exit holds its own time, and the search
+// reads the same lists as the check.
+pub type Exits = SideTable<PlaceId, List<Exit>>
+pub data Exit { to: PlaceId, path: PathId, minutes: GivenMinutes }
 
 spec fn lists_all(exits: [List<Exit>], paths: [Link]) -> Bool {
   every path in paths {
@@ -69,25 +82,39 @@ spec fn lists_all(exits: [List<Exit>], paths: [Link]) -> Bool {
   }
 }
 
+spec fn are_quickest_first(exits: [Exit]) -> Bool {
+  every j in 0..exits.size {
+    every i in 0..j { exits[i].minutes <= exits[j].minutes }
+  }
+}
+
 spec fn has_exit(exits: [List<Exit>], from: PlaceId, to: PlaceId, minutes: GivenMinutes) -> Bool {
-  exits.get(Int(from)) is some(here) and here.has(Exit { to, minutes })
+  exits.get(Int(from)) is some(here)
+    and any exit in here { exit.to == to and exit.minutes == minutes }
 }
 
 pub fn Checker.new(district: District) -> Checker {
   claim result.district == district
 
-  var exits = SideTable<PlaceId, List<Exit>>.filled(district.places, [])
-  for path in district.paths {
-    exits[path.from].push(Exit { to: path.to, minutes: path.minutes })
-    exits[path.to].push(Exit { to: path.from, minutes: path.minutes })
+  var exits = Exits.filled(district.places, [])
+  for id: PathId, path in district.paths {
+    exits[path.from].push(Exit { to: path.to, path: id, minutes: path.minutes })
+    exits[path.to].push(Exit { to: path.from, path: id, minutes: path.minutes })
   }
 
-  Checker { district, exits }
+  for edit here in exits.items { here.sort_by(exit => exit.minutes) }
+  Checker { district, exits, times: SideTable.filled(district.places, none) }
 }
 
 // Returns the ways that a search from these venues found, given its arrivals in the order that it
 // made them. Fails with a Flaw if they're wrong or incomplete.
-pub fn Checker.confirm(self, venues: [VenueId], max_minutes: Horizon, arrivals: [Arrival]) -> Ways {
+pub fn Checker.confirm(
+  edit self,
+  venues: [VenueId],
+  max_minutes: Horizon,
+  arrivals: [Arrival],
+) -> Ways {
+  claim @district == old @district
   claim if succeeds { are_real(result, @district, venues, max_minutes) }
   claim if succeeds { miss_nothing(result, @district, venues, max_minutes) }
 
@@ -141,23 +168,63 @@ fn retrace(
 }
 
 // If no single path improves on the ways, then no route does.
-fn Checker.check_no_shortcut(self, ways: Ways, max_minutes: Horizon) {
+fn Checker.check_no_shortcut(edit self, ways: Ways, max_minutes: Horizon) {
+  claim @district == old @district
   claim if succeeds { have_no_shortcut(ways, @district.paths, max_minutes) }
 
   for place, way in ways {
-    for exit in @exits[place] {
-      minutes = way.minutes + exit.minutes
-      if minutes > max_minutes { continue }
-      found = ways.get(exit.to) else fail Flaw.missed_a_way
-      if found.minutes > minutes { fail Flaw.missed_a_way }
+    invariant every id: PlaceId {
+      if @times.items.get(Int(id)) is some(some(time)) {
+        ways.get(id) is some(found) and found.minutes == time
+      }
     }
+
+    @times[place] = way.minutes
   }
+
+  is_sound = ways.all((place, way) => gain_nothing(@exits[place], way.minutes, @times, max_minutes))
+  for place, _ in ways {
+    invariant every id: PlaceId {
+      if @times.items.get(Int(id)) is some(some(_)) { _rest.has(id) }
+    }
+
+    @times[place] = none
+  }
+
+  if not is_sound { fail Flaw.missed_a_way }
 
   prove every place, _ in ways {
     Int(place) < @exits.items.size and every exit in @exits.items[Int(place)] {
       is_followed(ways, place, exit.to, exit.minutes, max_minutes)
     }
   }
+}
+
+// Whether each exit that's taken at this time leads beyond the limit, or to a place that was
+// reached at least as soon.
+fn gain_nothing(
+  exits: [Exit],
+  start: Minutes,
+  times: SideTable<PlaceId, Minutes?>,
+  max_minutes: Horizon,
+) -> Bool {
+  proved require are_quickest_first(exits)
+  claim if result {
+    every exit in exits {
+      if start + exit.minutes <= max_minutes {
+        times.items.get(Int(exit.to)) is some(some(found)) and found <= start + exit.minutes
+      }
+    }
+  }
+
+  for exit in exits {
+    minutes = start + exit.minutes
+    if minutes > max_minutes { break }
+    found = times[exit.to] else return false
+    if found > minutes { return false }
+  }
+
+  true
 }
 
 // ## Why the check is enough

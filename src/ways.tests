@@ -17,7 +17,8 @@ fn confirmed(venues: [VenueId], max_minutes: Horizon, arrivals: [Arrival]) -> Wa
     ["Ford,Town,10,road", "Ford,Hill,20,footpath", "Hill,Town,31,footpath"],
     ["Hall,Town,yes,yes,7", "Hut,Hill,yes,yes,7"],
   )
-  Checker(district).confirm(venues, max_minutes, arrivals)
+  var checker = Checker(district)
+  checker.confirm(venues, max_minutes, arrivals)
 }
 
 test "confirms the quickest ways, as far as the limit" {
