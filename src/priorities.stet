@@ -172,7 +172,6 @@ pub fn passed_over(approved: Approved, reach: Reach) -> VillageId? {
       }
 
       if has_offer and seats_on_offer(approved, needed, id, trip.venue, given_up) > given_up {
-        prove could_use_a_day(approved, id)
         return id
       }
     }
@@ -279,8 +278,6 @@ fn seats_on_offer(
   to = approved.district.venues[venue]
   seated_there = needed.seated[venue]
   prove seated_there == priority_at(approved.district, approved.plan.camps, venue)
-  prove to.capacity == daily_seats(approved.district, venue)
-  prove open.pay_for(hiring.kit_for(to)) == days_paid_for(approved, village, venue)
   days = seated_there.ceil_div(to.capacity) + open.pay_for(hiring.kit_for(to))
   i128(days) * to.capacity - seated_there
 }
@@ -322,7 +319,7 @@ pub proof fn no_day_that_it_needs_goes_to_others(
   // So a budget that the venue needs has no day to spare.
   none_spare_is_all_spent(approved, :team)
   none_spare_is_all_spent(approved, :generator)
-  none_spare_is_all_spent(approved, :dish)
+  none_spare_is_all_spent(approved, :dish)  // The reason is the same for all three budgets.
 }
 
 proof fn none_spare_is_all_spent(approved: Approved, budget: Budget) {

@@ -141,6 +141,8 @@ fn retrace(
     invariant every _, way in ways { way.minutes == 0 }
 
     place = district.venues[venue].place
+
+    // A venue's own place is reached by the route that has no paths.
     proof routes.staying_takes_no_time(district.paths, place)
     if not ways.has(place) { ways[place] = Way { venue, minutes: 0 } }
   }
