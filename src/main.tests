@@ -1037,13 +1037,15 @@ fn untidy_sheet(file_name: Str, rows: [Str], edit rng: random.Rng) -> (Text, Tex
 
     first_line = line
     var cells = List<Text>()
-    for cell in ",{row},".split(',') {
+    columns = ",{row},".split(',').list()
+    for column, cell in columns {
       if rng.chance(0.85) {
         cells.push(cell)
         continue
       }
 
-      var quoted = if cell.is_empty() and not is_blank { "{notes[rng.below(4)]}" } else { "{cell}" }
+      is_note = column == 0 or column == columns.size - 1
+      var quoted = if is_note and not is_blank { "{notes[rng.below(4)]}" } else { "{cell}" }
       for _ in 0..rng.below(4) {
         end = line_ends[rng.below(2)]
         quoted = if rng.chance(0.5) { "{end}{quoted}" } else { "{quoted}{end}" }
