@@ -167,8 +167,8 @@ Those still unserved:
 
 **Where the proofs stop.** They begin with the sheets and options as they were read, so two junctions
 with the same name count as one place, and a path that's listed one way takes as long coming back.
-They end before the report is worded. They don't say that a run
-finishes, that its plan passes the checks, or that it's the best plan.
+They end before the report is worded. They don't say that a run finishes, that its plan passes the checks,
+or that it's the best plan.
 
 **Only tested.**
 - Reading the sheets. Generated districts are written out and have to read back the same.
