@@ -1,10 +1,5 @@
 # Notes
 
-## Open questions about the spec
-- Should a priority village also have to move when its camp is only out of team days, and priority
-  people need them all? The rule below only speaks of hired days, and reports may only change for that,
-  so it doesn't have to. The search usually finds such a move, but can miss it in a large district.
-
 ## Rules that must always hold
 1. No village is sent to a camp unless the listed paths lead there within the travel limit, before
    any rounding. Nobody's trip is over the limit, going or coming home.
@@ -15,7 +10,14 @@
 5. Every camp day has power and signal, its venue's own or hired. No generator goes to a place
    without a road.
 6. A priority village is never left waiting while others get seats, team days or hired days that it
-   could use without being split between two camps.
+   could use, however large the district. It isn't split between camps, so if it's served in part, it
+   can only use another venue by moving, and it moves when it would get more there than it gives up:
+   - from the seats that are empty or given to others, or
+   - from the days that no priority people need and those that its leaving frees. It needn't move for
+     these if its camp is out of team days only, and priority people need them all.
+
+   Otherwise the rest of its people wait, even while others have those seats. If it waits only for
+   equipment, that doesn't stop others from getting team days.
 7. Everyone who isn't served is listed, by village, with a reason that's true. A budget that's said
    to be out is all spent, and the venue named needs it.
 8. Nobody with no other camp waits while a camp in their reach seats someone of the same standing
@@ -27,45 +29,32 @@
     nor, with equally many of those, fewer people.
 12. The report never shows a fraction of a minute, and no trip's figure is more than half a minute
     from the total of its paths.
-13. A survey in whole minutes gives exactly the report that it gave before decimals were allowed, and
-    at least as fast, even as a full table of times. Its report may only differ where a path is listed
-    each way, or where a priority village leaves a camp that's out of hired days.
-14. No line of a sheet is swallowed by another without a warning.
-15. A priority village moves when the rules below say that it does, however large the district.
+13. No line of a sheet is swallowed by another without a warning.
 
 ## Other rules that a user would notice
-- A village has one camp, though it may come on several days, and may be served in part. So a priority
-  village that's served in part can only use another camp's seats if it would get more there than it
-  gives up. Otherwise the rest of its people wait, even while others have those seats.
-- The same goes for days. If such a village's camp is out of hired days, it moves to another venue
-  when it would get more there, from the days that no priority people need and those that its leaving
-  frees, even when priority people need every team day. A priority village that waits only for equipment
-  doesn't stop others from getting team days.
 - Priority is absolute, and is counted in people, not villages. One more person from a priority
   village outweighs any number of others, even if that person costs a whole team day or hired day.
 - Seating the nearer people first may serve fewer people where that serves more priority people, but
   only where rule 6 demands it. A priority village that loses seats to a nearer one has to move if
   another camp would then give it more, and the seats that it leaves may stay empty.
-- Saving a team day comes before saving a hired day, and that before saving travel, even with days to
-  spare, since the travel limit is what bounds the trips. So a generous limit gives few camps and
-  long trips. A generator day and a dish day count alike.
-- A venue is usable if whatever it lacks can go there and has a budget above 0, even once that budget
-  is spent. Any listed road that ends at its place will do for a generator, wherever the road leads.
+- A team day is saved before travel is, even with days to spare. So a generous limit gives few camps
+  and long trips.
+- A venue stays usable once a budget that it needs is spent.
+- Any listed road that ends at a venue's place will do for a generator, wherever the road leads.
 - "No path leads to a venue with power and signal" counts hired power and signal too, so it's only
   said of a village with no path to any usable venue.
 - A team day is one desk at one venue for one day, without the team's own travel or setting up. Days
   are counted from 1 at each camp, with no dates or team rosters.
 - A trip of exactly the travel limit is within reach. Travel inside a village takes no time.
-- Nearer means fewer minutes by the quickest route, before rounding, so 10.2 is nearer than 10.4
-  though both show as 10. Of two villages that are equally near, either may have the seats.
+- Of two villages that are equally near a camp, either may have the seats.
 - Footpaths and roads count alike for people's trips.
 - The slower direction is taken path by path, so a trip that climbs and then descends can count for more
   than it takes either way.
 - Names match whatever their case, the spaces around them, the kind and number of spaces between
   their words, and any invisible characters, such as the joiners in Indic scripts. Two villages
   can't share a name, and two venues can only if they're in different places.
-- Numbers are from 0 to 4,294,967,295, and a capacity is at least 1. They're whole, but for a path's
-  minutes, which may end with a point and one or two digits. A third is a mistake even if it's 0.
+- Demands, capacities and options are from 0 to 4,294,967,295, but a capacity is at least 1. A third
+  decimal in a path's minutes is a mistake even if it's 0.
 - A route's exact total has to stay under about 92 thousand million million minutes, which takes over
   21 million of the longest paths in a row. Beyond that the run stops with 101.
 - The first mistake in a sheet stops the run, with its file and line. A path from a place to itself
