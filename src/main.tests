@@ -1,18 +1,29 @@
 // These tests run the real main on a simulated machine.
 import random
 import server/scenarios { CommandResult, run_command, start_command, write_file }
-import ./samples { Sketch }
+import ./samples { Sheets, Sketch, sheets_of }
 
 const limits = "--team-days 3 --max-travel 40"
 
-// Runs a test's commands on a machine that has a small survey in the folder `block`.
-fn with_survey(scene: fn()) {
-  files: List<(Str, Str)> = [
-    ("block/villages.csv", "name,demand,priority\nAmba,70,\nBori,20,yes\n"),
-    ("block/paths.csv", "from,to,minutes,kind\nAmba,Bori,40,footpath\n"),
-    ("block/venues.csv", "name,place,power,signal,capacity\nSchool,Amba,yes,yes,50\n"),
+// Runs a test's commands on a machine whose folder `survey` has these sheets.
+fn with_sheets(sheets: Sheets, scene: fn()) {
+  files: List<(Str, [u8])> = [
+    ("survey/villages.csv", sheets.villages.bytes),
+    ("survey/paths.csv", sheets.paths.bytes),
+    ("survey/venues.csv", sheets.venues.bytes),
   ]
-  scenarios.run(main, autostart: false, files: files.map(x => (x.0, x.1.bytes)), scene)
+  scenarios.run(main, autostart: false, files: files, scene)
+}
+
+// Runs the command once on these sheets.
+fn run_on(sheets: Sheets, options: Str) -> CommandResult {
+  var result: CommandResult? = none
+  with_sheets(sheets, () => { result = run_command("survey {options}") })
+  result else panic("the command has run")
+}
+
+fn small_survey() -> Sheets {
+  sheets_of(["Amba,70,", "Bori,20,yes"], ["Amba,Bori,40,footpath"], ["School,Amba,yes,yes,50"])
 }
 
 test "prints a plan" with scenarios {
@@ -31,43 +42,35 @@ test "prints a plan" with scenarios {
     Still unserved: nobody
 
     """
-  with_survey(() => {
-    expect run_command("block {limits}") == CommandResult { stdout }
-  })
+  expect run_on(small_survey(), limits) == CommandResult { stdout }
 }
 
 test "a missing or negative limit exits with 2" with scenarios {
-  with_survey(() => {
-    options = each("--team-days 3", "--max-travel 40", "--team-days -1 --max-travel 40")
-    result = run_command("block {options}")
-    expect result.exit_code == 2 and result.stdout == ""
-  })
+  options = each("--team-days 3", "--max-travel 40", "--team-days -1 --max-travel 40")
+  result = run_on(small_survey(), options)
+  expect result.exit_code == 2 and result.stdout == ""
 }
 
 test "warns of a path that leads nowhere, and carries on" with scenarios {
-  with_survey(() => {
-    write_file("block/paths.csv", "from,to,minutes,kind\nAmba,Borri,40,footpath\n")
-    result = run_command("block {limits}")
-    expect result.exit_code == 0
-    expect result.stderr
-      == "camp-sites: warning: the village \"Bori\" is on no path. Is it misspelled?\n"
-        + "camp-sites: warning: \"Borri\" is on one path, "
-        + "and has no village or venue. Is it misspelled?\n"
-  })
+  sheets = Sheets { ..small_survey(), paths: "from,to,minutes,kind\nAmba,Borri,40,footpath\n" }
+  result = run_on(sheets, limits)
+  expect result.exit_code == 0
+  expect result.stderr
+    == "camp-sites: warning: the village \"Bori\" is on no path. Is it misspelled?\n"
+      + "camp-sites: warning: \"Borri\" is on one path, "
+      + "and has no village or venue. Is it misspelled?\n"
 }
 
 test "a mistake in the survey exits with 1" with scenarios {
-  with_survey(() => {
-    write_file("block/villages.csv", "name,demand,priority\nAmba,70,soon\n")
-    expect run_command("block {limits}") == CommandResult {
-      exit_code: 1,
-      stderr: "camp-sites: villages.csv, line 2: priority must be yes or no, not \"soon\"\n",
-    }
-  })
+  sheets = Sheets { ..small_survey(), villages: "name,demand,priority\nAmba,70,soon\n" }
+  expect run_on(sheets, limits) == CommandResult {
+    exit_code: 1,
+    stderr: "camp-sites: villages.csv, line 2: priority must be yes or no, not \"soon\"\n",
+  }
 }
 
 test "a sheet that can't be read exits with 2" with scenarios {
-  with_survey(() => {
+  with_sheets(small_survey(), () => {
     expect run_command("other {limits}") == CommandResult {
       exit_code: 2,
       stderr: "camp-sites: other/villages.csv: no such file or folder\n",
@@ -76,66 +79,48 @@ test "a sheet that can't be read exits with 2" with scenarios {
 }
 
 test "a reader that goes away ends the tool with 141" with scenarios {
-  with_survey(() => {
-    process = start_command("block {limits}")
+  with_sheets(small_survey(), () => {
+    process = start_command("survey {limits}")
     process.close_output()
     expect process.wait_for_exit(1m) == 141
   })
 }
 
-const example_villages: [u8] = embed "../example/villages.csv"
-const example_paths: [u8] = embed "../example/paths.csv"
-const example_venues: [u8] = embed "../example/venues.csv"
+const example_villages: Str = embed "../example/villages.csv"
+const example_paths: Str = embed "../example/paths.csv"
+const example_venues: Str = embed "../example/venues.csv"
 
 test "the README's example" with scenarios {
-  files: List<(Str, [u8])> = [
-    ("example/villages.csv", example_villages),
-    ("example/paths.csv", example_paths),
-    ("example/venues.csv", example_venues),
-  ]
-  scenarios.run(main, autostart: false, files: files, () => {
-    result = run_command("example --team-days 4 --max-travel 60")
-    expect result.exit_code == 0
-    expect result.stderr
-      == "camp-sites: warning: the village \"Sana Tapu\" is on no path. Is it misspelled?\n"
-    expect result.stdout.starts_with("Served: 315 of 465 people\n")
-    expect result.stdout.ends_with("it could use Primary School at Tikiri (0 min)\n")
+  example = Sheets { villages: example_villages, paths: example_paths, venues: example_venues }
+  result = run_on(example, "--team-days 4 --max-travel 60")
+  expect result.exit_code == 0
+  expect result.stderr
+    == "camp-sites: warning: the village \"Sana Tapu\" is on no path. Is it misspelled?\n"
+  expect result.stdout.starts_with("Served: 315 of 465 people\n")
+  expect result.stdout.ends_with("it could use Primary School at Tikiri (0 min)\n")
 
-    hiring = run_command("example --team-days 10 --max-travel 60 --generator-days 2 --dish-days 1")
-    expect Set.of(hiring.stdout.lines()).has_all(Set.of([
-      "Served: 415 of 465 people",
-      "Team days: 9 of 10, at 5 camps",
-      "Generator days: 0 of 2",
-      "Dish days: 1 of 1",
-      "Camp 4: Anganwadi at Kusumi. 1 day, 40 people, up to 40 a day, with a dish",
-      "Kusumi            5      45  out of dish days: its camp, Anganwadi at Kusumi (0 min), is full",
-    ]))
-  })
+  hiring = run_on(example, "--team-days 10 --max-travel 60 --generator-days 2 --dish-days 1")
+  expect Set.of(hiring.stdout.lines()).has_all(Set.of([
+    "Served: 415 of 465 people",
+    "Team days: 9 of 10, at 5 camps",
+    "Generator days: 0 of 2",
+    "Dish days: 1 of 1",
+    "Camp 4: Anganwadi at Kusumi. 1 day, 40 people, up to 40 a day, with a dish",
+    "Kusumi            5      45  out of dish days: its camp, Anganwadi at Kusumi (0 min), is full",
+  ]))
 }
 
 // ## Who gets the seats
 
-// Runs a test's commands on a machine whose folder `survey` has these sheets.
-fn with_sheets(villages: Str, paths: Str, venues: Str, scene: fn()) {
-  files: List<(Str, Str)> = [
-    ("survey/villages.csv", villages),
-    ("survey/paths.csv", paths),
-    ("survey/venues.csv", venues),
-  ]
-  scenarios.run(main, autostart: false, files: files.map(x => (x.0, x.1.bytes)), scene)
-}
-
-// The same, given just the rows below their headers.
-fn with_rows(villages: [Str], paths: [Str], venues: [Str], scene: fn()) {
-  with_sheets(
-    "name,demand,priority\n" + villages.join("\n"),
-    "from,to,minutes,kind\n" + paths.join("\n"),
-    "name,place,power,signal,capacity\n" + venues.join("\n"),
-    scene,
-  )
-}
-
 test "a camp seats its own village before people from farther away" with scenarios {
+  sheets = sheets_of(
+    ["Amba,10,no", "Bela,40,no", "Chanda,80,no", "Dongar,25,no", "Gudari,95,no"],
+    [
+      "Amba,Bela,60,footpath", "Bela,Chanda,55,footpath", "Chanda,Dongar,20,road",
+      "Amba,Gudari,15,footpath",
+    ],
+    ["School,Amba,yes,yes,100", "School,Gudari,yes,yes,50"],
+  )
   stdout = """
     Served: 100 of 250 people
     Team days: 1 of 1, at 1 camp
@@ -154,20 +139,15 @@ test "a camp seats its own village before people from farther away" with scenari
     Gudari          5      95  out of team days: its camp, School at Amba (15 min), is full
 
     """
-  with_rows(
-    ["Amba,10,no", "Bela,40,no", "Chanda,80,no", "Dongar,25,no", "Gudari,95,no"],
-    [
-      "Amba,Bela,60,footpath", "Bela,Chanda,55,footpath", "Chanda,Dongar,20,road",
-      "Amba,Gudari,15,footpath",
-    ],
-    ["School,Amba,yes,yes,100", "School,Gudari,yes,yes,50"],
-    () => {
-      expect run_command("survey --team-days 1 --max-travel 60") == CommandResult { stdout }
-    },
-  )
+  expect run_on(sheets, "--team-days 1 --max-travel 60") == CommandResult { stdout }
 }
 
 test "the nearer people come first at a camp of two days" with scenarios {
+  sheets = sheets_of(
+    ["Amba,35,no", "Bela,85,no", "Chanda,85,no"],
+    ["Amba,Bela,55,footpath", "Bela,Chanda,15,footpath"],
+    ["School,Bela,yes,yes,80", "School,Chanda,yes,yes,60"],
+  )
   stdout = """
     Served: 160 of 205 people
     Team days: 2 of 2, at 1 camp
@@ -185,17 +165,15 @@ test "the nearer people come first at a camp of two days" with scenarios {
     Chanda         10      85  out of team days: its camp, School at Bela (15 min), is full
 
     """
-  with_rows(
-    ["Amba,35,no", "Bela,85,no", "Chanda,85,no"],
-    ["Amba,Bela,55,footpath", "Bela,Chanda,15,footpath"],
-    ["School,Bela,yes,yes,80", "School,Chanda,yes,yes,60"],
-    () => {
-      expect run_command("survey --team-days 2 --max-travel 60") == CommandResult { stdout }
-    },
-  )
+  expect run_on(sheets, "--team-days 2 --max-travel 60") == CommandResult { stdout }
 }
 
 test "the nearer people come first among priority villages" with scenarios {
+  sheets = sheets_of(
+    ["Amba,70,yes", "Bela,20,yes", "Chanda,25,yes", "Dongar,45,no"],
+    ["Amba,Bela,30,road", "Bela,Chanda,50,road", "Chanda,Dongar,35,road"],
+    ["School,Amba,yes,yes,60", "School,Bela,yes,yes,70"],
+  )
   stdout = """
     Served: 70 of 160 people
     Served from priority villages (*): 70 of 115 people
@@ -214,17 +192,15 @@ test "the nearer people come first among priority villages" with scenarios {
     Dongar          45      45  too far: the nearest usable venue is School at Bela (85 min)
 
     """
-  with_rows(
-    ["Amba,70,yes", "Bela,20,yes", "Chanda,25,yes", "Dongar,45,no"],
-    ["Amba,Bela,30,road", "Bela,Chanda,50,road", "Chanda,Dongar,35,road"],
-    ["School,Amba,yes,yes,60", "School,Bela,yes,yes,70"],
-    () => {
-      expect run_command("survey --team-days 1 --max-travel 60") == CommandResult { stdout }
-    },
-  )
+  expect run_on(sheets, "--team-days 1 --max-travel 60") == CommandResult { stdout }
 }
 
 test "a priority village comes before a nearer one that has no priority" with scenarios {
+  sheets = sheets_of(
+    ["Amba,50,no", "Bela,40,yes", "Chanda,30,no"],
+    ["Amba,Bela,55,footpath", "Amba,Chanda,10,road"],
+    ["School,Amba,yes,yes,60"],
+  )
   stdout = """
     Served: 60 of 120 people
     Served from priority villages (*): 40 of 40 people
@@ -242,18 +218,16 @@ test "a priority village comes before a nearer one that has no priority" with sc
     Chanda         30      30  out of team days: every camp in reach is full, the nearest being School at Amba (10 min)
 
     """
-  with_rows(
-    ["Amba,50,no", "Bela,40,yes", "Chanda,30,no"],
-    ["Amba,Bela,55,footpath", "Amba,Chanda,10,road"],
-    ["School,Amba,yes,yes,60"],
-    () => {
-      expect run_command("survey --team-days 1 --max-travel 60") == CommandResult { stdout }
-    },
-  )
+  expect run_on(sheets, "--team-days 1 --max-travel 60") == CommandResult { stdout }
 }
 
 test "a village isn't split, even if it's nearer to another camp than that camp's people are"
     with scenarios {
+  sheets = sheets_of(
+    ["Amba,70,no", "Bela,20,no", "Chanda,40,no"],
+    ["Amba,Bela,10,road", "Bela,Chanda,55,footpath"],
+    ["School,Amba,yes,yes,60", "School,Bela,yes,yes,50"],
+  )
   stdout = """
     Served: 110 of 130 people
     Team days: 2 of 2, at 2 camps
@@ -274,19 +248,17 @@ test "a village isn't split, even if it's nearer to another camp than that camp'
     Chanda         10      40  out of team days: its camp, School at Bela (55 min), is full
 
     """
-  with_rows(
-    ["Amba,70,no", "Bela,20,no", "Chanda,40,no"],
-    ["Amba,Bela,10,road", "Bela,Chanda,55,footpath"],
-    ["School,Amba,yes,yes,60", "School,Bela,yes,yes,50"],
-    () => {
-      expect run_command("survey --team-days 2 --max-travel 60") == CommandResult { stdout }
-    },
-  )
+  expect run_on(sheets, "--team-days 2 --max-travel 60") == CommandResult { stdout }
 }
 
 // ## Villages on no path
 
 test "warns of a village that's misspelled the same way on two paths" with scenarios {
+  sheets = sheets_of(
+    ["Amba,40,no", "Bela,25,no", "Sana Tapu,15,yes"],
+    ["Amba,Sanatapu,20,footpath", "Sanatapu,Bela,25,footpath"],
+    ["School,Amba,yes,yes,80"],
+  )
   stdout = """
     Served: 65 of 80 people
     Served from priority villages (*): 0 of 15 people
@@ -304,17 +276,15 @@ test "warns of a village that's misspelled the same way on two paths" with scena
 
     """
   stderr = `camp-sites: warning: the village "Sana Tapu" is on no path. Is it misspelled?` + "\n"
-  with_rows(
-    ["Amba,40,no", "Bela,25,no", "Sana Tapu,15,yes"],
-    ["Amba,Sanatapu,20,footpath", "Sanatapu,Bela,25,footpath"],
-    ["School,Amba,yes,yes,80"],
-    () => {
-      expect run_command("survey --team-days 1 --max-travel 60") == CommandResult { stdout, stderr }
-    },
-  )
+  expect run_on(sheets, "--team-days 1 --max-travel 60") == CommandResult { stdout, stderr }
 }
 
 test "warns of a village on no path, even if it has a venue of its own" with scenarios {
+  sheets = sheets_of(
+    ["Amba,40,no", "Bela,25,no", "Kusumi,30,no"],
+    ["Amba,Bela,20,road"],
+    ["School,Amba,yes,yes,80", "School,Kusumi,yes,yes,50"],
+  )
   stdout = """
     Served: 95 of 95 people
     Team days: 2 of 2, at 2 camps
@@ -333,14 +303,7 @@ test "warns of a village on no path, even if it has a venue of its own" with sce
 
     """
   stderr = `camp-sites: warning: the village "Kusumi" is on no path. Is it misspelled?` + "\n"
-  with_rows(
-    ["Amba,40,no", "Bela,25,no", "Kusumi,30,no"],
-    ["Amba,Bela,20,road"],
-    ["School,Amba,yes,yes,80", "School,Kusumi,yes,yes,50"],
-    () => {
-      expect run_command("survey --team-days 2 --max-travel 60") == CommandResult { stdout, stderr }
-    },
-  )
+  expect run_on(sheets, "--team-days 2 --max-travel 60") == CommandResult { stdout, stderr }
 }
 
 // The villages are named so that their order isn't the alphabet's, and the paths use other
@@ -366,31 +329,33 @@ test "warns first of each village that no path mentions, in order, and of no oth
     if place < villages.size { venues.push("Hall {number},{names[place]},yes,yes,5") }
   }
 
-  with_rows(
+  sheets = sheets_of(
     villages.map(row => row[..]),
     path_rows.map(row => row[..]),
     venues.map(row => row[..]),
-    () => {
-      result = run_command("survey {limits}")
-      expect result.exit_code == 0 and result.stderr.starts_with(warnings)
-      expect result.stderr[warnings.size..].lines().all(line => line.contains("is on one path"))
-    },
   )
+  result = run_on(sheets, limits)
+  expect result.exit_code == 0 and result.stderr.starts_with(warnings)
+  expect result.stderr[warnings.size..].lines().all(line => line.contains("is on one path"))
 }
 
 test "a village's name can't add a line to its warning" with scenarios {
-  with_rows(["\"A\nB\",0,"], [], [], () => {
-    expect run_command("survey {limits}").stderr
-      == "camp-sites: warning: villages.csv, lines 2 to 3 are read as one row. "
-        + "Is there a stray quote?\n"
-        + `camp-sites: warning: the village "A\x0aB" is on no path. Is it misspelled?`
-        + "\n"
-  })
+  sheets = sheets_of(["\"A\nB\",0,"], [], [])
+  expect run_on(sheets, limits).stderr
+    == "camp-sites: warning: villages.csv, lines 2 to 3 are read as one row. "
+      + "Is there a stray quote?\n"
+      + `camp-sites: warning: the village "A\x0aB" is on no path. Is it misspelled?`
+      + "\n"
 }
 
 // ## Hiring
 
 test "hires a generator and a dish for the venues that lack them" with scenarios {
+  sheets = sheets_of(
+    ["Amba,70,no", "Bela,45,no", "Kusumi,55,yes", "Dongar,20,no"],
+    ["Amba,Bela,80,road", "Bela,Kusumi,90,footpath", "Kusumi,Dongar,30,footpath"],
+    ["School,Amba,yes,yes,80", "Temple Hall,Bela,no,yes,50", "Anganwadi,Kusumi,yes,no,40"],
+  )
   stdout = """
     Served: 190 of 190 people
     Served from priority villages (*): 55 of 55 people
@@ -416,18 +381,16 @@ test "hires a generator and a dish for the venues that lack them" with scenarios
     Still unserved: nobody
 
     """
-  with_rows(
-    ["Amba,70,no", "Bela,45,no", "Kusumi,55,yes", "Dongar,20,no"],
-    ["Amba,Bela,80,road", "Bela,Kusumi,90,footpath", "Kusumi,Dongar,30,footpath"],
-    ["School,Amba,yes,yes,80", "Temple Hall,Bela,no,yes,50", "Anganwadi,Kusumi,yes,no,40"],
-    () => {
-      options = "--team-days 5 --max-travel 60 --generator-days 2 --dish-days 2"
-      expect run_command("survey {options}") == CommandResult { stdout }
-    },
-  )
+  options = "--team-days 5 --max-travel 60 --generator-days 2 --dish-days 2"
+  expect run_on(sheets, options) == CommandResult { stdout }
 }
 
 test "with both hired budgets at 0, it hires nothing" with scenarios {
+  sheets = sheets_of(
+    ["Amba,70,no", "Bela,45,no", "Kusumi,55,yes", "Dongar,20,no"],
+    ["Amba,Bela,80,road", "Bela,Kusumi,90,footpath", "Kusumi,Dongar,30,footpath"],
+    ["School,Amba,yes,yes,80", "Temple Hall,Bela,no,yes,50", "Anganwadi,Kusumi,yes,no,40"],
+  )
   stdout = """
     Served: 70 of 190 people
     Served from priority villages (*): 0 of 55 people
@@ -445,19 +408,17 @@ test "with both hired budgets at 0, it hires nothing" with scenarios {
     Dongar          20      20  no usable venue in reach: Anganwadi at Kusumi (30 min) has no signal
 
     """
-  with_rows(
-    ["Amba,70,no", "Bela,45,no", "Kusumi,55,yes", "Dongar,20,no"],
-    ["Amba,Bela,80,road", "Bela,Kusumi,90,footpath", "Kusumi,Dongar,30,footpath"],
-    ["School,Amba,yes,yes,80", "Temple Hall,Bela,no,yes,50", "Anganwadi,Kusumi,yes,no,40"],
-    () => {
-      options = "--team-days 5 --max-travel 60 --generator-days 0 --dish-days 0"
-      expect run_command("survey {options}") == CommandResult { stdout }
-    },
-  )
+  options = "--team-days 5 --max-travel 60 --generator-days 0 --dish-days 0"
+  expect run_on(sheets, options) == CommandResult { stdout }
 }
 
 test "a priority village has the last generator day, and others still get team days"
     with scenarios {
+  sheets = sheets_of(
+    ["Amba,70,no", "Bela,90,no", "Jhirpani,12,yes"],
+    ["Amba,Bela,80,road", "Amba,Jhirpani,100,road"],
+    ["School,Amba,yes,yes,80", "Temple Hall,Bela,no,yes,100", "Anganwadi,Jhirpani,no,yes,40"],
+  )
   stdout = """
     Served: 82 of 172 people
     Served from priority villages (*): 12 of 12 people
@@ -478,18 +439,24 @@ test "a priority village has the last generator day, and others still get team d
     Bela           90      90  out of generator days: it could use Temple Hall at Bela (0 min)
 
     """
-  with_rows(
-    ["Amba,70,no", "Bela,90,no", "Jhirpani,12,yes"],
-    ["Amba,Bela,80,road", "Amba,Jhirpani,100,road"],
-    ["School,Amba,yes,yes,80", "Temple Hall,Bela,no,yes,100", "Anganwadi,Jhirpani,no,yes,40"],
-    () => {
-      options = "--team-days 4 --max-travel 60 --generator-days 1"
-      expect run_command("survey {options}") == CommandResult { stdout }
-    },
-  )
+  options = "--team-days 4 --max-travel 60 --generator-days 1"
+  expect run_on(sheets, options) == CommandResult { stdout }
 }
 
 test "a generator only goes where there's a road, and a dish goes anywhere" with scenarios {
+  sheets = sheets_of(
+    ["Amba,30,no", "Bela,25,yes", "Kusumi,35,no", "Dongar,20,no", "Nuagaon,15,no"],
+    [
+      "Amba,Bela,80,footpath", "Amba,Kusumi,90,footpath", "Amba,Dongar,95,footpath",
+      "Kusumi,Nuagaon,70,footpath", "Amba,Ford,20,road", "Ford,Bela,65,footpath",
+    ],
+    [
+      "School,Amba,no,yes,50",
+      "Temple Hall,Bela,no,yes,50",
+      "Anganwadi,Kusumi,yes,no,40",
+      "Shed,Dongar,no,no,40",
+    ],
+  )
   stdout = """
     Served: 65 of 125 people
     Served from priority villages (*): 0 of 25 people
@@ -513,26 +480,19 @@ test "a generator only goes where there's a road, and a dish goes anywhere" with
     Nuagaon        15      15  too far: the nearest usable venue is Anganwadi at Kusumi (70 min)
 
     """
-  with_rows(
-    ["Amba,30,no", "Bela,25,yes", "Kusumi,35,no", "Dongar,20,no", "Nuagaon,15,no"],
-    [
-      "Amba,Bela,80,footpath", "Amba,Kusumi,90,footpath", "Amba,Dongar,95,footpath",
-      "Kusumi,Nuagaon,70,footpath", "Amba,Ford,20,road", "Ford,Bela,65,footpath",
-    ],
-    [
-      "School,Amba,no,yes,50",
-      "Temple Hall,Bela,no,yes,50",
-      "Anganwadi,Kusumi,yes,no,40",
-      "Shed,Dongar,no,no,40",
-    ],
-    () => {
-      options = "--team-days 4 --max-travel 60 --generator-days 3 --dish-days 3"
-      expect run_command("survey {options}") == CommandResult { stdout }
-    },
-  )
+  options = "--team-days 4 --max-travel 60 --generator-days 3 --dish-days 3"
+  expect run_on(sheets, options) == CommandResult { stdout }
 }
 
 test "a reason names the hired budgets that are out" with scenarios {
+  sheets = sheets_of(
+    ["Amba,50,no", "Bela,45,no", "Gudari,20,no", "Tikiri,10,no", "Nuagaon,8,no"],
+    [
+      "Amba,Bela,20,road", "Amba,Gudari,40,footpath", "Amba,Tikiri,120,footpath",
+      "Tikiri,Nuagaon,100,footpath",
+    ],
+    ["School,Amba,no,no,40", "Health Centre,Tikiri,yes,no,30"],
+  )
   stdout = """
     Served: 80 of 133 people
     Team days: 2 of 3, at 1 camp
@@ -554,21 +514,21 @@ test "a reason names the hired budgets that are out" with scenarios {
     Nuagaon         8       8  too far: the nearest usable venue is Health Centre at Tikiri (100 min)
 
     """
-  with_rows(
-    ["Amba,50,no", "Bela,45,no", "Gudari,20,no", "Tikiri,10,no", "Nuagaon,8,no"],
-    [
-      "Amba,Bela,20,road", "Amba,Gudari,40,footpath", "Amba,Tikiri,120,footpath",
-      "Tikiri,Nuagaon,100,footpath",
-    ],
-    ["School,Amba,no,no,40", "Health Centre,Tikiri,yes,no,30"],
-    () => {
-      options = "--team-days 3 --max-travel 60 --generator-days 2 --dish-days 2"
-      expect run_command("survey {options}") == CommandResult { stdout }
-    },
-  )
+  options = "--team-days 3 --max-travel 60 --generator-days 2 --dish-days 2"
+  expect run_on(sheets, options) == CommandResult { stdout }
 }
 
 test "it hires to save a team day, but not a walk" with scenarios {
+  sheets = sheets_of(
+    ["Amba,40,no", "Bela,30,no", "Gudari,60,no", "Tikiri,35,no"],
+    ["Amba,Bela,45,road", "Amba,Gudari,150,road", "Gudari,Tikiri,25,footpath"],
+    [
+      "School,Amba,no,yes,100",
+      "Panchayat Office,Bela,yes,yes,100",
+      "Anganwadi,Gudari,yes,yes,50",
+      "High School,Tikiri,yes,no,100",
+    ],
+  )
   stdout = """
     Served: 165 of 165 people
     Team days: 2 of 4, at 2 camps
@@ -589,23 +549,29 @@ test "it hires to save a team day, but not a walk" with scenarios {
     Still unserved: nobody
 
     """
-  with_rows(
-    ["Amba,40,no", "Bela,30,no", "Gudari,60,no", "Tikiri,35,no"],
-    ["Amba,Bela,45,road", "Amba,Gudari,150,road", "Gudari,Tikiri,25,footpath"],
-    [
-      "School,Amba,no,yes,100",
-      "Panchayat Office,Bela,yes,yes,100",
-      "Anganwadi,Gudari,yes,yes,50",
-      "High School,Tikiri,yes,no,100",
-    ],
-    () => {
-      options = "--team-days 4 --max-travel 60 --generator-days 1 --dish-days 1"
-      expect run_command("survey {options}") == CommandResult { stdout }
-    },
-  )
+  options = "--team-days 4 --max-travel 60 --generator-days 1 --dish-days 1"
+  expect run_on(sheets, options) == CommandResult { stdout }
 }
 
 test "a priority village walks, so that another can have the generator" with scenarios {
+  sheets = sheets_of(
+    [
+      "Amba,40,yes", "Bela,15,no", "Jhirpani,30,yes", "Gudari,60,no", "Tikiri,25,no",
+      "Dongar,18,no",
+    ],
+    [
+      "Amba,Bela,50,footpath", "Amba,Jhirpani,130,road", "Jhirpani,Gudari,90,road",
+      "Gudari,Tikiri,100,footpath", "Tikiri,Dongar,110,road",
+    ],
+    [
+      "School,Amba,no,yes,60",
+      "Panchayat Office,Bela,yes,yes,50",
+      "Anganwadi,Jhirpani,no,no,40",
+      "Temple Hall,Gudari,no,no,80",
+      "Health Centre,Tikiri,yes,yes,40",
+      "Shed,Dongar,yes,no,30",
+    ],
+  )
   stdout = """
     Served: 80 of 188 people
     Served from priority villages (*): 70 of 70 people
@@ -631,42 +597,29 @@ test "a priority village walks, so that another can have the generator" with sce
     Dongar         18      18  out of team and dish days: it could use Shed at Dongar (0 min)
 
     """
-  with_rows(
-    [
-      "Amba,40,yes", "Bela,15,no", "Jhirpani,30,yes", "Gudari,60,no", "Tikiri,25,no",
-      "Dongar,18,no",
-    ],
-    [
-      "Amba,Bela,50,footpath", "Amba,Jhirpani,130,road", "Jhirpani,Gudari,90,road",
-      "Gudari,Tikiri,100,footpath", "Tikiri,Dongar,110,road",
-    ],
-    [
-      "School,Amba,no,yes,60",
-      "Panchayat Office,Bela,yes,yes,50",
-      "Anganwadi,Jhirpani,no,no,40",
-      "Temple Hall,Gudari,no,no,80",
-      "Health Centre,Tikiri,yes,yes,40",
-      "Shed,Dongar,yes,no,30",
-    ],
-    () => {
-      options = "--team-days 2 --max-travel 60 --generator-days 1 --dish-days 1"
-      expect run_command("survey {options}") == CommandResult { stdout }
-    },
-  )
+  options = "--team-days 2 --max-travel 60 --generator-days 1 --dish-days 1"
+  expect run_on(sheets, options) == CommandResult { stdout }
 }
 
 test "a hired budget takes the same numbers as the team days" with scenarios {
-  with_survey(() => {
-    option = each("--generator-days", "--dish-days")
-    expect run_command("block {limits} {option} 4294967295").stdout.contains(": 0 of 4294967295\n")
-    result = run_command("block {limits} {option} {each("-1", "1.5", "4294967296")}")
-    expect result.exit_code == 2 and result.stdout == "" and result.stderr.contains(option)
-  })
+  option = each("--generator-days", "--dish-days")
+  expect run_on(small_survey(), "{limits} {option} 4294967295").stdout
+    .contains(": 0 of 4294967295\n")
+  result = run_on(small_survey(), "{limits} {option} {each("-1", "1.5", "4294967296")}")
+  expect result.exit_code == 2 and result.stdout == "" and result.stderr.contains(option)
 }
 
 // ## Times with decimals
 
 test "path times may have decimals, and the report shows whole minutes" with scenarios {
+  sheets = sheets_of(
+    ["Ambapani,40,no", "Bhalupada,25,yes", "Chandpur,15,no", "Dongar,10,no", "Gudari,5,no"],
+    [
+      "Bhalupada,Ambapani,12.5,footpath", "Chandpur,Ambapani,7.25,road",
+      "Dongar,Ambapani,30.0,footpath", "Gudari,Ambapani,18,road",
+    ],
+    ["School,Ambapani,yes,yes,100"],
+  )
   stdout = """
     Served: 95 of 95 people
     Served from priority villages (*): 25 of 25 people
@@ -684,21 +637,19 @@ test "path times may have decimals, and the report shows whole minutes" with sce
     Still unserved: nobody
 
     """
-  with_rows(
-    ["Ambapani,40,no", "Bhalupada,25,yes", "Chandpur,15,no", "Dongar,10,no", "Gudari,5,no"],
-    [
-      "Bhalupada,Ambapani,12.5,footpath", "Chandpur,Ambapani,7.25,road",
-      "Dongar,Ambapani,30.0,footpath", "Gudari,Ambapani,18,road",
-    ],
-    ["School,Ambapani,yes,yes,100"],
-    () => {
-      options = "--team-days 1 --max-travel 60"
-      expect run_command("survey {options}") == CommandResult { stdout }
-    },
-  )
+  expect run_on(sheets, "--team-days 1 --max-travel 60") == CommandResult { stdout }
 }
 
 test "a trip's paths are added up before it's rounded" with scenarios {
+  sheets = sheets_of(
+    ["Ambapani,40,no", "Bhalupada,25,no", "Chandpur,15,no", "Dongar,10,no", "Gudari,5,no"],
+    [
+      "Bhalupada,Ford,10.4,footpath", "Ford,Bridge,10.4,footpath", "Bridge,Ambapani,10.4,road",
+      "Chandpur,Crossing,5.5,footpath", "Crossing,Ambapani,5.50,road",
+      "Dongar,Crossing,3.99,footpath", "Gudari,Ambapani,0.05,footpath",
+    ],
+    ["School,Ambapani,yes,yes,100"],
+  )
   stdout = """
     Served: 95 of 95 people
     Team days: 1 of 1, at 1 camp
@@ -715,22 +666,18 @@ test "a trip's paths are added up before it's rounded" with scenarios {
     Still unserved: nobody
 
     """
-  with_rows(
-    ["Ambapani,40,no", "Bhalupada,25,no", "Chandpur,15,no", "Dongar,10,no", "Gudari,5,no"],
-    [
-      "Bhalupada,Ford,10.4,footpath", "Ford,Bridge,10.4,footpath", "Bridge,Ambapani,10.4,road",
-      "Chandpur,Crossing,5.5,footpath", "Crossing,Ambapani,5.50,road",
-      "Dongar,Crossing,3.99,footpath", "Gudari,Ambapani,0.05,footpath",
-    ],
-    ["School,Ambapani,yes,yes,100"],
-    () => {
-      options = "--team-days 1 --max-travel 60"
-      expect run_command("survey {options}") == CommandResult { stdout }
-    },
-  )
+  expect run_on(sheets, "--team-days 1 --max-travel 60") == CommandResult { stdout }
 }
 
 test "of two routes, the quicker is the one with the smaller total before rounding" with scenarios {
+  sheets = sheets_of(
+    ["Ambapani,40,no", "Bhalupada,25,no"],
+    [
+      "Bhalupada,Ambapani,23.4,footpath", "Bhalupada,Ford,7.5,footpath", "Ford,Bridge,7.5,road",
+      "Bridge,Ambapani,7.5,road",
+    ],
+    ["School,Ambapani,yes,yes,100"],
+  )
   stdout = """
     Served: 65 of 65 people
     Team days: 1 of 1, at 1 camp
@@ -744,21 +691,22 @@ test "of two routes, the quicker is the one with the smaller total before roundi
     Still unserved: nobody
 
     """
-  with_rows(
-    ["Ambapani,40,no", "Bhalupada,25,no"],
-    [
-      "Bhalupada,Ambapani,23.4,footpath", "Bhalupada,Ford,7.5,footpath", "Ford,Bridge,7.5,road",
-      "Bridge,Ambapani,7.5,road",
-    ],
-    ["School,Ambapani,yes,yes,100"],
-    () => {
-      options = "--team-days 1 --max-travel 45"
-      expect run_command("survey {options}") == CommandResult { stdout }
-    },
-  )
+  expect run_on(sheets, "--team-days 1 --max-travel 45") == CommandResult { stdout }
 }
 
 test "the minutes in every reason are rounded" with scenarios {
+  sheets = sheets_of(
+    [
+      "Ambapani,30,no", "Bhalupada,25,no", "Chandpur,15,no", "Dongar,10,no", "Gudari,12,no",
+      "Kusumi,8,no",
+    ],
+    [
+      "Bhalupada,Ambapani,20.75,footpath", "Chandpur,Ambapani,33.3,footpath",
+      "Dongar,Ambapani,75.5,footpath", "Gudari,Hilltop,14.25,footpath",
+      "Hilltop,Ambapani,90.1,footpath", "Kusumi,Market,9.5,road", "Market,Ambapani,120,road",
+    ],
+    ["School,Ambapani,yes,no,50", "Anganwadi,Hilltop,no,yes,40", "Hall,Market,yes,yes,40"],
+  )
   stdout = """
     Served: 50 of 100 people
     Team days: 1 of 1, at 1 camp
@@ -780,25 +728,16 @@ test "the minutes in every reason are rounded" with scenarios {
     Kusumi            8       8  out of team days: it could use Hall at Market (10 min)
 
     """
-  with_rows(
-    [
-      "Ambapani,30,no", "Bhalupada,25,no", "Chandpur,15,no", "Dongar,10,no", "Gudari,12,no",
-      "Kusumi,8,no",
-    ],
-    [
-      "Bhalupada,Ambapani,20.75,footpath", "Chandpur,Ambapani,33.3,footpath",
-      "Dongar,Ambapani,75.5,footpath", "Gudari,Hilltop,14.25,footpath",
-      "Hilltop,Ambapani,90.1,footpath", "Kusumi,Market,9.5,road", "Market,Ambapani,120,road",
-    ],
-    ["School,Ambapani,yes,no,50", "Anganwadi,Hilltop,no,yes,40", "Hall,Market,yes,yes,40"],
-    () => {
-      options = "--team-days 1 --max-travel 60 --generator-days 1 --dish-days 1"
-      expect run_command("survey {options}") == CommandResult { stdout }
-    },
-  )
+  options = "--team-days 1 --max-travel 60 --generator-days 1 --dish-days 1"
+  expect run_on(sheets, options) == CommandResult { stdout }
 }
 
 test "the longest times may have decimals too" with scenarios {
+  sheets = sheets_of(
+    ["Ambapani,40,no", "Bhalupada,25,no", "Chandpur,15,no"],
+    ["Bhalupada,Ambapani,4294967293.5,road", "Chandpur,Bhalupada,4294967295.00,road"],
+    ["School,Ambapani,yes,yes,100"],
+  )
   stdout = """
     Served: 65 of 80 people
     Team days: 1 of 1, at 1 camp
@@ -814,57 +753,46 @@ test "the longest times may have decimals too" with scenarios {
     Chandpur        15      15  too far: the nearest usable venue is School at Ambapani (8589934589 min)
 
     """
-  with_rows(
-    ["Ambapani,40,no", "Bhalupada,25,no", "Chandpur,15,no"],
-    ["Bhalupada,Ambapani,4294967293.5,road", "Chandpur,Bhalupada,4294967295.00,road"],
-    ["School,Ambapani,yes,yes,100"],
-    () => {
-      options = "--team-days 1 --max-travel 4294967295"
-      expect run_command("survey {options}") == CommandResult { stdout }
-    },
-  )
+  expect run_on(sheets, "--team-days 1 --max-travel 4294967295") == CommandResult { stdout }
 }
 
 test "a time with three decimals, or below 0, exits with 1" with scenarios {
   minutes = each("12.345", "-0.5")
-  stderr = "camp-sites: paths.csv, line 3: minutes must be a number from 0 to 4294967295, "
-    + "with up to two decimals after a point, not \"{minutes}\"\n"
-  with_rows(
+  sheets = sheets_of(
     ["Ambapani,40,no", "Bhalupada,25,no", "Chandpur,15,no"],
     ["Chandpur,Ambapani,7.5,road", "Bhalupada,Ambapani,{minutes},footpath"],
     ["School,Ambapani,yes,yes,100"],
-    () => {
-      expect run_command("survey --team-days 1 --max-travel 60")
-        == CommandResult { exit_code: 1, stderr }
-    },
   )
+  stderr = "camp-sites: paths.csv, line 3: minutes must be a number from 0 to 4294967295, "
+    + "with up to two decimals after a point, not \"{minutes}\"\n"
+  expect run_on(sheets, "--team-days 1 --max-travel 60") == CommandResult { exit_code: 1, stderr }
 }
 
 test "a demand stays a whole number" with scenarios {
-  stderr = "camp-sites: villages.csv, line 3: "
-    + `demand must be a whole number from 0 to 4294967295, not "25.5"`
-    + "\n"
-  with_rows(
+  sheets = sheets_of(
     ["Ambapani,40,no", "Bhalupada,25.5,no", "Chandpur,15,no"],
     ["Chandpur,Ambapani,7.5,road", "Bhalupada,Ambapani,12,footpath"],
     ["School,Ambapani,yes,yes,100"],
-    () => {
-      expect run_command("survey --team-days 1 --max-travel 60")
-        == CommandResult { exit_code: 1, stderr }
-    },
   )
+  stderr = "camp-sites: villages.csv, line 3: "
+    + `demand must be a whole number from 0 to 4294967295, not "25.5"`
+    + "\n"
+  expect run_on(sheets, "--team-days 1 --max-travel 60") == CommandResult { exit_code: 1, stderr }
 }
 
 test "the travel limit stays a whole number" with scenarios {
-  with_survey(() => {
-    result = run_command("block --team-days 3 --max-travel {each("40.5", "40.0")}")
-    expect result.exit_code == 2 and result.stdout == "" and result.stderr.contains("--max-travel")
-  })
+  result = run_on(small_survey(), "--team-days 3 --max-travel {each("40.5", "40.0")}")
+  expect result.exit_code == 2 and result.stdout == "" and result.stderr.contains("--max-travel")
 }
 
 // ## Paths listed each way
 
 test "a village isn't sent down a path whose climb home is over the limit" with scenarios {
+  sheets = sheets_of(
+    ["Hill,40,yes", "Town,30,no"],
+    ["Hill,Town,40,footpath", "Town,Hill,110,footpath"],
+    ["Hall,Town,yes,yes,100"],
+  )
   stdout = """
     Served: 30 of 70 people
     Served from priority villages (*): 0 of 40 people
@@ -880,18 +808,20 @@ test "a village isn't sent down a path whose climb home is over the limit" with 
     Hill *         40      40  too far: the nearest usable venue is Hall at Town (110 min)
 
     """
-  with_rows(
-    ["Hill,40,yes", "Town,30,no"],
-    ["Hill,Town,40,footpath", "Town,Hill,110,footpath"],
-    ["Hall,Town,yes,yes,100"],
-    () => {
-      options = "--team-days 3 --max-travel 60"
-      expect run_command("survey {options}") == CommandResult { stdout }
-    },
-  )
+  expect run_on(sheets, "--team-days 3 --max-travel 60") == CommandResult { stdout }
 }
 
 test "only rows of one kind that go both ways are one path" with scenarios {
+  sheets = sheets_of(
+    ["Amba,10,no", "Bela,12,no", "Chanda,14,no", "Dongar,16,no", "Town,30,no"],
+    [
+      "Amba,Town,45.5,footpath", "Town,Amba,25,footpath", "Bela,Town,20,road",
+      "Town,Bela,90,footpath", "Chanda,Town,80,footpath", "Chanda,Town,35,footpath",
+      "Dongar,Town,95,footpath", "Dongar,Town,40,footpath", "Town,Dongar,50,footpath",
+      "Town,Dongar,100,footpath",
+    ],
+    ["Hall,Town,yes,yes,100"],
+  )
   stdout = """
     Served: 82 of 82 people
     Team days: 1 of 1, at 1 camp
@@ -908,23 +838,15 @@ test "only rows of one kind that go both ways are one path" with scenarios {
     Still unserved: nobody
 
     """
-  with_rows(
-    ["Amba,10,no", "Bela,12,no", "Chanda,14,no", "Dongar,16,no", "Town,30,no"],
-    [
-      "Amba,Town,45.5,footpath", "Town,Amba,25,footpath", "Bela,Town,20,road",
-      "Town,Bela,90,footpath", "Chanda,Town,80,footpath", "Chanda,Town,35,footpath",
-      "Dongar,Town,95,footpath", "Dongar,Town,40,footpath", "Town,Dongar,50,footpath",
-      "Town,Dongar,100,footpath",
-    ],
-    ["Hall,Town,yes,yes,100"],
-    () => {
-      options = "--team-days 1 --max-travel 60"
-      expect run_command("survey {options}") == CommandResult { stdout }
-    },
-  )
+  expect run_on(sheets, "--team-days 1 --max-travel 60") == CommandResult { stdout }
 }
 
 test "a path that's listed each way is one path for the warnings" with scenarios {
+  sheets = sheets_of(
+    ["Hill,40,yes", "Town,30,no", "Amba,5,no"],
+    ["Hil,Town,40,footpath", "Town,Hil,40,footpath", "Hill,Amba,10,footpath"],
+    ["Hall,Town,yes,yes,100"],
+  )
   stdout = """
     Served: 30 of 75 people
     Served from priority villages (*): 0 of 40 people
@@ -943,20 +865,18 @@ test "a path that's listed each way is one path for the warnings" with scenarios
     """
   stderr = `camp-sites: warning: "Hil" is on one path, and has no village or venue. `
     + "Is it misspelled?\n"
-  with_rows(
-    ["Hill,40,yes", "Town,30,no", "Amba,5,no"],
-    ["Hil,Town,40,footpath", "Town,Hil,40,footpath", "Hill,Amba,10,footpath"],
-    ["Hall,Town,yes,yes,100"],
-    () => {
-      options = "--team-days 3 --max-travel 60"
-      expect run_command("survey {options}") == CommandResult { stdout, stderr }
-    },
-  )
+  expect run_on(sheets, "--team-days 3 --max-travel 60") == CommandResult { stdout, stderr }
 }
 
 // ## Rows of several lines
 
 test "warns of ditto marks that swallow a village's row" with scenarios {
+  sheets = Sheets {
+    villages: "name,demand,priority,notes\nTown,30,no,\"\nHill,40,yes,\"\nAmba,5,no,\n",
+    paths: "from,to,minutes,kind\nHill,Town,40,footpath\nHill,Amba,10,footpath\n",
+    venues: "name,place,power,signal,capacity\nHall,Town,yes,yes,100\n",
+  }
+
   stdout = """
     Served: 35 of 35 people
     Team days: 1 of 3, at 1 camp
@@ -972,18 +892,16 @@ test "warns of ditto marks that swallow a village's row" with scenarios {
     """
   stderr = "camp-sites: warning: villages.csv, lines 2 to 3 are read as one row. "
     + "Is there a stray quote?\n"
-  with_sheets(
-    "name,demand,priority,notes\nTown,30,no,\"\nHill,40,yes,\"\nAmba,5,no,\n",
-    "from,to,minutes,kind\nHill,Town,40,footpath\nHill,Amba,10,footpath\n",
-    "name,place,power,signal,capacity\nHall,Town,yes,yes,100\n",
-    () => {
-      options = "--team-days 3 --max-travel 60"
-      expect run_command("survey {options}") == CommandResult { stdout, stderr }
-    },
-  )
+  expect run_on(sheets, "--team-days 3 --max-travel 60") == CommandResult { stdout, stderr }
 }
 
 test "a real note of several lines is read, with a warning" with scenarios {
+  sheets = Sheets {
+    villages: "name,demand,priority\nHill,40,yes\nTown,30,no\n",
+    paths: "from,to,minutes,kind\nHill,Town,40,footpath\n",
+    venues: "name,place,notes,power,signal,capacity\r\nShed,Hill,,no,no,20\r\nHall,Town,\"Ask for the key\r\nat the shop,\r\nbefore nine\",yes,yes,100\r\n",
+  }
+
   stdout = """
     Served: 70 of 70 people
     Served from priority villages (*): 40 of 40 people
@@ -1000,25 +918,16 @@ test "a real note of several lines is read, with a warning" with scenarios {
     """
   stderr = "camp-sites: warning: venues.csv, lines 3 to 5 are read as one row. "
     + "Is there a stray quote?\n"
-  with_sheets(
-    "name,demand,priority\nHill,40,yes\nTown,30,no\n",
-    "from,to,minutes,kind\nHill,Town,40,footpath\n",
-    "name,place,notes,power,signal,capacity\r\nShed,Hill,,no,no,20\r\nHall,Town,\"Ask for the key\r\nat the shop,\r\nbefore nine\",yes,yes,100\r\n",
-    () => {
-      options = "--team-days 3 --max-travel 60"
-      expect run_command("survey {options}") == CommandResult { stdout, stderr }
-    },
-  )
+  expect run_on(sheets, "--team-days 3 --max-travel 60") == CommandResult { stdout, stderr }
 }
 
 test "a run that stops at a mistake gives no warning of a row of several lines" with scenarios {
-  with_rows(["\"A\nB\",1,"], [], ["Hall,Ford,yes,yes,5"], () => {
-    expect run_command("survey {limits}") == CommandResult {
-      exit_code: 1,
-      stderr: "camp-sites: venues.csv, line 2: "
-        + "the place \"Ford\" is neither a village nor on any path\n",
-    }
-  })
+  sheets = sheets_of(["\"A\nB\",1,"], [], ["Hall,Ford,yes,yes,5"])
+  expect run_on(sheets, limits) == CommandResult {
+    exit_code: 1,
+    stderr: "camp-sites: venues.csv, line 2: "
+      + "the place \"Ford\" is neither a village nor on any path\n",
+  }
 }
 
 // Writes a sheet with a column of notes at each end. Any cell may be quoted and have line breaks
@@ -1077,7 +986,7 @@ test "every row of several lines is warned of, first and in order, and nothing e
     ("venues.csv", ["name,place,power,signal,capacity", ",,,,", "Hall,Town,yes,yes,50"]),
   ]
   tidy = sheets.map(sheet => sheet.1.join("\n"))
-  with_sheets(tidy[0], tidy[1], tidy[2], () => {
+  with_sheets(Sheets { villages: tidy[0], paths: tidy[1], venues: tidy[2] }, () => {
     usual = run_command("survey {limits}")
     expect usual.exit_code == 0 and usual.stderr.lines().size == 2
 
@@ -1096,6 +1005,14 @@ test "every row of several lines is warned of, first and in order, and nothing e
 // ## Trips just over the limit
 
 test "a trip that's over the limit but rounds to it is just over" with scenarios {
+  sheets = sheets_of(
+    ["Amba,10,no", "Bela,12,yes", "Chanda,14,no", "Dongar,16,no", "Gudari,18,no", "Town,30,no"],
+    [
+      "Amba,Town,60,road", "Bela,Town,60.01,road", "Chanda,Ford,30.25,footpath",
+      "Ford,Town,30.24,road", "Dongar,Town,60.5,road", "Gudari,Town,61.4,road",
+    ],
+    ["Hall,Town,yes,yes,100"],
+  )
   stdout = """
     Served: 40 of 100 people
     Served from priority villages (*): 0 of 12 people
@@ -1115,21 +1032,15 @@ test "a trip that's over the limit but rounds to it is just over" with scenarios
     Gudari         18      18  too far: the nearest usable venue is Hall at Town (61 min)
 
     """
-  with_rows(
-    ["Amba,10,no", "Bela,12,yes", "Chanda,14,no", "Dongar,16,no", "Gudari,18,no", "Town,30,no"],
-    [
-      "Amba,Town,60,road", "Bela,Town,60.01,road", "Chanda,Ford,30.25,footpath",
-      "Ford,Town,30.24,road", "Dongar,Town,60.5,road", "Gudari,Town,61.4,road",
-    ],
-    ["Hall,Town,yes,yes,100"],
-    () => {
-      options = "--team-days 1 --max-travel 60"
-      expect run_command("survey {options}") == CommandResult { stdout }
-    },
-  )
+  expect run_on(sheets, "--team-days 1 --max-travel 60") == CommandResult { stdout }
 }
 
 test "a trip that's within the limit and rounds to it shows as the limit" with scenarios {
+  sheets = sheets_of(
+    ["Hill,40,no", "Town,70,no", "Amba,9,no"],
+    ["Hill,Town,44.6,footpath", "Amba,Town,45.4,footpath"],
+    ["Hall,Town,yes,yes,100"],
+  )
   stdout = """
     Served: 100 of 119 people
     Team days: 1 of 1, at 1 camp
@@ -1146,20 +1057,17 @@ test "a trip that's within the limit and rounds to it shows as the limit" with s
     Amba            9       9  too far: the nearest usable venue is Hall at Town (just over 45 min)
 
     """
-  with_rows(
-    ["Hill,40,no", "Town,70,no", "Amba,9,no"],
-    ["Hill,Town,44.6,footpath", "Amba,Town,45.4,footpath"],
-    ["Hall,Town,yes,yes,100"],
-    () => {
-      options = "--team-days 1 --max-travel 45"
-      expect run_command("survey {options}") == CommandResult { stdout }
-    },
-  )
+  expect run_on(sheets, "--team-days 1 --max-travel 45") == CommandResult { stdout }
 }
 
 // ## A camp that's out of hired days
 
 test "a priority village goes where the hired days serve more of it" with scenarios {
+  sheets = sheets_of(
+    ["Hill,250,yes", "Town,40,yes"],
+    ["Hill,Ford,40,road", "Town,Ford,30,road"],
+    ["Shed,Hill,no,yes,100", "Hall,Ford,yes,no,90"],
+  )
   stdout = """
     Served: 270 of 290 people
     Served from priority villages (*): 270 of 290 people
@@ -1180,13 +1088,6 @@ test "a priority village goes where the hired days serve more of it" with scenar
     Hill *         20     250  out of team and dish days: its camp, Hall at Ford (40 min), is full
 
     """
-  with_rows(
-    ["Hill,250,yes", "Town,40,yes"],
-    ["Hill,Ford,40,road", "Town,Ford,30,road"],
-    ["Shed,Hill,no,yes,100", "Hall,Ford,yes,no,90"],
-    () => {
-      options = "--team-days 3 --max-travel 60 --generator-days 2 --dish-days 3"
-      expect run_command("survey {options}") == CommandResult { stdout }
-    },
-  )
+  options = "--team-days 3 --max-travel 60 --generator-days 2 --dish-days 3"
+  expect run_on(sheets, options) == CommandResult { stdout }
 }

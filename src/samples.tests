@@ -3,13 +3,22 @@ import ./district { District, Link, LinkKind, Minutes, PlaceId, Venue, Village }
 import ./plan { Limits }
 import ./survey
 
+// The text of a survey's three files.
+pub data Sheets { villages: Text, paths: Text, venues: Text }
+
+// Puts the usual headers above these rows.
+pub fn sheets_of(villages: [Str], paths: [Str], venues: [Str]) -> Sheets {
+  Sheets {
+    villages: "name,demand,priority\n" + villages.join("\n"),
+    paths: "from,to,minutes,kind\n" + paths.join("\n"),
+    venues: "name,place,power,signal,capacity\n" + venues.join("\n"),
+  }
+}
+
 // Reads a district from the rows of its three sheets, without their headers.
 pub fn district_of(villages: [Str], paths: [Str], venues: [Str]) -> District {
-  survey.read_sheets(
-    "name,demand,priority\n" + villages.join("\n"),
-    "from,to,minutes,kind\n" + paths.join("\n"),
-    "name,place,power,signal,capacity\n" + venues.join("\n"),
-  ).district
+  sheets = sheets_of(villages, paths, venues)
+  survey.read_sheets(sheets.villages, sheets.paths, sheets.venues).district
 }
 
 // A generated district, with so few places that its paths and venues often meet. Each village takes
