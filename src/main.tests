@@ -101,6 +101,20 @@ test "a sheet that can't be read exits with 2" with scenarios {
   })
 }
 
+test "a folder that lacks just one sheet exits with 2" with scenarios {
+  sheets = sheets_of(["Amba,40,no", "Bela,25,yes"], ["Amba,Bela,20,road"], [])
+  files: List<(Str, [u8])> = [
+    ("survey/villages.csv", sheets.villages.bytes),
+    ("survey/paths.csv", sheets.paths.bytes),
+  ]
+  scenarios.run(main, autostart: false, files: files, () => {
+    expect run_command("survey --team-days 1 --max-travel 60") == CommandResult {
+      exit_code: 2,
+      stderr: "camp-sites: survey/venues.csv: no such file or folder\n",
+    }
+  })
+}
+
 test "a reader that goes away ends the tool with 141" with scenarios {
   with_sheets(small_survey(), () => {
     process = start_command("survey {limits}")
