@@ -1,5 +1,16 @@
-import ./samples { Few, Sketch, district_of }
-import ./travel { Atlas }
+import ./samples { Few, Sketch, district_of, reach_in }
+
+// Runs `scene` on a new draft that has admitted every village.
+pub fn with_draft<T: Owned>(district: District, limits: Limits, scene: fn(edit Draft) -> T) -> T {
+  reach = reach_in(district, limits)
+  var draft = Draft(district, reach, limits)
+  for is_priority in [true, false] { _ = draft.admit(is_priority) }
+  scene(edit draft)
+}
+
+pub fn people_by_village(draft: Draft) -> List<Int> {
+  draft.bookings.items.map(booking => booking?.people else 0)
+}
 
 // Returns each venue's days and each village's people, once every village has been admitted.
 fn first_draft(
@@ -8,16 +19,11 @@ fn first_draft(
   generator_days: u32 = 0,
   dish_days: u32 = 0,
 ) -> (List<Int>, List<Int>) {
-  var atlas = Atlas(district)
   limits = Limits { team_days: budget, max_minutes: 60, generator_days, dish_days }
-  reach = atlas.reach(limits)
-  var draft = Draft(district, reach, limits)
-  for is_priority in [true, false] { _ = draft.admit(is_priority) }
-  draft.expect_settled()
-  (
-    draft.sites.items.map(site => site.days),
-    draft.bookings.items.map(booking => booking?.people else 0),
-  )
+  with_draft(district, limits, (edit draft) => {
+    draft.expect_settled()
+    (draft.sites.items.map(site => site.days), people_by_village(draft))
+  })
 }
 
 // Works out the running counts again from the bookings, and checks what `settle` promises.
@@ -119,12 +125,10 @@ test "billions of hired days are given out at once, and taken back" {
   most = u32.max_value()
   district = four_kits([0, most, 0, most], ("no", "yes"), capacity: 1)
   limits = Limits { team_days: most, max_minutes: 0, generator_days: most - 1, dish_days: 5 }
-  var atlas = Atlas(district)
-  reach = atlas.reach(limits)
-  var draft = Draft(district, reach, limits)
-  for is_priority in [true, false] { _ = draft.admit(is_priority) }
-  draft.attempt((edit it) => it.set_days(VenueId(3), most), _ => true)
-  expect draft.sites.items.map(site => site.days) == [0, most - 6, 0, 5]
+  with_draft(district, limits, (edit draft) => {
+    draft.attempt((edit it) => it.set_days(VenueId(3), most), _ => true)
+    expect draft.sites.items.map(site => site.days) == [0, most - 6, 0, 5]
+  })
 }
 
 test "any district settles" (sketch: Sketch, budget: Few, hired: (Few, Few)) {
@@ -139,17 +143,15 @@ test "an attempt leaves the draft settled, or just as it was" (
   attempts: List<(samples.Spot, Few, Bool)>,
 ) {
   district = sketch.district()
-  var atlas = Atlas(district)
   (generator_days, dish_days) = each((0, 0), hired, (hired.0 % 3, hired.1 % 3))
   limits = Limits { team_days: budget, max_minutes: 60, generator_days, dish_days }
-  reach = atlas.reach(limits)
-  var draft = Draft(district, reach, limits)
-  for is_priority in [true, false] { _ = draft.admit(is_priority) }
-  for (spot, days, is_kept) in attempts {
-    if spot >= district.venues.size { continue }
-    before = (copy draft.sites.items, copy draft.bookings.items)
-    draft.attempt((edit it) => it.set_days(VenueId(spot), days), _ => is_kept)
-    draft.expect_settled()
-    if not is_kept { expect (draft.sites.items, draft.bookings.items) == before }
-  }
+  with_draft(district, limits, (edit draft) => {
+    for (spot, days, is_kept) in attempts {
+      if spot >= district.venues.size { continue }
+      before = (copy draft.sites.items, copy draft.bookings.items)
+      draft.attempt((edit it) => it.set_days(VenueId(spot), days), _ => is_kept)
+      draft.expect_settled()
+      if not is_kept { expect (draft.sites.items, draft.bookings.items) == before }
+    }
+  })
 }

@@ -1,7 +1,9 @@
 // Districts for the other modules' tests.
+import random
 import ./district { District, Link, LinkKind, Minutes, PlaceId, Venue, Village }
 import ./plan { Limits }
 import ./survey
+import ./travel { Atlas, Reach }
 
 // The text of a survey's three files.
 pub data Sheets { villages: Text, paths: Text, venues: Text }
@@ -19,6 +21,11 @@ pub fn sheets_of(villages: [Str], paths: [Str], venues: [Str]) -> Sheets {
 pub fn district_of(villages: [Str], paths: [Str], venues: [Str]) -> District {
   sheets = sheets_of(villages, paths, venues)
   survey.read_sheets(sheets.villages, sheets.paths, sheets.venues).district
+}
+
+pub fn reach_in(district: District, limits: Limits) -> Reach {
+  var atlas = Atlas(district)
+  atlas.reach(limits)
 }
 
 // A generated district, with so few places that its paths and venues often meet. Each village takes
@@ -77,6 +84,69 @@ pub fn Sketch.district(self) -> District {
   }
 
   District { places: List.filled_by(place_count, place => "P{place}"), villages, paths, venues }
+}
+
+// Unlike most sketches, these have villages that compete for venues, and too few days.
+pub fn crowded_district(edit rng: random.Rng) -> District {
+  var district = District { places: [], villages: [], paths: [], venues: [] }
+  for at in 0..8 {
+    place = PlaceId(at)
+    district.places.push("P{at}")
+    district.villages.push(Village {
+      place,
+      demand: u32(rng.between(1, 60)),
+      is_priority: rng.chance(0.3),
+    })
+
+    for to in [(at + 1) % 8, rng.below(8)] {
+      district.paths.push(Link {
+        from: place,
+        to: PlaceId(to),
+        minutes: Minutes(rng.between(10, 60)),
+        kind: :road,
+      })
+    }
+
+    if at % 2 == 0 {
+      district.venues.push(Venue {
+        name: "Hall",
+        place,
+        has_power: true,
+        has_signal: true,
+        capacity: u32(rng.between(20, 90)),
+      })
+    }
+  }
+
+  district
+}
+
+pub fn tight_limits(edit rng: random.Rng) -> Limits {
+  Limits { team_days: u32(rng.between(1, 6)), max_minutes: 60 }
+}
+
+// Here about half of the venues lack power, half lack signal, and some places have no road.
+pub fn unequipped_district(edit rng: random.Rng) -> District {
+  var district = crowded_district(edit rng)
+  for edit path in district.paths {
+    if rng.chance(0.5) { path.kind = :footpath }
+  }
+
+  for edit venue in district.venues {
+    venue.has_power = rng.chance(0.5)
+    venue.has_signal = rng.chance(0.5)
+  }
+
+  district
+}
+
+pub fn hiring_limits(edit rng: random.Rng) -> Limits {
+  Limits {
+    team_days: u32(rng.between(1, 8)),
+    max_minutes: 60,
+    generator_days: u32(rng.between(0, 3)),
+    dish_days: u32(rng.between(0, 3)),
+  }
 }
 
 // The slow and obvious way to find a travel time: try every path until nothing gets shorter.

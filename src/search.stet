@@ -163,7 +163,7 @@ fn seats_for_priority(draft: Draft, venue: VenueId, days: Days) -> i128 {
 // people that the search could serve. Each round improves the draft's merit, so this ends.
 pub fn seat_nearer_first(edit draft: Draft) {
   draft.may_serve_fewer = false
-  villages = List.filled_by(draft.district.villages.size, at => VillageId(at))
+  villages = all_villages(draft.district)
   loop {
     travel_before = draft.totals.travel
     for venue: VenueId, _ in draft.district.venues {
@@ -174,6 +174,10 @@ pub fn seat_nearer_first(edit draft: Draft) {
     draft.settle()
     take_better_camps(edit draft, villages)
   }
+}
+
+fn all_villages(district: District) -> List<VillageId> {
+  List.filled_by(district.villages.size, at => VillageId(at))
 }
 
 // Passes seats from a camp's farthest villages to the nearest ones that wait and have no other

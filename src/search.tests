@@ -1,8 +1,12 @@
 import ./audit { Approved }
-import ./district { Link, Minutes, PlaceId, Venue, Village }
+import ./district { Minutes, Venue }
+import ./draft { people_by_village, with_draft }
 import ./plan { Limits }
 import ./planner { make_plan }
-import ./samples { Few, Sketch, district_of, is_plainly_usable, plain_minutes }
+import ./samples {
+  Few, Sketch, crowded_district, district_of, hiring_limits, is_plainly_usable, plain_minutes,
+  reach_in, tight_limits, unequipped_district,
+}
 
 // Priority people served, all people served, team days left over, and minus the hired days. Greater
 // is better.
@@ -143,48 +147,13 @@ test "with days enough, it serves everyone who can be served" (
   expect priority == best.0 and everyone == best.1
 }
 
-// Unlike most sketches, these have villages that compete for venues, and too few days.
-fn crowded_district(edit rng: random.Rng) -> District {
-  var district = District { places: [], villages: [], paths: [], venues: [] }
-  for at in 0..8 {
-    place = PlaceId(at)
-    district.places.push("P{at}")
-    district.villages.push(Village {
-      place,
-      demand: u32(rng.between(1, 60)),
-      is_priority: rng.chance(0.3),
-    })
-
-    for to in [(at + 1) % 8, rng.below(8)] {
-      district.paths.push(Link {
-        from: place,
-        to: PlaceId(to),
-        minutes: Minutes(rng.between(10, 60)),
-        kind: :road,
-      })
-    }
-
-    if at % 2 == 0 {
-      district.venues.push(Venue {
-        name: "Hall",
-        place,
-        has_power: true,
-        has_signal: true,
-        capacity: u32(rng.between(20, 90)),
-      })
-    }
-  }
-
-  district
-}
-
 // The search doesn't promise the best plan, so this uses fixed districts and not generated ones.
 test "finds the best plan for each of 100 crowded districts" {
   set_time_limit(120s)
   var rng = random.new(7)
   for _ in 0..100 {
     district = crowded_district(edit rng)
-    limits = Limits { team_days: u32(rng.between(1, 6)), max_minutes: 60 }
+    limits = tight_limits(edit rng)
     expect planned(district, limits) == best_possible(district, limits)
   }
 }
@@ -228,19 +197,17 @@ test "a village moves to a camp that has more room for it, or is nearer" {
     ["Hill,Town,10,road", "Hill,Edge,20,road"],
     ["Hall,Town,yes,yes,10", "Hut,Edge,yes,yes,5"],
   )
-  var atlas = travel.Atlas(district)
-  limits = Limits { team_days: 2, max_minutes: 20 }
-  reach = atlas.reach(limits)
-  var draft = Draft(district, reach, limits)
-  villages = draft.admit(is_priority: true) + draft.admit(is_priority: false)
-  draft.set_days(VenueId(0), 1)
-  draft.set_days(VenueId(1), 1)
-  draft.book(reach[VillageId(0)][1], 3)
-  draft.book(reach[VillageId(1)][0], district.villages[1].demand)
-  draft.book(reach[VillageId(2)][0], 2)
+  with_draft(district, Limits { team_days: 2, max_minutes: 20 }, (edit draft) => {
+    trips = copy draft.reach.items
+    draft.set_days(VenueId(0), 1)
+    draft.set_days(VenueId(1), 1)
+    draft.book(trips[0][1], 3)
+    draft.book(trips[1][0], district.villages[1].demand)
+    draft.book(trips[2][0], 2)
 
-  take_better_camps(edit draft, villages)
-  expect draft.bookings[VillageId(0)] == Booking { trip: reach[VillageId(0)][0], people }
+    take_better_camps(edit draft, all_villages(district))
+    expect draft.bookings[VillageId(0)] == Booking { trip: trips[0][0], people }
+  })
 }
 
 // A very large district uses up the search's effort long before it has tried every obvious move.
@@ -248,32 +215,8 @@ test "a village moves to a camp that has more room for it, or is nearer" {
 test "priority villages come first even if the search is cut short" {
   var rng = random.new(11)
   for _ in 0..2_000 {
-    limits = Limits { team_days: u32(rng.between(1, 6)), max_minutes: 60 }
+    limits = tight_limits(edit rng)
     expect make_plan(crowded_district(edit rng), limits, stage_effort: 0) succeeds
-  }
-}
-
-// Here about half of the venues lack power, half lack signal, and some places have no road.
-fn unequipped_district(edit rng: random.Rng) -> District {
-  var district = crowded_district(edit rng)
-  for edit path in district.paths {
-    if rng.chance(0.5) { path.kind = :footpath }
-  }
-
-  for edit venue in district.venues {
-    venue.has_power = rng.chance(0.5)
-    venue.has_signal = rng.chance(0.5)
-  }
-
-  district
-}
-
-fn hiring_limits(edit rng: random.Rng) -> Limits {
-  Limits {
-    team_days: u32(rng.between(1, 8)),
-    max_minutes: 60,
-    generator_days: u32(rng.between(0, 3)),
-    dish_days: u32(rng.between(0, 3)),
   }
 }
 
@@ -323,13 +266,11 @@ test "a priority village leaves its camp if others' team days would serve more o
     ["Shed,Hill,no,yes,40", "Hall,Town,yes,yes,30", "Dock,Port,yes,yes,70"],
   )
   limits = Limits { team_days: 2, max_minutes: 10, generator_days: 1 }
-  var atlas = travel.Atlas(district)
-  reach = atlas.reach(limits)
-  var draft = Draft(district, reach, limits)
-  villages = draft.admit(is_priority: true) + draft.admit(is_priority: false)
-  expect draft.totals.served == Headcount { priority: 40, others: 70 }
-  take_better_camps(edit draft, villages)
-  expect draft.totals.served == Headcount { priority: 60 }
+  with_draft(district, limits, (edit draft) => {
+    expect draft.totals.served == Headcount { priority: 40, others: 70 }
+    take_better_camps(edit draft, all_villages(district))
+    expect draft.totals.served == Headcount { priority: 60 }
+  })
 }
 
 // Hill's first two days go to the shed, and the third to Town at the hall. Cutting the search short
@@ -402,9 +343,8 @@ test "no village is left with a better camp to go to, even if the search is cut 
 ) {
   var rng = random.new(seed)
   district = crowded_district(edit rng)
-  var atlas = travel.Atlas(district)
   limits = Limits { team_days: budget, max_minutes: 60 }
-  reach = atlas.reach(limits)
+  reach = reach_in(district, limits)
   draft = best_draft(district, reach, limits, stage_effort: 0)
   expect reach.items.all(trips => trips.all(trip => better_booking(draft, trip) is none))
 }
@@ -440,13 +380,10 @@ test "plans keep the rules when times have decimals, even if the search is cut s
   expect make_plan(district, hiring_limits(edit rng), stage_effort: each(0, 1_000)) succeeds
 }
 
-// Returns a crowded district's standing before and after the nearer people are seated first. The
-// search is cut short, so that there's much to put right.
-fn around_reseating(edit rng: random.Rng) -> (Standing, Standing) {
-  district = crowded_district(edit rng)
-  var atlas = travel.Atlas(district)
-  limits = Limits { team_days: u32(rng.between(1, 6)), max_minutes: 60 }
-  reach = atlas.reach(limits)
+// Returns a district's standing before and after the nearer people are seated first. The search is
+// cut short, so that there's much to put right.
+fn around_reseating(district: District, limits: Limits) -> (Standing, Standing) {
+  reach = reach_in(district, limits)
   var draft = best_draft(district, reach, limits, stage_effort: 0)
   before = standing_of(draft)
   seat_nearer_first(edit draft)
@@ -466,51 +403,43 @@ fn standing_of(draft: Draft) -> Standing {
 test "seating the nearer people first costs no priority people, no people and no team day" {
   var rng = random.new(13)
   for _ in 0..2_000 {
-    (before, after) = around_reseating(edit rng)
+    (before, after) = around_reseating(crowded_district(edit rng), tight_limits(edit rng))
     expect after.0 >= before.0 and after.1 >= before.1 and after.2 >= before.2
   }
 }
 
 test "in any district, it can only cost people where it serves more priority people" (seed: u64) {
   var rng = random.new(seed)
-  (before, after) = around_reseating(edit rng)
+  (before, after) = around_reseating(crowded_district(edit rng), tight_limits(edit rng))
   expect after >= before and after.2 >= before.2
 }
 
 // A village that loses all its seats may then be owed a day that was left over, so days can rise.
 test "with hiring, it never leaves a worse plan" (seed: u64) {
   var rng = random.new(seed)
-  (district, limits) = (unequipped_district(edit rng), hiring_limits(edit rng))
-  var atlas = travel.Atlas(district)
-  reach = atlas.reach(limits)
-  var draft = best_draft(district, reach, limits, stage_effort: 0)
-  before = standing_of(draft)
-  seat_nearer_first(edit draft)
-  expect standing_of(draft) >= before
+  (before, after) = around_reseating(unequipped_district(edit rng), hiring_limits(edit rng))
+  expect after >= before
 }
 
 // Starts from one day at each of the first two venues, with each village's venue and people as
 // given. Returns the people from each village once the nearer ones are seated first.
 fn reseated(district: District, bookings: [(Int, Int)]) -> List<Int> {
-  var atlas = travel.Atlas(district)
-  limits = Limits { team_days: 2, max_minutes: 20 }
-  reach = atlas.reach(limits)
-  var draft = Draft(district, reach, limits)
-  for is_priority in [true, false] { _ = draft.admit(is_priority) }
-  for venue: VenueId, _ in district.venues {
-    draft.set_days(venue, if Int(venue) < 2 { 1 } else { 0 })
-  }
+  with_draft(district, Limits { team_days: 2, max_minutes: 20 }, (edit draft) => {
+    for venue: VenueId, _ in district.venues {
+      draft.set_days(venue, if Int(venue) < 2 { 1 } else { 0 })
+    }
 
-  for at, (venue, people) in bookings {
-    trip =
-      reach[VillageId(at)].first_where(one => Int(one.venue) == venue) else panic("out of reach")
-    draft.book(trip, people)
-  }
+    for at, (venue, people) in bookings {
+      trip = draft.reach[VillageId(at)].first_where(one => Int(one.venue) == venue)
+        else panic("out of reach")
+      draft.book(trip, people)
+    }
 
-  draft.settle()
-  expect draft.bookings.items.map(booking => booking?.people else 0) == bookings.map(one => one.1)
-  seat_nearer_first(edit draft)
-  draft.bookings.items.map(booking => booking?.people else 0)
+    draft.settle()
+    expect people_by_village(draft) == bookings.map(one => one.1)
+    seat_nearer_first(edit draft)
+    people_by_village(draft)
+  })
 }
 
 test "a village that loses its seats takes those of a farther one at another camp" {
