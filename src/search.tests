@@ -7,96 +7,7 @@ import ./samples {
   Few, Sketch, crowded_district, district_of, hiring_limits, is_plainly_usable, plain_minutes,
   reach_in, tight_limits, unequipped_district,
 }
-
-// Priority people served, all people served, team days left over, and minus the hired days. Greater
-// is better.
-type Standing = (Int, Int, Int, Int)
-
-fn planned(district: District, limits: Limits, stage_effort: Int = most_effort) -> Standing {
-  approved = make_plan(district, limits, stage_effort).approved
-  var priority = 0
-  for id: VillageId, village in district.villages {
-    if village.is_priority { priority += approved.served[id] }
-  }
-
-  spent = Days.spent_on(district, approved.plan.camps)
-  (
-    priority,
-    approved.served.items.sum(),
-    Int(limits.team_days) - spent.team,
-    -spent.generator - spent.dish,
-  )
-}
-
-// The best that any plan can do. It tries every way to give each village one venue, lines each
-// venue's people up with the priority ones first, and takes the best days from all those lines, for
-// every number of days with each kit that the budgets allow.
-fn best_possible(district: District, limits: Limits) -> Standing {
-  var ways: List<List<Int>> = [[]]
-  for village in district.villages {
-    var options = List<Int>()
-    for number, venue in district.venues {
-      minutes = plain_minutes(district, village.place, venue.place) else continue
-      if is_plainly_usable(district, limits, venue) and minutes <= limits.max_minutes {
-        options.push(number)
-      }
-    }
-
-    if options.is_empty() { options.push(-1) }
-    ways = ways.flat_map(way => options.map(option => way + [option]))
-  }
-
-  var best: Standing = (0, 0, 0, 0)
-  for way in ways {
-    // The days at venues that lack nothing, power, signal and both.
-    var days = List.filled(4, List<(Int, Int)>())
-    for number, venue in district.venues {
-      var priority = 0, everyone = 0
-      for at, village in district.villages {
-        if way[at] != number { continue }
-        everyone += village.demand
-        if village.is_priority { priority += village.demand }
-      }
-
-      while everyone > 0 {
-        day = (min(priority, venue.capacity), min(everyone, venue.capacity))
-        days[(if venue.has_power { 0 } else { 1 }) + (if venue.has_signal { 0 } else { 2 })].push(
-          day
-        )
-        priority -= day.0
-        everyone -= day.1
-      }
-    }
-
-    for edit line in days { line.sort() }
-    best = max(best, best_choice(days, limits))
-  }
-
-  best
-}
-
-fn best_choice(days: [List<(Int, Int)>], limits: Limits) -> Standing {
-  var best: Standing = (0, 0, 0, 0)
-  for both in 0..=min(days[3].size, Int(min(limits.generator_days, limits.dish_days))) {
-    for generators in 0..=min(days[1].size, limits.generator_days - both) {
-      for dishes in 0..=min(days[2].size, limits.dish_days - both) {
-        left = limits.team_days - both - generators - dishes
-        if left < 0 { continue }
-        held = days[0].last_items(left)
-          + days[1].last_items(generators)
-          + days[2].last_items(dishes)
-          + days[3].last_items(both)
-        hired = generators + dishes + 2 * both
-        best = max(
-          best,
-          (held.sum(day => day.0), held.sum(day => day.1), limits.team_days - held.size, -hired),
-        )
-      }
-    }
-  }
-
-  best
-}
+import ./scores { Score, best_possible, planned }
 
 test "swaps the venue that looked best for two that serve more together" {
   district = district_of(
@@ -142,9 +53,9 @@ test "with days enough, it serves everyone who can be served" (
     dish_days: if dish { 100 } else { 0 },
   }
 
-  (priority, everyone, _, _) = planned(sketch.district(), limits)
+  score = planned(sketch.district(), limits)
   best = best_possible(sketch.district(), limits)
-  expect priority == best.0 and everyone == best.1
+  expect score.priority == best.priority and score.everyone == best.everyone
 }
 
 // The search doesn't promise the best plan, so this uses fixed districts and not generated ones.
@@ -166,7 +77,8 @@ test "the largest numbers don't overflow, even where a tiny venue is swapped for
     ["Stall,A,yes,yes,1", "Stadium,A,yes,yes,{most}"],
   )
   limits = Limits { team_days: most, max_minutes: Minutes(most) }
-  expect planned(district, limits) == (Int(most), 2 * Int(most), most - 2, 0)
+  expect planned(district, limits)
+    == Score { priority: most, everyone: 2 * Int(most), team_days_left: most - 2 }
 }
 
 test "nor do they overflow with hiring, or take long" {
@@ -186,7 +98,12 @@ test "nor do they overflow with hiring, or take long" {
     dish_days: days,
   }
 
-  expect planned(district, limits) == (Int(most), 2 * Int(most), most - 2, -hired)
+  expect planned(district, limits) == Score {
+    priority: most,
+    everyone: 2 * Int(most),
+    team_days_left: most - 2,
+    minus_hired_days: -hired,
+  }
 }
 
 // Without the random stages, which would usually find these moves first.
@@ -236,7 +153,7 @@ test "a generator and a dish go to two venues far apart, if they serve more than
     ["Ruin,A,no,no,50", "Shed,B,no,yes,50", "Barn,C,yes,no,50"],
   )
   limits = Limits { team_days: 2, max_minutes: 60, generator_days: 1, dish_days: 1 }
-  expect planned(district, limits) == (0, 60, 0, -2)
+  expect planned(district, limits) == Score { everyone: 60, minus_hired_days: -2 }
 }
 
 test "priority villages come first for hired days too, even if the search is cut short" {
@@ -282,7 +199,8 @@ test "it leaves a camp that's out of hired days, even if priority people need ev
     ["Shed,Hill,no,yes,100", "Hall,Ford,yes,no,90"],
   )
   limits = Limits { team_days: 3, max_minutes: 60, generator_days: 2, dish_days: 3 }
-  expect planned(district, limits, stage_effort: -1) == (270, 270, 0, -3)
+  expect planned(district, limits, stage_effort: -1)
+    == Score { priority: 270, everyone: 270, minus_hired_days: -3 }
 }
 
 // The seats that a village would have at another venue, in the words of NOTES.md: the other
@@ -380,23 +298,23 @@ test "plans keep the rules when times have decimals, even if the search is cut s
   expect make_plan(district, hiring_limits(edit rng), stage_effort: each(0, 1_000)) succeeds
 }
 
-// Returns a district's standing before and after the nearer people are seated first. The search is
+// Returns a district's score before and after the nearer people are seated first. The search is
 // cut short, so that there's much to put right.
-fn around_reseating(district: District, limits: Limits) -> (Standing, Standing) {
+fn around_reseating(district: District, limits: Limits) -> (Score, Score) {
   reach = reach_in(district, limits)
   var draft = best_draft(district, reach, limits, stage_effort: 0)
-  before = standing_of(draft)
+  before = score_of(draft)
   seat_nearer_first(edit draft)
-  (before, standing_of(draft))
+  (before, score_of(draft))
 }
 
-fn standing_of(draft: Draft) -> Standing {
-  (
-    draft.totals.served.priority,
-    draft.totals.served.total(),
-    draft.budget.team - draft.totals.days.team,
-    -draft.totals.days.hired(),
-  )
+fn score_of(draft: Draft) -> Score {
+  Score {
+    priority: draft.totals.served.priority,
+    everyone: draft.totals.served.total(),
+    team_days_left: draft.budget.team - draft.totals.days.team,
+    minus_hired_days: -draft.totals.days.hired(),
+  }
 }
 
 // These districts are fixed, because a rare one has to serve fewer people, as the last test shows.
@@ -404,14 +322,15 @@ test "seating the nearer people first costs no priority people, no people and no
   var rng = random.new(13)
   for _ in 0..2_000 {
     (before, after) = around_reseating(crowded_district(edit rng), tight_limits(edit rng))
-    expect after.0 >= before.0 and after.1 >= before.1 and after.2 >= before.2
+    expect after.priority >= before.priority and after.everyone >= before.everyone
+    expect after.team_days_left >= before.team_days_left
   }
 }
 
 test "in any district, it can only cost people where it serves more priority people" (seed: u64) {
   var rng = random.new(seed)
   (before, after) = around_reseating(crowded_district(edit rng), tight_limits(edit rng))
-  expect after >= before and after.2 >= before.2
+  expect after >= before and after.team_days_left >= before.team_days_left
 }
 
 // A village that loses all its seats may then be owed a day that was left over, so days can rise.
