@@ -5,6 +5,7 @@ import ./draft { Draft }
 import ./nearness
 import ./plan { Camp, Journey, Limits, Plan, Visit }
 import ./priorities
+import ./repairs
 import ./search
 import ./timetable
 import ./travel { Atlas }
@@ -33,7 +34,7 @@ pub fn make_plan(
   var atlas = Atlas(district)
   reach = atlas.reach(limits)
   var draft = search.best_draft(district, reach, limits, stage_effort)
-  search.seat_nearer_first(edit draft)
+  repairs.seat_nearer_first(edit draft)
   plan = write_out(draft, edit atlas, limits)
   approved = audit.approve(district, limits, plan) catch fault {
     panic("the plan breaks a rule: {fault.name}")
