@@ -5,8 +5,8 @@ import ./draft { Draft }
 import ./nearness
 import ./plan { Camp, Journey, Limits, Plan, Visit }
 import ./priorities
-import ./repairs
 import ./search
+import ./stages
 import ./timetable
 import ./travel { Atlas }
 import ./unserved { Shortfall }
@@ -33,8 +33,7 @@ pub fn make_plan(
 
   var atlas = Atlas(district)
   reach = atlas.reach(limits)
-  var draft = search.best_draft(district, reach, limits, stage_effort)
-  repairs.seat_nearer_first(edit draft)
+  draft = stages.finished_draft(district, reach, limits, stage_effort)
   plan = write_out(draft, edit atlas, limits)
   approved = audit.approve(district, limits, plan) catch fault {
     panic("the plan breaks a rule: {fault.name}")

@@ -9,8 +9,8 @@ import ./samples {
   tight_limits, unequipped_district,
 }
 import ./scores { Score, planned }
-import ./search { best_draft }
 import ./seats { Headcount }
+import ./stages { unfinished_draft }
 
 // ## Taking a better camp
 
@@ -43,7 +43,7 @@ test "no village is left with a better camp to go to, even if the search is cut 
   district = crowded_district(edit rng)
   limits = Limits { team_days: budget, max_minutes: 60 }
   reach = reach_in(district, limits)
-  draft = best_draft(district, reach, limits, stage_effort: 0)
+  draft = unfinished_draft(district, reach, limits)
   expect reach.items.all(trips => trips.all(trip => better_booking(draft, trip) is none))
 }
 
@@ -178,6 +178,47 @@ test "plans keep the rules when times have decimals, even if the search is cut s
   var rng = random.new(seed), district = unequipped_district(edit rng)
   for edit path in district.paths { path.minutes = Minutes.units(rng.between(2_950, 3_050)) }
   expect make_plan(district, hiring_limits(edit rng), stage_effort: each(0, 1_000)) succeeds
+}
+
+// Returns a district's score before and after the nearer people are seated first.
+fn around_reseating(district: District, limits: Limits) -> (Score, Score) {
+  reach = reach_in(district, limits)
+  var draft = unfinished_draft(district, reach, limits)
+  before = score_of(draft)
+  seat_nearer_first(edit draft)
+  (before, score_of(draft))
+}
+
+fn score_of(draft: Draft) -> Score {
+  Score {
+    priority: draft.totals.served.priority,
+    everyone: draft.totals.served.total(),
+    team_days_left: draft.budget.team - draft.totals.days.team,
+    minus_hired_days: -draft.totals.days.hired(),
+  }
+}
+
+// These districts are fixed, because a rare one has to serve fewer people, as the last test shows.
+test "seating the nearer people first costs no priority people, no people and no team day" {
+  var rng = random.new(13)
+  for _ in 0..2_000 {
+    (before, after) = around_reseating(crowded_district(edit rng), tight_limits(edit rng))
+    expect after.priority >= before.priority and after.everyone >= before.everyone
+    expect after.team_days_left >= before.team_days_left
+  }
+}
+
+test "in any district, it can only cost people where it serves more priority people" (seed: u64) {
+  var rng = random.new(seed)
+  (before, after) = around_reseating(crowded_district(edit rng), tight_limits(edit rng))
+  expect after >= before and after.team_days_left >= before.team_days_left
+}
+
+// A village that loses all its seats may then be owed a day that was left over, so days can rise.
+test "with hiring, it never leaves a worse plan" (seed: u64) {
+  var rng = random.new(seed)
+  (before, after) = around_reseating(unequipped_district(edit rng), hiring_limits(edit rng))
+  expect after >= before
 }
 
 // Starts from one day at each of the first two venues, with each village's venue and people as

@@ -1,14 +1,10 @@
-// Improves a draft by opening, closing and swapping venues, and by moving villages between camps.
+// Improves a draft at random, by opening, closing and swapping venues, and by moving villages
+// between camps.
 import random
-import ./district { District, VenueId, VillageId }
+import ./district { VenueId, VillageId }
 import ./draft { Draft, Totals }
-import ./plan { Limits }
-import ./repairs
 import ./seats { Headcount }
-import ./travel { Reach, Trip }
-
-// The seed is fixed, so that the same survey always gets the same plan.
-const seed = 1
+import ./travel { Trip }
 
 // On sample districts, twenty times as many attempts served under 0.5% more people.
 const attempts_per_village = 100
@@ -20,54 +16,21 @@ pub const most_effort = 200_000_000
 
 // While it aims for coverage, the search drifts among drafts that serve equally many, which gets it
 // out of dead ends. Travel would hold it still, so that's only counted at the end.
-type Aim = coverage | coverage_then_travel
+pub type Aim = coverage | coverage_then_travel
 
 // Greater is better.
 fn merit(totals: Totals, aim: Aim) -> ((Headcount, Int, Int), i128) {
   (totals.merit(), if aim is :coverage { 0 } else { -totals.travel })
 }
 
-pub fn best_draft(district: District, reach: Reach, limits: Limits, stage_effort: Int) -> Draft {
-  var draft = Draft(district, reach, limits), rng = random.new(seed)
-
-  // The priority villages are planned for alone, and nothing later lowers how many they have
-  // served.
-  var villages = draft.admit(is_priority: true)
-  improve(edit draft, villages, :coverage, stage_effort, edit rng)
-  villages.append(draft.admit(is_priority: false))
-  if draft.is_hiring() { try_plan_without_hiring(edit draft, limits, stage_effort) }
-  improve(edit draft, villages, :coverage, stage_effort, edit rng)
-  improve(edit draft, villages, :coverage_then_travel, stage_effort, edit rng)
-  repairs.take_better_camps(edit draft, villages)
-  draft
-}
-
-// A search with more venues to choose from can end up worse. So this makes the very plan that the
-// district gets with nothing to hire, and goes on from that, unless the draft is better already.
-// Nothing after it lowers the draft's merit.
-fn try_plan_without_hiring(edit draft: Draft, limits: Limits, stage_effort: Int) {
-  var reach = copy draft.reach
-  for edit trips in reach.items { trips.retain(trip => draft.kit(trip.venue) is :nothing) }
-  no_hiring = Limits { ..limits, generator_days: 0, dish_days: 0 }
-  var plain = best_draft(draft.district, reach, no_hiring, stage_effort)
-  repairs.seat_nearer_first(edit plain)
-
-  before = draft.totals.merit()
-  draft.attempt((edit it) => adopt(edit it, plain), after => after.merit() >= before)
-}
-
-fn adopt(edit draft: Draft, other: Draft) {
-  for venue: VenueId, _ in other.district.venues { draft.set_days(venue, other.sites[venue].days) }
-  for village: VillageId, _ in other.district.villages {
-    if other.bookings[village] is some(one) {
-      draft.book(one.trip, one.people)
-    } else {
-      draft.unbook(village)
-    }
-  }
-}
-
-fn improve(edit draft: Draft, villages: [VillageId], aim: Aim, effort: Int, edit rng: random.Rng) {
+// Tries random changes around these villages, and keeps each that leaves the draft no worse.
+pub fn improve(
+  edit draft: Draft,
+  villages: [VillageId],
+  aim: Aim,
+  effort: Int,
+  edit rng: random.Rng,
+) {
   if villages.is_empty() { return }
   last_effort = draft.effort + effort
   for _ in 0..max(least_attempts, attempts_per_village * villages.size) {

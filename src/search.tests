@@ -1,9 +1,9 @@
-import ./district { Minutes, Venue }
+import ./district { Minutes }
 import ./plan { Limits }
 import ./planner { make_plan }
 import ./samples {
   Few, Sketch, crowded_district, district_of, hiring_limits, is_plainly_usable, plain_minutes,
-  reach_in, tight_limits, unequipped_district,
+  tight_limits, unequipped_district,
 }
 import ./scores { Score, best_possible, planned }
 
@@ -121,58 +121,4 @@ test "a generator and a dish go to two venues far apart, if they serve more than
   )
   limits = Limits { team_days: 2, max_minutes: 60, generator_days: 1, dish_days: 1 }
   expect planned(district, limits) == Score { everyone: 60, minus_hired_days: -2 }
-}
-
-// Cutting the search short stands in for a very large district.
-test "offering hired days never gives a worse plan than offering none" {
-  var rng = random.new(19)
-  for _ in 0..2_000 {
-    (district, limits) = (unequipped_district(edit rng), hiring_limits(edit rng))
-    no_hiring = Limits { ..limits, generator_days: 0, dish_days: 0 }
-    stage_effort = if rng.chance(0.5) { 0 } else { 300 }
-    expect planned(district, limits, stage_effort) >= planned(district, no_hiring, stage_effort)
-  }
-}
-
-// Returns a district's score before and after the nearer people are seated first. The search is
-// cut short, so that there's much to put right.
-fn around_reseating(district: District, limits: Limits) -> (Score, Score) {
-  reach = reach_in(district, limits)
-  var draft = best_draft(district, reach, limits, stage_effort: 0)
-  before = score_of(draft)
-  repairs.seat_nearer_first(edit draft)
-  (before, score_of(draft))
-}
-
-fn score_of(draft: Draft) -> Score {
-  Score {
-    priority: draft.totals.served.priority,
-    everyone: draft.totals.served.total(),
-    team_days_left: draft.budget.team - draft.totals.days.team,
-    minus_hired_days: -draft.totals.days.hired(),
-  }
-}
-
-// These districts are fixed, because a rare one has to serve fewer people, as the last test in
-// repairs.tests shows.
-test "seating the nearer people first costs no priority people, no people and no team day" {
-  var rng = random.new(13)
-  for _ in 0..2_000 {
-    (before, after) = around_reseating(crowded_district(edit rng), tight_limits(edit rng))
-    expect after.priority >= before.priority and after.everyone >= before.everyone
-    expect after.team_days_left >= before.team_days_left
-  }
-}
-
-test "in any district, it can only cost people where it serves more priority people" (seed: u64) {
-  var rng = random.new(seed)
-  (before, after) = around_reseating(crowded_district(edit rng), tight_limits(edit rng))
-  expect after >= before and after.team_days_left >= before.team_days_left
-}
-
-// A village that loses all its seats may then be owed a day that was left over, so days can rise.
-test "with hiring, it never leaves a worse plan" (seed: u64) {
-  var rng = random.new(seed)
-  (before, after) = around_reseating(unequipped_district(edit rng), hiring_limits(edit rng))
-  expect after >= before
 }
