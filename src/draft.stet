@@ -34,8 +34,14 @@ pub data Totals {
   travel: i128 = 0,  // everyone's trips together, in hundredths of a minute
 }
 
-// Greater is better. This leaves out travel, which comes last.
-pub fn Totals.merit(self) -> (Headcount, Int, Int) { (@served, -@days.team, -@days.hired()) }
+// How good a draft is, apart from its travel. These compare field by field, and greater is better.
+pub data Merit { served: Headcount, minus_team_days: Int, minus_hired_days: Int }
+
+pub Merit is Ordered
+
+pub fn Totals.merit(self) -> Merit {
+  Merit { served: @served, minus_team_days: -@days.team, minus_hired_days: -@days.hired() }
+}
 
 type Ranking = SortedSet<(Headcount, VenueId)>
 

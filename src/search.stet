@@ -3,7 +3,6 @@
 import random
 import ./district { VenueId, VillageId }
 import ./draft { Draft, Totals }
-import ./seats { Headcount }
 import ./travel { Trip }
 
 // On sample districts, twenty times as many attempts served under 0.5% more people.
@@ -18,9 +17,10 @@ pub const most_effort = 200_000_000
 // out of dead ends. Travel would hold it still, so that's only counted at the end.
 pub type Aim = coverage | coverage_then_travel
 
-// Greater is better.
-fn merit(totals: Totals, aim: Aim) -> ((Headcount, Int, Int), i128) {
-  (totals.merit(), if aim is :coverage { 0 } else { -totals.travel })
+// Whether the search keeps a change that takes the draft's totals from `before` to `after`.
+fn Aim.accepts(self, before: Totals, after: Totals) -> Bool {
+  if after.merit() != before.merit() { return after.merit() > before.merit() }
+  self is :coverage or after.travel <= before.travel
 }
 
 // Tries random changes around these villages, and keeps each that leaves the draft no worse.
@@ -36,10 +36,10 @@ pub fn improve(
   for _ in 0..max(least_attempts, attempts_per_village * villages.size) {
     if draft.effort > last_effort { return }
     village = pick(villages, edit rng)
-    before = merit(draft.totals, aim)
+    before = copy draft.totals
     draft.attempt(
       (edit it) => shake(edit it, village, edit rng),
-      after => merit(after, aim) >= before,
+      after => aim.accepts(before, after),
     )
   }
 }
