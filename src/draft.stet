@@ -53,7 +53,7 @@ pub type Draft {
   pub readonly bookings: SideTable<VillageId, Booking?>,
   pub readonly totals: Totals = Totals {},
   // Roughly how many trips have been looked at so far, as a measure of time that's always the same.
-  pub readonly effort: Int = 0,
+  pub readonly trips_seen: Int = 0,
   // Whether a day that has priority people may move to serve more of them, but fewer people in all.
   pub may_serve_fewer: Bool = true,
   // The venues by what one more day would serve, and the camps by what their last day serves.
@@ -280,7 +280,7 @@ fn Draft.settle_site(edit self, venue: VenueId) {
   target = seated(@sites[venue].pool, @seats(venue))
   for is_priority in [true, false] {
     change = target.of(is_priority) - @sites[venue].booked.of(is_priority)
-    if change != 0 { @effort += @sites[venue].trips.size }
+    if change != 0 { @trips_seen += @sites[venue].trips.size }
     if change > 0 { @fill_seats(venue, is_priority, change) }
     if change < 0 { @empty_seats(venue, is_priority, -change) }
   }
@@ -387,7 +387,7 @@ fn Draft.count(edit self, trip: Trip, people: Int) {
 
 fn Draft.add_to_pools(edit self, village: VillageId, people: Int, except: VenueId?) {
   is_priority = @district.villages[village].is_priority
-  @effort += @reach[village].size
+  @trips_seen += @reach[village].size
   for at in 0..@reach[village].size {
     venue = @reach[village][at].venue
     if venue == except { continue }

@@ -5,7 +5,7 @@ import ./draft { Draft }
 import ./nearness
 import ./plan { Camp, Journey, Limits, Plan, Visit }
 import ./priorities
-import ./search
+import ./search { Effort }
 import ./stages
 import ./timetable
 import ./travel { Atlas }
@@ -27,13 +27,13 @@ pub type Outcome { pub readonly approved: Approved, pub readonly shortfalls: Lis
 pub fn make_plan(
   district: District,
   limits: Limits,
-  stage_effort: Int = search.most_effort,
+  effort: Effort = search.full_effort,
 ) -> Outcome {
   claim result.approved.district == district and result.approved.limits == limits
 
   var atlas = Atlas(district)
   reach = atlas.reach(limits)
-  draft = stages.finished_draft(district, reach, limits, stage_effort)
+  draft = stages.finished_draft(district, reach, limits, effort)
   plan = write_out(draft, edit atlas, limits)
   approved = audit.approve(district, limits, plan) catch fault {
     panic("the plan breaks a rule: {fault.name}")

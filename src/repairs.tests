@@ -48,12 +48,12 @@ test "no village is left with a better camp to go to, even if the search is cut 
 }
 
 // A very large district uses up the search's effort long before it has tried every obvious move.
-// With no effort allowed, small ones do too. make_plan panics if a priority village is passed over.
+// With the least effort, small ones do too. make_plan panics if a priority village is passed over.
 test "priority villages come first even if the search is cut short" {
   var rng = random.new(11)
   for _ in 0..2_000 {
     limits = tight_limits(edit rng)
-    expect make_plan(crowded_district(edit rng), limits, stage_effort: 0) succeeds
+    expect make_plan(crowded_district(edit rng), limits, effort: :stop_after(0)) succeeds
   }
 }
 
@@ -61,7 +61,7 @@ test "priority villages come first for hired days too, even if the search is cut
   var rng = random.new(17)
   for _ in 0..2_000 {
     limits = hiring_limits(edit rng)
-    expect make_plan(unequipped_district(edit rng), limits, stage_effort: 0) succeeds
+    expect make_plan(unequipped_district(edit rng), limits, effort: :stop_after(0)) succeeds
   }
 }
 
@@ -91,7 +91,7 @@ test "it leaves a camp that's out of hired days, even if priority people need ev
     ["Shed,Hill,no,yes,100", "Hall,Ford,yes,no,90"],
   )
   limits = Limits { team_days: 3, max_minutes: 60, generator_days: 2, dish_days: 3 }
-  expect planned(district, limits, stage_effort: -1)
+  expect planned(district, limits, effort: :no_search)
     == Score { priority: 270, everyone: 270, minus_hired_days: -3 }
 }
 
@@ -128,7 +128,7 @@ test "a priority village whose camp is out of hired days has no venue that would
     }
 
     limits = Limits { ..hiring_limits(edit rng), dish_days: u32(rng.between(0, 8)) }
-    approved = make_plan(district, limits, stage_effort: -1).approved
+    approved = make_plan(district, limits, effort: :no_search).approved
     spent = Days.spent_on(district, approved.plan.camps)
     for id: VillageId, home in district.villages {
       camp = district.venues[approved.plan.journeys[id]?.venue else continue]
@@ -157,7 +157,7 @@ test "nobody waits while their camp seats someone of their standing from farther
   var rng = random.new(seed)
   district = crowded_district(edit rng)
   limits = Limits { team_days: budget, max_minutes: 60 }
-  approved = make_plan(district, limits, stage_effort: each(0, 1_000)).approved
+  approved = make_plan(district, limits, effort: :stop_after(each(0, 1_000))).approved
   for camp in approved.plan.camps {
     place = district.venues[camp.venue].place
     for id: VillageId, home in district.villages {
@@ -177,7 +177,7 @@ test "nobody waits while their camp seats someone of their standing from farther
 test "plans keep the rules when times have decimals, even if the search is cut short" (seed: u64) {
   var rng = random.new(seed), district = unequipped_district(edit rng)
   for edit path in district.paths { path.minutes = Minutes.units(rng.between(2_950, 3_050)) }
-  expect make_plan(district, hiring_limits(edit rng), stage_effort: each(0, 1_000)) succeeds
+  expect make_plan(district, hiring_limits(edit rng), effort: :stop_after(each(0, 1_000))) succeeds
 }
 
 // Returns a district's score before and after the nearer people are seated first.

@@ -152,7 +152,7 @@ test "a reason's time reads as over the limit just when the village is too far" 
     ["Hall,Town,{flags},5", "Hut,Far,yes,yes,5"],
   )
   limits = Limits { team_days: u32(team_days), max_minutes: Minutes(limit) }
-  text = write(make_plan(district, limits, stage_effort: 0))
+  text = write(make_plan(district, limits, effort: :stop_after(0)))
   (figure, is_just_over) = time_in_reason(text, "Hill") else panic("Hill has people left")
   expect (figure > limit or is_just_over) == text.contains("too far")
   if is_just_over {

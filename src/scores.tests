@@ -4,7 +4,7 @@ import ./hiring { Days }
 import ./plan { Limits }
 import ./planner { make_plan }
 import ./samples { is_plainly_usable, plain_minutes }
-import ./search
+import ./search { Effort }
 
 // These compare field by field, and greater is better.
 pub data Score {
@@ -17,12 +17,8 @@ pub data Score {
 pub Score is Ordered
 
 // The score of the plan that the program makes.
-pub fn planned(
-  district: District,
-  limits: Limits,
-  stage_effort: Int = search.most_effort,
-) -> Score {
-  approved = make_plan(district, limits, stage_effort).approved
+pub fn planned(district: District, limits: Limits, effort: Effort = search.full_effort) -> Score {
+  approved = make_plan(district, limits, effort).approved
   var priority = 0
   for id: VillageId, village in district.villages {
     if village.is_priority { priority += approved.served[id] }

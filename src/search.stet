@@ -9,9 +9,18 @@ import ./travel { Trip }
 const attempts_per_village = 100
 const least_attempts = 5_000
 
-// Each stage of the search stops after this much, which takes seconds. Only a very large district
-// gets there, or one in which most villages can reach most venues.
-pub const most_effort = 200_000_000
+// How long each stage of the search may go on. Tests cut it short, so that a small district stands
+// in for a very large one.
+pub type Effort =
+  // It makes no attempt at all.
+  | no_search
+  // It stops once it has looked at more than this many trips. That's checked between attempts, so
+  // even with 0 it makes at least one.
+  | stop_after(Size)
+
+// This takes seconds. Only a very large district gets there, or one in which most villages can
+// reach most venues.
+pub const full_effort: Effort = :stop_after(200_000_000)
 
 // While it aims for coverage, the search drifts among drafts that serve equally many, which gets it
 // out of dead ends. Travel would hold it still, so that's only counted at the end.
@@ -28,13 +37,14 @@ pub fn improve(
   edit draft: Draft,
   villages: [VillageId],
   aim: Aim,
-  effort: Int,
+  effort: Effort,
   edit rng: random.Rng,
 ) {
+  :stop_after(trips) = effort else return
   if villages.is_empty() { return }
-  last_effort = draft.effort + effort
+  last_trip = draft.trips_seen + trips
   for _ in 0..max(least_attempts, attempts_per_village * villages.size) {
-    if draft.effort > last_effort { return }
+    if draft.trips_seen > last_trip { return }
     village = pick(villages, edit rng)
     before = copy draft.totals
     draft.attempt(

@@ -4,7 +4,7 @@ import ./district { District }
 import ./draft { Draft }
 import ./plan { Limits }
 import ./repairs
-import ./search
+import ./search { Effort }
 import ./travel { Reach }
 import ./without_hiring
 
@@ -12,13 +12,8 @@ import ./without_hiring
 const seed = 1
 
 // Returns the days and the bookings that the plan will have.
-pub fn finished_draft(
-  district: District,
-  reach: Reach,
-  limits: Limits,
-  stage_effort: Int,
-) -> Draft {
-  var draft = draft_before_reseating(district, reach, limits, stage_effort)
+pub fn finished_draft(district: District, reach: Reach, limits: Limits, effort: Effort) -> Draft {
+  var draft = draft_before_reseating(district, reach, limits, effort)
   repairs.seat_nearer_first(edit draft)
   draft
 }
@@ -28,21 +23,21 @@ fn draft_before_reseating(
   district: District,
   reach: Reach,
   limits: Limits,
-  stage_effort: Int,
+  effort: Effort,
 ) -> Draft {
   var draft = Draft(district, reach, limits), rng = random.new(seed)
 
   // The priority villages are planned for alone, and nothing later lowers how many they have
   // served.
   var villages = draft.admit(is_priority: true)
-  search.improve(edit draft, villages, :coverage, stage_effort, edit rng)
+  search.improve(edit draft, villages, :coverage, effort, edit rng)
   villages.append(draft.admit(is_priority: false))
   if draft.is_hiring() {
-    without_hiring.adopt_unless_worse(edit draft, limits, stage_effort)
+    without_hiring.adopt_unless_worse(edit draft, limits, effort)
   }
 
-  search.improve(edit draft, villages, :coverage, stage_effort, edit rng)
-  search.improve(edit draft, villages, :coverage_then_travel, stage_effort, edit rng)
+  search.improve(edit draft, villages, :coverage, effort, edit rng)
+  search.improve(edit draft, villages, :coverage_then_travel, effort, edit rng)
   repairs.take_better_camps(edit draft, villages)
   draft
 }

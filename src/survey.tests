@@ -417,7 +417,7 @@ fn times_by_rows(rows: [Link], approved: Approved, village: VillageId) -> (Minut
 test "nobody's trip is over the limit, going or coming home" (rows: CrowdedRows, limit: Few) {
   links = links_of(rows)
   limits = Limits { team_days: 1, max_minutes: Minutes(limit / 2) }
-  approved = planner.make_plan(read_links(links), limits, stage_effort: 0).approved
+  approved = planner.make_plan(read_links(links), limits, effort: :stop_after(0)).approved
   for village: VillageId, _ in approved.district.villages {
     (going, coming) = times_by_rows(links, approved, village) else continue
     expect going <= limits.max_minutes and coming <= limits.max_minutes

@@ -3,15 +3,16 @@
 import ./district { VenueId, VillageId }
 import ./draft { Draft }
 import ./plan { Limits }
+import ./search { Effort }
 import ./stages
 
 // Makes the very plan that the district gets with nothing to hire, and has the draft go on from
 // that, unless it's better already. No later stage lowers the draft's merit.
-pub fn adopt_unless_worse(edit draft: Draft, limits: Limits, stage_effort: Int) {
+pub fn adopt_unless_worse(edit draft: Draft, limits: Limits, effort: Effort) {
   var reach = copy draft.reach
   for edit trips in reach.items { trips.retain(trip => draft.kit(trip.venue) is :nothing) }
   no_hiring = Limits { ..limits, generator_days: 0, dish_days: 0 }
-  plain = stages.finished_draft(draft.district, reach, no_hiring, stage_effort)
+  plain = stages.finished_draft(draft.district, reach, no_hiring, effort)
 
   before = draft.totals.merit()
   draft.attempt((edit it) => adopt(edit it, plain), after => after.merit() >= before)

@@ -8,7 +8,7 @@ test "offering hired days never gives a worse plan than offering none" {
   for _ in 0..2_000 {
     (district, limits) = (unequipped_district(edit rng), hiring_limits(edit rng))
     no_hiring = Limits { ..limits, generator_days: 0, dish_days: 0 }
-    stage_effort = if rng.chance(0.5) { 0 } else { 300 }
-    expect planned(district, limits, stage_effort) >= planned(district, no_hiring, stage_effort)
+    effort = Effort.stop_after(if rng.chance(0.5) { 0 } else { 300 })
+    expect planned(district, limits, effort) >= planned(district, no_hiring, effort)
   }
 }
