@@ -60,6 +60,7 @@ pub type Draft {
   // There's a ranking for each Kit, since they draw on different budgets.
   next_days: List<Ranking> = Kit.all.map(_ => Ranking.new()),
   last_days: List<Ranking> = Kit.all.map(_ => Ranking.new()),
+  payers: List<Payer>,
   unsettled: Deque<VenueId> = Deque(),
   journal: List<Earlier> = [],
 }
@@ -69,10 +70,12 @@ type Earlier = booking(VillageId, Booking?) | days(VenueId, Int)
 
 // Returns a draft that considers no village until it's admitted.
 pub fn Draft.new(district: District, reach: Reach, limits: Limits) -> Draft {
+  budget = Days.offered_by(limits)
   Draft {
     district,
     reach,
-    budget: Days.offered_by(limits),
+    budget,
+    payers: payers_within(budget),
     sites: SideTable.filled(district.venues, Site {}),
     bookings: SideTable.filled(district.villages, none),
   }
@@ -143,6 +146,8 @@ pub fn Draft.is_hiring(self) -> Bool { @budget.hired() > 0 }
 
 fn Draft.days_left(self, budget: Budget) -> Int { @budget.of(budget) - @totals.days.of(budget) }
 
+// ## Keeping to the budgets
+
 // Once the days fit in the budgets, each step leaves the draft better, so this ends.
 pub fn Draft.settle(edit self) {
   loop {
@@ -159,10 +164,6 @@ pub fn Draft.settle(edit self) {
       return
     }
   }
-}
-
-fn Draft.settle_sites(edit self) {
-  while @unsettled.pop_front() is some(venue) { @settle_site(venue) }
 }
 
 // Drops days until what's left would hire this usable venue's kit for one more, even if they serve
@@ -191,26 +192,33 @@ fn Draft.drop_days(edit self, budget: Budget, at_most: Int) {
   @set_days(weakest, @sites[weakest].days - min(at_most, @like_last_day(weakest)))
 }
 
-// Days go to the venue with the kit `to` that would serve the most with them. They come from the
-// camp that would miss them least for each kit of `payers[from]`, and from what's left over.
-data Trade { to: Kit, from: Int }
+// ## Trading days
 
-const payers: List<List<Kit>> = [
-  [],
-  [:nothing],
-  [:generator],
-  [:dish],
-  [:both],
-  [:generator, :dish],
-]
+// Days go to the venue with the kit `to` that would serve the most with them.
+data Trade { to: Kit, from: Payer }
+
+// What pays for a trade, besides the days left over. For each of these kits, the camp that would
+// miss them least gives up days. Of two payers that gain as much, the earlier is chosen.
+table Payer                | kits: List<Kit> {
+  nobody                   | []
+  plain_camp               | [:nothing]
+  generator_camp           | [:generator]
+  dish_camp                | [:dish]
+  camp_with_both           | [:both]
+  generator_and_dish_camps | [:generator, :dish]
+}
+
+// Leaves out those whose camps the budget could never pay for, which only saves time.
+fn payers_within(budget: Days) -> List<Payer> {
+  Payer.all.filter(payer => payer.kits.all(kit => budget.pay_for(kit) > 0))
+}
 
 // Returns the trade that gains the most for a day, or none if no trade gains anything.
 fn Draft.best_trade(self) -> Trade? {
   var best: Trade? = none, best_merit = @totals.merit()
-  choices = if @is_hiring() { payers.size } else { 2 }  // The other payers all have kits.
   for to in Kit.all {
     if @next_days[Int(to)].is_empty() { continue }
-    for from in 0..choices {
+    for from in @payers {
       trade = Trade { to, from }
       if @totals_after(trade) is some(totals) and totals.merit() > best_merit {
         best = trade
@@ -225,7 +233,7 @@ fn Draft.best_trade(self) -> Trade? {
 // Returns the least that one day of a trade would leave, or none if the trade can't be made.
 fn Draft.totals_after(self, trade: Trade) -> Totals? {
   var after = @totals
-  for kit in payers[trade.from] {
+  for kit in trade.from.kits {
     (loss, _) = try @last_days[Int(kit)].first()
     after.served = after.served.minus(loss)
     after.days.add(kit, -1)
@@ -251,8 +259,8 @@ fn Draft.move_days(edit self, trade: Trade) {
     if after.days.of(budget) > @totals.days.of(budget) { days = min(days, @days_left(budget)) }
   }
 
-  for kit in payers[trade.from] { days = min(days, @like_last_day(@weakest(kit))) }
-  for kit in payers[trade.from] {
+  for kit in trade.from.kits { days = min(days, @like_last_day(@weakest(kit))) }
+  for kit in trade.from.kits {
     weakest = @weakest(kit)
     @set_days(weakest, @sites[weakest].days - days)
   }
@@ -273,6 +281,12 @@ fn Draft.like_last_day(self, venue: VenueId) -> Int {
 
 fn Draft.stretch(self, venue: VenueId, day: Int) -> Stretch {
   stretch_around(day, @sites[venue].pool, @district.venues[venue].capacity)
+}
+
+// ## Settling each camp
+
+fn Draft.settle_sites(edit self) {
+  while @unsettled.pop_front() is some(venue) { @settle_site(venue) }
 }
 
 // Fills a camp's seats from its pool, drops its empty days, and ranks it afresh.
