@@ -153,17 +153,24 @@ pub fn Draft.settle(edit self) {
   loop {
     @settle_sites()
     if not @totals.days.fit_in(@budget) {
-      // Hired days come first, since a team day goes with each one that's dropped.
-      budget = [Budget.generator, :dish].first_where(one => @days_left(one) < 0) else :team
-
-      // Only hiring can overspend by more than a few days.
-      @drop_days(budget, at_most: if @is_hiring() { -@days_left(budget) } else { 1 })
+      @drop_overspent_days()
     } else if @best_trade() is some(trade) {
       @move_days(trade)
     } else {
       return
     }
   }
+}
+
+// Drops some of the days that are over a budget.
+fn Draft.drop_overspent_days(edit self) {
+  // Hired days come first, since a team day goes with each one that's dropped.
+  budget = [Budget.generator, :dish].first_where(one => @days_left(one) < 0) else :team
+
+  // Hiring can overspend by billions of days, so they have to go together. Otherwise there are only
+  // a few. Dropping those together too would change `trips_seen`, and so the plan of any district
+  // that uses up the search's effort.
+  @drop_days(budget, at_most: if @is_hiring() { -@days_left(budget) } else { 1 })
 }
 
 // Drops days until what's left would hire this usable venue's kit for one more, even if they serve
