@@ -4,8 +4,8 @@
 // - each camp seats all that it can of the people who could come, with priority people first;
 // - no camp has an empty day, and the days fit in the budgets;
 // - the days left over wouldn't pay for one that serves anybody;
-// - no day is spent on less than another day that it could pay for would serve, as far as
-//   `may_serve_fewer` allows.
+// - no day is spent on less than another day that it could pay for would serve, apart from the
+//   trades that its caller's `Trading` rules out.
 import sorted { SortedSet }
 import ./district { District, VenueId, VillageId }
 import ./hiring { Budget, Days, Kit }
@@ -54,8 +54,6 @@ pub type Draft {
   pub readonly totals: Totals = Totals {},
   // Roughly how many trips have been looked at so far, as a measure of time that's always the same.
   pub readonly trips_seen: Int = 0,
-  // Whether a day that has priority people may move to serve more of them, but fewer people in all.
-  pub may_serve_fewer: Bool = true,
   // The venues by what one more day would serve, and the camps by what their last day serves.
   // There's a ranking for each Kit, since they draw on different budgets.
   next_days: List<Ranking> = Kit.all.map(_ => Ranking.new()),
@@ -100,7 +98,7 @@ pub fn Draft.admit(edit self, is_priority: Bool) -> List<VillageId> {
     site.trips.sort_by(trip => (@reach[trip.village].size, trip.minutes))
   }
 
-  @settle()
+  @settle(:free)
   admitted
 }
 
@@ -109,7 +107,7 @@ pub fn Draft.admit(edit self, is_priority: Bool) -> List<VillageId> {
 pub fn Draft.attempt(edit self, change: fn(edit Draft), is_kept: fn(Totals) -> Bool) {
   @journal.clear()
   change(edit self)
-  @settle()
+  @settle(:free)
   if is_kept(@totals) { return }
 
   for earlier in reverse replace(edit @journal, []) {
@@ -119,7 +117,7 @@ pub fn Draft.attempt(edit self, change: fn(edit Draft), is_kept: fn(Totals) -> B
     }
   }
 
-  @settle()  // This only restores the rankings, since the earlier state was settled.
+  @settle(:free)  // This only restores the rankings, since the earlier state was settled.
 }
 
 pub fn Draft.people_from(self, village: VillageId) -> Int { @bookings[village]?.people else 0 }
@@ -148,14 +146,21 @@ fn Draft.days_left(self, budget: Budget) -> Int { @budget.of(budget) - @totals.d
 
 // ## Keeping to the budgets
 
+// Which of the trades that improve the draft's merit `settle` makes.
+pub type Trading =
+  // It makes them all.
+  | free
+  // It leaves a day that has priority people where it is, if moving it would serve fewer in all.
+  | cautious
+
 // Once the days fit in the budgets, each step leaves the draft better, so this ends.
-pub fn Draft.settle(edit self) {
+pub fn Draft.settle(edit self, trading: Trading) {
   loop {
     @settle_sites()
     if not @totals.days.fit_in(@budget) {
       @drop_overspent_days()
-    } else if @best_trade() is some(trade) {
-      @move_days(trade)
+    } else if @best_trade(trading) is some(trade) {
+      @move_days(trade, trading)
     } else {
       return
     }
@@ -221,13 +226,13 @@ fn payers_within(budget: Days) -> List<Payer> {
 }
 
 // Returns the trade that gains the most for a day, or none if no trade gains anything.
-fn Draft.best_trade(self) -> Trade? {
+fn Draft.best_trade(self, trading: Trading) -> Trade? {
   var best: Trade? = none, best_merit = @totals.merit()
   for to in Kit.all {
     if @next_days[Int(to)].is_empty() { continue }
     for from in @payers {
       trade = Trade { to, from }
-      if @totals_after(trade) is some(totals) and totals.merit() > best_merit {
+      if @totals_after(trade, trading) is some(totals) and totals.merit() > best_merit {
         best = trade
         best_merit = totals.merit()
       }
@@ -238,7 +243,7 @@ fn Draft.best_trade(self) -> Trade? {
 }
 
 // Returns the least that one day of a trade would leave, or none if the trade can't be made.
-fn Draft.totals_after(self, trade: Trade) -> Totals? {
+fn Draft.totals_after(self, trade: Trade, trading: Trading) -> Totals? {
   var after = @totals
   for kit in trade.from.kits {
     (loss, _) = try @last_days[Int(kit)].first()
@@ -253,13 +258,13 @@ fn Draft.totals_after(self, trade: Trade) -> Totals? {
   (gain, _) = try @next_days[Int(trade.to)].last()
   after.served = after.served.plus(gain)
   serves_fewer = after.served.total() < @totals.served.total()
-  if not @may_serve_fewer and takes_from_priority and serves_fewer { return none }
+  if trading is :cautious and takes_from_priority and serves_fewer { return none }
   after
 }
 
 // Makes a trade for as many days as gain the same.
-fn Draft.move_days(edit self, trade: Trade) {
-  after = @totals_after(trade) else panic("the trade can be made")
+fn Draft.move_days(edit self, trade: Trade, trading: Trading) {
+  after = @totals_after(trade, trading) else panic("the trade can be made")
   (_, best) = @next_days[Int(trade.to)].last() else panic("the trade can be made")
   var days = @stretch(best, @sites[best].days).end - @sites[best].days
   for budget in Budget.all {

@@ -1,7 +1,7 @@
 // The passes that make a draft keep the rules on priority and on nearness, however little the
 // random search has done.
 import ./district { District, VenueId, VillageId }
-import ./draft { Booking, Draft }
+import ./draft { Booking, Draft, Trading }
 import ./hiring { Days }
 import ./travel { Trip }
 
@@ -10,18 +10,18 @@ import ./travel { Trip }
 // Random attempts can miss an obvious move, so this makes sure that no village could be better off
 // at another camp, at no cost to a village of its own standing or higher. Each move improves the
 // draft's merit, so this ends.
-pub fn take_better_camps(edit draft: Draft, villages: [VillageId]) {
+pub fn take_better_camps(edit draft: Draft, villages: [VillageId], trading: Trading) {
   loop {
     var has_moved = false
     for village in villages {
       better =
         draft.reach[village].filter_map(trip => better_booking(draft, trip)).first() else continue
       draft.book(better.trip, better.people)
-      draft.settle()
+      draft.settle(trading)
       has_moved = true
     }
 
-    if not has_moved and not take_spare_days(edit draft, villages) { return }
+    if not has_moved and not take_spare_days(edit draft, villages, trading) { return }
   }
 }
 
@@ -43,7 +43,7 @@ fn better_booking(draft: Draft, trip: Trip) -> Booking? {
 // A priority village whose camp is out of hired days may do better at a venue that needs other
 // budgets, if only with the team days that its leaving frees. Moves each such village, and returns
 // whether there was one.
-fn take_spare_days(edit draft: Draft, villages: [VillageId]) -> Bool {
+fn take_spare_days(edit draft: Draft, villages: [VillageId], trading: Trading) -> Bool {
   var spare = spare_days(draft), has_moved = false
   for village in villages {
     home = draft.district.villages[village]
@@ -75,7 +75,7 @@ fn take_spare_days(edit draft: Draft, villages: [VillageId]) -> Bool {
       to,
       max(draft.sites[to].days, draft.days_to_seat(to, draft.sites[to].booked.priority)),
     )
-    draft.settle()
+    draft.settle(trading)
     spare = spare_days(draft)
     has_moved = true
   }
@@ -106,7 +106,6 @@ fn seats_for_priority(draft: Draft, venue: VenueId, days: Days) -> i128 {
 // a better camp. This follows the search and is no part of it, so that it starts from all the
 // people that the search could serve. Each round improves the draft's merit, so this ends.
 pub fn seat_nearer_first(edit draft: Draft) {
-  draft.may_serve_fewer = false
   villages = all_villages(draft.district)
   loop {
     travel_before = draft.totals.travel
@@ -115,8 +114,10 @@ pub fn seat_nearer_first(edit draft: Draft) {
     }
 
     if draft.totals.travel == travel_before { return }
-    draft.settle()
-    take_better_camps(edit draft, villages)
+
+    // Free trading could now cost people, by moving a day to those who have lost their seats.
+    draft.settle(:cautious)
+    take_better_camps(edit draft, villages, :cautious)
   }
 }
 

@@ -30,7 +30,7 @@ test "a village moves to a camp that has more room for it, or is nearer" {
     draft.book(trips[1][0], district.villages[1].demand)
     draft.book(trips[2][0], 2)
 
-    take_better_camps(edit draft, all_villages(district))
+    take_better_camps(edit draft, all_villages(district), :free)
     expect draft.bookings[VillageId(0)] == Booking { trip: trips[0][0], people }
   })
 }
@@ -77,7 +77,7 @@ test "a priority village leaves its camp if others' team days would serve more o
   limits = Limits { team_days: 2, max_minutes: 10, generator_days: 1 }
   with_draft(district, limits, (edit draft) => {
     expect draft.totals.served == Headcount { priority: 40, others: 70 }
-    take_better_camps(edit draft, all_villages(district))
+    take_better_camps(edit draft, all_villages(district), :free)
     expect draft.totals.served == Headcount { priority: 60 }
   })
 }
@@ -235,7 +235,7 @@ fn reseated(district: District, bookings: [(Int, Int)]) -> List<Int> {
       draft.book(trip, people)
     }
 
-    draft.settle()
+    draft.settle(:free)
     expect people_by_village(draft) == bookings.map(one => one.1)
     seat_nearer_first(edit draft)
     people_by_village(draft)

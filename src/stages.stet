@@ -38,6 +38,6 @@ fn draft_before_reseating(
 
   search.improve(edit draft, villages, :coverage, effort, edit rng)
   search.improve(edit draft, villages, :coverage_then_travel, effort, edit rng)
-  repairs.take_better_camps(edit draft, villages)
+  repairs.take_better_camps(edit draft, villages, :free)
   draft
 }
