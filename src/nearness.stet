@@ -3,9 +3,8 @@
 import ./audit { Approved }
 import ./district { District, Minutes, VenueId, VillageId }
 import ./plan { Camp, Visit }
-import ./priorities { seats_elsewhere }
+import ./terms { has_priority, people_left, seats_elsewhere }
 import ./travel { Reach, can_reach }
-import ./unserved { people_left }
 
 // The village has people waiting and no other camp, yet a camp in its reach gives a seat to a
 // village of the same standing that's farther away.
@@ -116,7 +115,7 @@ spec fn all_come_within(
 ) -> Bool {
   every day in camp.days {
     every visit in day.visits {
-      if visit.people > 0 and priorities.has_priority(district, visit) == is_priority {
+      if visit.people > 0 and has_priority(district, visit) == is_priority {
         can_reach(district, visit.village, camp.venue, minutes)
       }
     }

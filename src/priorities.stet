@@ -4,8 +4,8 @@ import ./audit { Approved }
 import ./district { District, VenueId, VillageId }
 import ./hiring { Budget, Days, is_usable, needs }
 import ./plan { Camp, Visit }
+import ./terms { has_priority, is_out, seats_elsewhere }
 import ./travel { Reach, can_reach }
-import ./unserved { is_out }
 
 // A priority village has people waiting, though it could use days or seats that aren't needed for
 // priority people.
@@ -107,16 +107,6 @@ pub spec fn yieldable_seats(district: District, camp: Camp) -> Int {
   camp.days.size * daily_seats(district, camp.venue) - priority_people(district, camp)
 }
 
-// A village has one camp, so it would give up these seats to go to this venue.
-pub spec fn seats_elsewhere(approved: Approved, village: VillageId, venue: VenueId) -> Int {
-  if approved.plan.journeys.items.get(Int(village)) is some(some(journey))
-      and journey.venue == venue {
-    return 0
-  }
-
-  approved.served.items.get(Int(village)) else 0
-}
-
 pub spec fn priority_at(district: District, camps: [Camp], venue: VenueId) -> Int {
   camps.sum(camp => if camp.venue == venue { priority_people(district, camp) } else { 0 })
 }
@@ -127,10 +117,6 @@ pub spec fn priority_people(district: District, camp: Camp) -> Int {
 
 pub spec fn priority_among(district: District, visits: [Visit]) -> Int {
   visits.sum(visit => if has_priority(district, visit) { Int(visit.people) } else { 0 })
-}
-
-pub spec fn has_priority(district: District, visit: Visit) -> Bool {
-  district.villages.get(Int(visit.village)) is some(home) and home.is_priority
 }
 
 pub spec fn daily_seats(district: District, venue: VenueId) -> Int {

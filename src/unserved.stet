@@ -3,6 +3,7 @@ import ./audit { Approved }
 import ./district { District, PlaceId, VenueId, VillageId, least_time }
 import ./hiring { Budget, Days }
 import ./plan { Camp }
+import ./terms { is_out, people_left }
 import ./travel { Atlas, Reach, Trip, can_reach, has_none_within, is_nearest, is_quickest }
 
 pub data Shortfall { village: VillageId, people: Int, reason: Reason }
@@ -37,11 +38,6 @@ pub spec fn lists_everyone(listed: [Shortfall], approved: Approved) -> Bool {
       people_left(approved, village) == 0
         or any shortfall in listed { shortfall.village == village }
     }
-}
-
-pub spec fn people_left(approved: Approved, village: VillageId) -> Int {
-  home = approved.district.villages.get(Int(village)) else return 0
-  home.demand - approved.served.items[Int(village)]
 }
 
 // All that a reason says, in terms of the survey's own paths.
@@ -93,13 +89,6 @@ pub spec fn is_true(reason: Reason, approved: Approved, village: VillageId) -> B
         and has_none_within(limit, district, village, :any_venue)
     }
   }
-}
-
-// Another day at the venue needs this budget, and it's all spent.
-pub spec fn is_out(approved: Approved, venue: VenueId, budget: Budget) -> Bool {
-  hiring.needs(approved.district, venue, budget)
-    and hiring.spent(approved.district, approved.plan.camps, budget)
-      == hiring.offered(approved.limits, budget)
 }
 
 pub spec fn names_what_is_out(named: [Budget], approved: Approved, venue: VenueId) -> Bool {
