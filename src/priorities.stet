@@ -7,6 +7,8 @@ import ./plan { Camp, Visit }
 import ./terms { has_priority, is_out, seats_elsewhere }
 import ./travel { Reach, can_reach }
 
+// ## The rule
+
 // A priority village has people waiting, though it could use days or seats that aren't needed for
 // priority people.
 pub spec fn is_passed_over(approved: Approved, village: VillageId) -> Bool {
@@ -17,15 +19,16 @@ pub spec fn is_passed_over(approved: Approved, village: VillageId) -> Bool {
 // At some venue, the days that priority people don't need and those that the village's leaving
 // frees would give it more seats.
 pub spec fn could_use_a_day(approved: Approved, village: VillageId) -> Bool {
-  is_offered_days(approved, village) and any venue: VenueId {
+  is_entitled_to_days(approved, village) and any venue: VenueId {
     is_usable(approved.district, approved.limits, venue)
       and can_reach(approved.district, village, venue, approved.limits.max_minutes)
       and seats_on_spare_days(approved, village, venue) > seats_elsewhere(approved, village, venue)
   }
 }
 
-// A team day is unspent or goes to others, or the village's camp is out of hired days.
-pub spec fn is_offered_days(approved: Approved, village: VillageId) -> Bool {
+// A village is only entitled to the days that would seat more of it if a team day is unspent or
+// goes to others, or its camp is out of hired days.
+pub spec fn is_entitled_to_days(approved: Approved, village: VillageId) -> Bool {
   if spare_days(approved, :team) > 0 { return true }
   approved.plan.journeys.items.get(Int(village)) is some(some(journey))
     and (is_out(approved, journey.venue, :generator) or is_out(approved, journey.venue, :dish))
@@ -123,6 +126,8 @@ pub spec fn daily_seats(district: District, venue: VenueId) -> Int {
   if district.venues.get(Int(venue)) is some(site) { Int(site.capacity) } else { 1 }
 }
 
+// ## Checking it
+
 // Returns a village that's passed over, if there is one.
 pub fn passed_over(approved: Approved, reach: Reach) -> VillageId? {
   proved require travel.is_right(reach, approved.district, approved.limits)
@@ -132,8 +137,8 @@ pub fn passed_over(approved: Approved, reach: Reach) -> VillageId? {
   }
 
   district = approved.district
-  yieldable = spare_seats(approved)
-  needed = count_needs(approved)
+  yieldable = count_yieldable_seats(approved)
+  tally = tally_priorities(approved)
   spent = Days.spent_on(district, approved.plan.camps)
   for id: VillageId, village in district.villages {
     invariant every earlier: VillageId {
@@ -142,10 +147,10 @@ pub fn passed_over(approved: Approved, reach: Reach) -> VillageId? {
 
     served = approved.served[id]
     if not village.is_priority or served == village.demand { continue }
-    has_offer = has_offer_of_days(approved, needed, spent, id)
+    is_entitled = decide_if_entitled_to_days(approved, tally, spent, id)
     for at, trip in reach[id] {
       invariant every earlier in reach[id][..at] {
-        (not has_offer
+        (not is_entitled
             or seats_on_spare_days(approved, id, earlier.venue)
               <= seats_elsewhere(approved, id, earlier.venue))
           and yieldable.items[Int(earlier.venue)] <= seats_elsewhere(approved, id, earlier.venue)
@@ -157,7 +162,8 @@ pub fn passed_over(approved: Approved, reach: Reach) -> VillageId? {
         return id
       }
 
-      if has_offer and seats_on_offer(approved, needed, id, trip.venue, given_up) > given_up {
+      if is_entitled
+          and count_seats_on_spare_days(approved, tally, id, trip.venue, given_up) > given_up {
         return id
       }
     }
@@ -167,7 +173,7 @@ pub fn passed_over(approved: Approved, reach: Reach) -> VillageId? {
 }
 
 // Returns the seats that each venue could yield.
-fn spare_seats(approved: Approved) -> SideTable<VenueId, Int> {
+fn count_yieldable_seats(approved: Approved) -> SideTable<VenueId, Int> {
   spec camps = approved.plan.camps
   claim result.items.size == approved.district.venues.size
   claim every camp in camps {
@@ -189,21 +195,21 @@ fn spare_seats(approved: Approved) -> SideTable<VenueId, Int> {
 }
 
 // The priority people at each venue, and the days that are left once they've been served.
-data Needs { seated: SideTable<VenueId, Int>, spare: Days }
+data Tally { seated: SideTable<VenueId, Int>, spare: Days }
 
-spec fn are_counted(needed: Needs, approved: Approved) -> Bool {
-  needed.spare.team == spare_days(approved, :team)
-    and needed.spare.generator == spare_days(approved, :generator)
-    and needed.spare.dish == spare_days(approved, :dish)
+spec fn is_tallied(tally: Tally, approved: Approved) -> Bool {
+  tally.spare.team == spare_days(approved, :team)
+    and tally.spare.generator == spare_days(approved, :generator)
+    and tally.spare.dish == spare_days(approved, :dish)
     and every venue: VenueId {
-      if needed.seated.items.get(Int(venue)) is some(people) {
+      if tally.seated.items.get(Int(venue)) is some(people) {
         people == priority_at(approved.district, approved.plan.camps, venue)
       }
     }
 }
 
-fn count_needs(approved: Approved) -> Needs {
-  claim are_counted(result, approved)
+fn tally_priorities(approved: Approved) -> Tally {
+  claim is_tallied(result, approved)
 
   district = approved.district
   var seated = SideTable<VenueId, Int>.filled(district.venues, 0)
@@ -228,41 +234,46 @@ fn count_needs(approved: Approved) -> Needs {
     spare.add(hiring.kit_for(venue), -people.ceil_div(venue.capacity))
   }
 
-  Needs { seated, spare }
+  Tally { seated, spare }
 }
 
-fn has_offer_of_days(approved: Approved, needed: Needs, spent: Days, village: VillageId) -> Bool {
-  proved require are_counted(needed, approved)
+fn decide_if_entitled_to_days(
+  approved: Approved,
+  tally: Tally,
+  spent: Days,
+  village: VillageId,
+) -> Bool {
+  proved require is_tallied(tally, approved)
   proved require hiring.are_spent(spent, approved.district, approved.plan.camps)
-  claim result == is_offered_days(approved, village)
+  claim result == is_entitled_to_days(approved, village)
 
-  if needed.spare.team > 0 { return true }
+  if tally.spare.team > 0 { return true }
   journey = approved.plan.journeys[village] else return false
   kit = hiring.kit_for(approved.district.venues[journey.venue])
   spent.use_up_hiring_for(kit, Days.offered_by(approved.limits))
 }
 
-fn seats_on_offer(
+fn count_seats_on_spare_days(
   approved: Approved,
-  needed: Needs,
+  tally: Tally,
   village: VillageId,
   venue: VenueId,
   given_up: Int,
 ) -> i128 {
-  proved require are_counted(needed, approved)
+  proved require is_tallied(tally, approved)
   proved require given_up == seats_elsewhere(approved, village, venue)
   claim result == seats_on_spare_days(approved, village, venue)
 
-  var open = copy needed.spare
+  var open = copy tally.spare
   if approved.plan.journeys[village] is some(journey) {
-    (from, seated) = (approved.district.venues[journey.venue], needed.seated[journey.venue])
+    (from, seated) = (approved.district.venues[journey.venue], tally.seated[journey.venue])
     freed = seated.ceil_div(from.capacity) - (seated - given_up).ceil_div(from.capacity)
     open.add(hiring.kit_for(from), freed)
   }
 
   prove open.team == days_open_to(approved, village, venue, :team)
   to = approved.district.venues[venue]
-  seated_there = needed.seated[venue]
+  seated_there = tally.seated[venue]
   prove seated_there == priority_at(approved.district, approved.plan.camps, venue)
   days = seated_there.ceil_div(to.capacity) + open.pay_for(hiring.kit_for(to))
   i128(days) * to.capacity - seated_there

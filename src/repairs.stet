@@ -57,14 +57,14 @@ fn take_spare_days(edit draft: Draft, villages: [VillageId], trading: Trading) -
     days_kept = draft.days_to_seat(from, draft.sites[from].booked.priority - current.people)
     var open = copy spare
     open.add(draft.kit(from), draft.sites[from].days - days_kept)
-    offers = draft.reach[village].filter(trip => trip.venue != from).map(trip => {
+    choices = draft.reach[village].filter(trip => trip.venue != from).map(trip => {
       Booking {
         trip,
         people: Int(min(i128(home.demand), seats_for_priority(draft, trip.venue, open))),
       }
     })
 
-    best = offers.max_by(offer => (offer.people, -offer.trip.minutes)) else continue
+    best = choices.max_by(choice => (choice.people, -choice.trip.minutes)) else continue
     if best.people <= current.people { continue }
 
     // If this overspends, settling takes back days that only others use.
