@@ -24,8 +24,7 @@ pub type Approved {
   claim every camp in @plan.camps { suits_its_venue(@district, camp) }
   // No venue has two camps.
   claim every at in 1..@plan.camps.size { @plan.camps[at - 1].venue < @plan.camps[at].venue }
-  // The camps' days fit in the budget, and so do the generator days and the dish days.
-  claim @plan.camps.sum(camp => camp.days.size) <= @limits.team_days
+  // The team days, the generator days and the dish days each fit in their budget.
   claim every budget: Budget {
     hiring.spent(@district, @plan.camps, budget) <= hiring.offered(@limits, budget)
   }

@@ -12,7 +12,7 @@ import ./travel { Atlas }
 import ./unserved { Shortfall }
 
 pub type Outcome { pub readonly approved: Approved, pub readonly shortfalls: List<Shortfall> }
-  // No priority village waits while others get a seat or a team day that it could use.
+  // No priority village waits while others get a seat, a team day or a hired day that it could use.
   claim every village: VillageId { not priorities.is_passed_over(@approved, village) }
   // Nobody with no other camp waits while a camp in their reach seats someone of the same standing
   // from farther away.

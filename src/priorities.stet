@@ -47,13 +47,6 @@ pub spec fn is_waiting(approved: Approved, village: VillageId) -> Bool {
     and approved.served.items[Int(village)] < home.demand
 }
 
-pub spec fn has_usable_venue(approved: Approved, village: VillageId) -> Bool {
-  any venue: VenueId {
-    is_usable(approved.district, approved.limits, venue)
-      and can_reach(approved.district, village, venue, approved.limits.max_minutes)
-  }
-}
-
 // The days of this budget that are left once the priority people at each camp have been served.
 pub spec fn spare_days(approved: Approved, budget: Budget) -> Int {
   hiring.offered(approved.limits, budget)
@@ -342,21 +335,12 @@ pub spec fn is_spent_on_priority(approved: Approved, budget: Budget) -> Bool {
     }
 }
 
-// With nothing to hire, no team day is unspent while its people wait, and no camp is held just for
-// others.
-pub proof fn no_day_goes_to_others(approved: Approved, village: VillageId) {
+// If it has any usable venue in reach, it only waits because the team days, or hired days that
+// were offered, are all spent on priority people.
+pub proof fn waits_only_for_priority_people(approved: Approved, village: VillageId) {
   require not is_passed_over(approved, village)
   require is_waiting(approved, village), has_usable_venue(approved, village)
-  require approved.limits.generator_days == 0, approved.limits.dish_days == 0
-  claim approved.plan.camps.sum(camp => camp.days.size) == approved.limits.team_days
-  claim every camp in approved.plan.camps {
-    camp.days.size == 0 or priority_people(approved.district, camp) > 0
-  }
-
-  // Nor does any camp last longer than its priority people need.
-  claim every camp in approved.plan.camps {
-    camp.days.size == days_for_priority(approved.district, camp)
-  }
+  claim is_short_of_days_for_priority(approved)
 
   // The venue that settles it is the village's own camp if it has one, and otherwise any in reach.
   audit.those_served_have_a_camp(approved, village)
@@ -364,11 +348,24 @@ pub proof fn no_day_goes_to_others(approved: Approved, village: VillageId) {
     if is_usable(approved.district, approved.limits, venue)
         and can_reach(approved.district, village, venue, approved.limits.max_minutes)
         and seats_elsewhere(approved, village, venue) == 0 {
-      is_spent_on_priority(approved, :team)
+      is_short_of_days_for_priority(approved)
     }
   } by {
     no_day_that_it_needs_goes_to_others(approved, village, venue)
   }
+}
+
+pub spec fn has_usable_venue(approved: Approved, village: VillageId) -> Bool {
+  any venue: VenueId {
+    is_usable(approved.district, approved.limits, venue)
+      and can_reach(approved.district, village, venue, approved.limits.max_minutes)
+  }
+}
+
+pub spec fn is_short_of_days_for_priority(approved: Approved) -> Bool {
+  is_spent_on_priority(approved, :team)
+    or (approved.limits.generator_days > 0 and is_spent_on_priority(approved, :generator))
+    or (approved.limits.dish_days > 0 and is_spent_on_priority(approved, :dish))
 }
 
 // While its people wait, only priority people have seats at its camp. If it has no seats at all,
