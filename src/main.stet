@@ -44,20 +44,8 @@ fn read_survey(folder: Path) -> Reading {
 }
 
 fn run(options: Options) {
-  Reading { district, long_rows } = read_survey(options.folder.path())
-  for row in long_rows {
-    lines = "{row.sheet.file_name}, lines {row.first_line} to {row.last_line}"
-    tell("warning: {lines} are read as one row. Is there a stray quote?")
-  }
-
-  for village in survey.pathless_villages(district) {
-    name = district.places[village.place]
-    tell("warning: the village \"{name}\" is on no path. Is it misspelled?")
-  }
-
-  for name in survey.dead_ends(district) {
-    tell("warning: \"{name}\" is on one path, and has no village or venue. Is it misspelled?")
-  }
+  Reading { district, warnings } = read_survey(options.folder.path())
+  for warning in warnings { tell("warning: {warning.message()}") }
 
   limits = Limits {
     team_days: options.team_days,

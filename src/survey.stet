@@ -5,77 +5,33 @@ import ./district {
   Capacity, District, GivenMinutes, Link, LinkKind, Minutes, PlaceId, Venue, Village,
 }
 import ./two_way
+import ./warnings { Warning }
 
-pub table Sheet | file_name: Str {
-  villages      | "villages.csv"
-  paths         | "paths.csv"
-  venues        | "venues.csv"
+pub table Sheet | file_name: Str | columns: List<Str> {
+  villages      | "villages.csv" | ["name", "demand", "priority"]
+  paths         | "paths.csv"    | ["from", "to", "minutes", "kind"]
+  venues        | "venues.csv"   | ["name", "place", "power", "signal", "capacity"]
 }
 
 pub data Mistake { sheet: Sheet, line: Int, message: Text }
 
-// A row that runs over several lines. It may have a real note, or stray quotes may have swallowed
-// the rows below it.
-pub data LongRow { sheet: Sheet, first_line: Int, last_line: Int }
-
-pub data Reading {
-  district: District,
-  long_rows: List<LongRow>,  // by sheet, and then by line
-}
+pub data Reading { district: District, warnings: List<Warning> }
 
 // Reads the district that these three texts describe. Fails with the first Mistake in them.
 pub fn read_sheets(villages: Str, paths: Str, venues: Str) -> Reading {
-  var survey = Survey {}, long_rows = List<LongRow>()
-  village_columns: List<Str> = ["name", "demand", "priority"]
-  each_row(:villages, villages, village_columns, edit long_rows, row => survey.add_village(row))
-  path_columns: List<Str> = ["from", "to", "minutes", "kind"]
-  each_row(:paths, paths, path_columns, edit long_rows, row => survey.add_path(row))
-  survey.district.paths = two_way.paths_from(survey.district.paths)
-  venue_columns: List<Str> = ["name", "place", "power", "signal", "capacity"]
-  each_row(:venues, venues, venue_columns, edit long_rows, row => survey.add_venue(row))
-  Reading { district: take survey.district, long_rows }
-}
-
-// Returns the villages that no path mentions, in the survey's order. Such a village may really be
-// cut off, or the paths may spell it another way.
-pub fn pathless_villages(district: District) -> List<Village> {
-  claim result == district.villages.filter(village => {
-    district.paths.all(path => path.from != village.place and path.to != village.place)
-  })
-
-  var is_on_a_path = SideTable<PlaceId, Bool>.filled(district.places, false)
-  for at, path in district.paths {
-    invariant is_on_a_path.items.size == district.places.size
-    invariant every place, is_on in is_on_a_path.items {
-      is_on == any earlier in district.paths[..at] {
-        Int(earlier.from) == place or Int(earlier.to) == place
-      }
-    }
-
-    is_on_a_path[path.from] = true
-    is_on_a_path[path.to] = true
+  var survey = Survey {}
+  survey.add_sheet(:villages, villages)
+  survey.add_sheet(:paths, paths)
+  survey.add_sheet(:venues, venues)
+  district = District {
+    places: take survey.places,
+    villages: take survey.villages,
+    paths: two_way.paths_from(survey.path_rows),
+    venues: take survey.venues,
   }
 
-  district.villages.filter(village => not is_on_a_path[village.place])
-}
-
-// Returns the places that the survey mentions just once, at the end of a path. Such a path leads
-// nowhere, so the name is probably a misspelling.
-pub fn dead_ends(district: District) -> List<Text> {
-  var mentions = SideTable<PlaceId, Int>.filled(district.places, 0)
-  for village in district.villages { mentions[village.place] += 2 }
-  for venue in district.venues { mentions[venue.place] += 1 }
-  for path in district.paths {
-    mentions[path.from] += 1
-    mentions[path.to] += 1
-  }
-
-  var names = List<Text>()
-  for place: PlaceId, name in district.places {
-    if mentions[place] == 1 { names.push(name) }
-  }
-
-  names
+  found = survey.warnings + warnings.about_names(district)
+  Reading { district, warnings: found }
 }
 
 // Names that read the same have the same key, whatever their case, spacing or invisible characters.
@@ -84,32 +40,77 @@ fn key_of(name: Str) -> Text {
   unicode.name_key(unicode.words(visible).join(" "))
 }
 
-// The district so far. Names are looked up by their keys.
+// What the sheets have said so far.
 type Survey {
-  district: District = District { places: [], villages: [], paths: [], venues: [] },
-  places: Map<Text, PlaceId> = Map(),
-  venues: Set<(Text, PlaceId)> = Set(),
+  places: List<Text> = [],
+  villages: List<Village> = [],
+  path_rows: List<Link> = [],  // Several of these may turn out to be one path.
+  venues: List<Venue> = [],
+  warnings: List<Warning> = [],
+  // Names are looked up by their keys.
+  place_keys: Map<Text, PlaceId> = Map(),
+  venue_keys: Set<(Text, PlaceId)> = Set(),
+}
+
+// Adds each row below the header that isn't blank. This reads the header itself, because
+// `csv.named_reader` refuses any heading that's repeated.
+fn Survey.add_sheet(edit self, sheet: Sheet, text: Str) {
+  {
+    var reader = csv.reader(text, ',')
+    headings: List<Text> = if reader.next() { reader.row.map(key_of) } else { [] }
+    header = Row { sheet, headings, reader }
+    @warn_if_long(header)
+    for column in sheet.columns {
+      count = headings.count(heading => heading == column)
+      if count == 0 { fail header.mistake("there's no column named {column}") }
+      if count > 1 { fail header.mistake("two columns are named {column}") }
+    }
+
+    while reader.next() {
+      row = Row { sheet, headings, reader }
+      if reader.row.size != headings.size { fail row.wrong_size() }
+      @warn_if_long(row)
+
+      // A spreadsheet saves a blank row as a line of commas.
+      if reader.row.all(cell => cell.is_blank()) { continue }
+      match sheet {
+        :villages => @add_village(row)
+        :paths => @add_path(row)
+        :venues => @add_venue(row)
+      }
+    }
+  } catch csv.ParseError(e) {
+    fail Mistake { sheet, line: e.line, message: "{e.kind.message()}" }
+  }
+}
+
+fn Survey.warn_if_long(edit self, row: Row) {
+  first_line = row.reader.line
+  last_line = first_line + row.reader.row.sum(cell => cell.count("\n"))
+  if last_line > first_line {
+    @warnings.push(:long_row(row.sheet.file_name, first_line, last_line))
+  }
 }
 
 fn Survey.find_or_add_place(edit self, name: Str) -> PlaceId {
   key = key_of(name)
-  if @places.get(key) is some(place) { return place }
-  place = PlaceId(@district.places.size)
-  @district.places.push(name)
-  @places[key] = place
+  if @place_keys.get(key) is some(place) { return place }
+  place = PlaceId(@places.size)
+  @places.push(name)
+  @place_keys[key] = place
   place
 }
 
 fn Survey.add_village(edit self, row: Row) {
   name = row.name("name")
-  if @places.has(key_of(name)) {
+  if @place_keys.has(key_of(name)) {
     fail row.mistake("the village \"{name}\" is listed twice. Give each village its own name")
   }
 
   demand = row.number("demand", least: 0)
   is_priority = not row.cell("priority").is_empty() and row.yes_or_no("priority")
   place = @find_or_add_place(name)
-  @district.villages.push(Village { place, demand, is_priority })
+  @villages.push(Village { place, demand, is_priority })
 }
 
 fn Survey.add_path(edit self, row: Row) {
@@ -123,21 +124,21 @@ fn Survey.add_path(edit self, row: Row) {
     else fail row.wrong_cell("minutes", "a number from 0 to {u32.max_value()}, {decimals_allowed}")
   kind = LinkKind.from_name(row.cell("kind").lower_ascii())
     else fail row.wrong_cell("kind", "footpath or road")
-  @district.paths.push(Link { from, to, minutes, kind })
+  @path_rows.push(Link { from, to, minutes, kind })
 }
 
 fn Survey.add_venue(edit self, row: Row) {
   name = row.name("name")
   place_name = row.name("place")
-  place = @places.get(key_of(place_name))
+  place = @place_keys.get(key_of(place_name))
     else fail row.mistake("the place \"{place_name}\" is neither a village nor on any path")
   key = (key_of(name), place)
-  if @venues.has(key) {
+  if @venue_keys.has(key) {
     fail row.mistake("the venue \"{name}\" at \"{place_name}\" is listed twice")
   }
 
-  @venues.add(key)
-  @district.venues.push(Venue {
+  @venue_keys.add(key)
+  @venues.push(Venue {
     name,
     place,
     has_power: row.yes_or_no("power"),
@@ -148,48 +149,6 @@ fn Survey.add_venue(edit self, row: Row) {
 
 // The current row of a sheet whose header has been checked.
 type Row { sheet: Sheet, headings: [Text], reader: read csv.Reader }
-
-// Handles each row below the header that isn't blank, and adds every row of several lines to
-// `long_rows`. This reads the header itself, because `csv.named_reader` refuses any heading that's
-// repeated.
-fn each_row(
-  sheet: Sheet,
-  text: Str,
-  columns: [Str],
-  edit long_rows: List<LongRow>,
-  handle: fn(Row) fails Mistake,
-) {
-  {
-    var reader = csv.reader(text, ',')
-    headings: List<Text> = if reader.next() { reader.row.map(key_of) } else { [] }
-    header = Row { sheet, headings, reader }
-    header.note_if_long(edit long_rows)
-    for column in columns {
-      count = headings.count(heading => heading == column)
-      if count == 0 { fail header.mistake("there's no column named {column}") }
-      if count > 1 { fail header.mistake("two columns are named {column}") }
-    }
-
-    while reader.next() {
-      row = Row { sheet, headings, reader }
-      if reader.row.size != headings.size { fail row.wrong_size() }
-      row.note_if_long(edit long_rows)
-
-      // A spreadsheet saves a blank row as a line of commas.
-      if not reader.row.all(cell => cell.is_blank()) { handle(row) }
-    }
-  } catch csv.ParseError(e) {
-    fail Mistake { sheet, line: e.line, message: "{e.kind.message()}" }
-  }
-}
-
-fn Row.note_if_long(self, edit long_rows: List<LongRow>) {
-  first_line = @reader.line
-  last_line = first_line + @reader.row.sum(cell => cell.count("\n"))
-  if last_line > first_line {
-    long_rows.push(LongRow { sheet: @sheet, first_line, last_line })
-  }
-}
 
 fn Row.mistake(self, message: Str) -> Mistake {
   Mistake { sheet: @sheet, line: @reader.line, message }
@@ -213,7 +172,7 @@ fn Row.wrong_size(self) -> Mistake {
 }
 
 fn Row.position(self, column: Str) -> Int {
-  @headings.find_where(heading => heading == column) else panic("each_row checks the header")
+  @headings.find_where(heading => heading == column) else panic("add_sheet checks the header")
 }
 
 fn Row.cell(self, column: Str) -> Str { unicode.trim(@reader.row[@position(column)]) }

@@ -342,16 +342,6 @@ test "venues in different places may share a name" {
   expect complaint(["A,1,", "B,1,"], [], ["Hall,A,yes,yes,5", "Hall,B,yes,yes,5"]) == "accepted"
 }
 
-test "a dead end is a name that only one path mentions" {
-  district = district_of(
-    ["Amba,1,", "Alone,1,"],
-    ["Amba,Ford,5,road", "Ford,Market,5,road", "Ford,Ambaa,5,road"],
-    ["Hall,Market,yes,yes,5"],
-  )
-  expect dead_ends(district) == ["Ambaa"]
-  expect dead_ends(district_of(["Amba,1,"], ["Ambaa,Amba,5,road"], [])) == ["Ambaa"]
-}
-
 test "a damaged sheet is read or refused, and never panics" (position: u16, new_byte: Ascii?) {
   var sheets: List<List<u8>> = [
     "name,demand,priority\nAmba,12,yes\n\"B\",3,\n".bytes,
