@@ -1,4 +1,5 @@
 import ./district { PathId, VenueId }
+import ./hand_made { day_of }
 import ./plan { Day }
 import ./samples { district_of }
 
@@ -14,10 +15,6 @@ fn valley() -> District {
 const hill = VillageId(0)
 const town = VillageId(1)
 const limits = Limits { team_days: 2, max_minutes: 30 }
-
-fn day_of(visits: [(VillageId, u32)]) -> Day {
-  Day { visits: visits.map(((village, people)) => Visit { village, people }) }
-}
 
 // A plan that meets every limit exactly.
 fn tight_plan(venue: VenueId = VenueId(0), route: [Int] = [0, 1]) -> Plan {

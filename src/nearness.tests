@@ -1,10 +1,9 @@
-import ./audit
-import ./district { PathId }
-import ./plan { Day, Journey, Limits, Plan }
-import ./samples { district_of }
-import ./travel { Atlas }
+import ./hand_made { HandCamp, approve_camps }
+import ./plan { Limits }
+import ./samples { district_of, reach_in }
 
 const near = VillageId(0)
+const far = VillageId(1)
 
 // Judges a plan that gives Near and Far these seats at the hall. Each has 8 people, and Far is 20
 // minutes from the hall. Near also has a hut of its own, and goes there if `at_hut` isn't 0.
@@ -19,25 +18,13 @@ fn verdict(
     ["Near,Market,{near_minutes},road", "Far,Market,20,road"],
     ["Hall,Market,yes,yes,16", "Hut,Near,yes,yes,5"],
   )
-  (hall, hut) = (VenueId(0), VenueId(1))
-  var plan = Plan { camps: [], journeys: SideTable.filled(district.villages, none) }
-  var visits = List<Visit>()
-  for at, people in [at_hall.0, at_hall.1] {
-    if people == 0 { continue }
-    visits.push(Visit { village: VillageId(at), people })
-    plan.journeys[VillageId(at)] = Journey { venue: hall, route: [PathId(at)] }
-  }
-
-  plan.camps.push(Camp { venue: hall, days: [Day { visits }] })
-  if at_hut > 0 {
-    day = Day { visits: [Visit { village: near, people: at_hut }] }
-    plan.camps.push(Camp { venue: hut, days: [day] })
-    plan.journeys[near] = Journey { venue: hut, route: [] }
-  }
-
-  var atlas = Atlas(district)
+  var camps = [
+    HandCamp { venue: VenueId(0), guests: [(near, at_hall.0), (far, at_hall.1)] },
+    HandCamp { venue: VenueId(1), guests: [(near, at_hut)] },
+  ]
+  for edit camp in camps { camp.guests.retain(((_, people)) => people > 0) }
   limits = Limits { team_days: 2, max_minutes: 20 }
-  turned_away(audit.approve(district, limits, plan), atlas.reach(limits))
+  turned_away(approve_camps(district, limits, camps), reach_in(district, limits))
 }
 
 test "nobody may wait while someone of their standing comes from farther away" {

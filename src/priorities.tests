@@ -1,55 +1,58 @@
-import ./audit
-import ./district { PathId }
-import ./plan { Camp, Day, Journey, Limits, Plan, Visit }
-import ./samples { district_of }
-import ./travel { Atlas }
+import ./hand_made { HandCamp, approve_camps }
+import ./plan { Limits }
+import ./samples { district_of, reach_in }
 
 const hill = VillageId(0)
 const town = VillageId(1)
 const port_village = VillageId(2)
 
-// Judges a plan of one-day camps, each given as its venue's visits. Each village has the venue with
-// its own number, and only the priority village, Hill, can also reach another: Town's.
-fn verdict(team_days: u32, visits: [List<(VillageId, u32)>]) -> VillageId? {
+// In each district here, these are the venues at those villages.
+const at_hill = VenueId(0)
+const at_town = VenueId(1)
+const at_port = VenueId(2)
+
+// Returns the village that a plan with these camps passes over.
+fn verdict(district: District, limits: Limits, camps: [HandCamp]) -> VillageId? {
+  passed_over(approve_camps(district, limits, camps), reach_in(district, limits))
+}
+
+// Each venue has a camp of one day if it has guests. Hill, the one priority village, can reach its
+// own hut and Town's hall.
+fn verdict_with_guests(
+  team_days: u32,
+  hut: [(VillageId, u32)] = [],
+  hall: [(VillageId, u32)] = [],
+  dock: [(VillageId, u32)] = [],
+) -> VillageId? {
   district = district_of(
     ["Hill,8,yes", "Town,20,", "Port,20,"],
     ["Hill,Town,30,road"],
     ["Hut,Hill,yes,yes,5", "Hall,Town,yes,yes,10", "Dock,Port,yes,yes,20"],
   )
-  var plan = Plan { camps: [], journeys: SideTable.filled(district.villages, none) }
-  for venue, guests in visits {
-    if guests.is_empty() { continue }
-    for (village, _) in guests {
-      route: List<PathId> = if Int(village) == venue { [] } else { [PathId(0)] }
-      plan.journeys[village] = Journey { venue: VenueId(venue), route }
-    }
-
-    day = Day { visits: guests.map(((village, people)) => Visit { village, people }) }
-    plan.camps.push(Camp { venue: VenueId(venue), days: [day] })
-  }
-
-  var atlas = Atlas(district)
-  limits = Limits { team_days, max_minutes: 30 }
-  passed_over(audit.approve(district, limits, plan), atlas.reach(limits))
+  verdict(district, Limits { team_days, max_minutes: 30 }, [
+    HandCamp { venue: at_hill, guests: hut },
+    HandCamp { venue: at_town, guests: hall },
+    HandCamp { venue: at_port, guests: dock },
+  ])
 }
 
 test "others may have what priority villages don't need" {
-  expect verdict(2, [[], [(hill, 8), (town, 2)], [(port_village, 20)]]) is none
+  expect verdict_with_guests(2, hall: [(hill, 8), (town, 2)], dock: [(port_village, 20)]) is none
 }
 
 test "a priority village may wait if priority people need every day" {
-  expect verdict(1, [[(hill, 5)]]) is none
-  expect verdict(0, []) is none
+  expect verdict_with_guests(1, hut: [(hill, 5)]) is none
+  expect verdict_with_guests(0) is none
 }
 
 test "it may not wait while a day is unspent, or is spent on others" {
-  expect verdict(2, [[(hill, 5)]]) == hill
-  expect verdict(1, [[], [], [(port_village, 20)]]) == hill
+  expect verdict_with_guests(2, hut: [(hill, 5)]) == hill
+  expect verdict_with_guests(1, dock: [(port_village, 20)]) == hill
 }
 
 test "it may not wait while a seat at its camp is empty, or is given to others" {
-  expect verdict(1, [[], [(hill, 7)]]) == hill
-  expect verdict(1, [[], [(hill, 7), (town, 3)]]) == hill
+  expect verdict_with_guests(1, hall: [(hill, 7)]) == hill
+  expect verdict_with_guests(1, hall: [(hill, 7), (town, 3)]) == hill
 }
 
 // Hill has `served` of its 8 people at its own hut, and can also reach the hall. There Town, which
@@ -60,20 +63,10 @@ fn verdict_with_two_camps(served: u32, others: u32) -> VillageId? {
     ["Hill,Town,30,road", "Port,Town,30,road"],
     ["Hut,Hill,yes,yes,{served}", "Hall,Town,yes,yes,10"],
   )
-  (hut, hall) = (VenueId(0), VenueId(1))
-  var plan = Plan { camps: [], journeys: SideTable.filled(district.villages, none) }
-  plan.journeys[hill] = Journey { venue: hut, route: [] }
-  plan.journeys[town] = Journey { venue: hall, route: [] }
-  plan.journeys[port_village] = Journey { venue: hall, route: [PathId(1)] }
-  at_hut = Day { visits: [Visit { village: hill, people: served }] }
-  at_hall = Day {
-    visits: [Visit { village: town, people: 4 }, Visit { village: port_village, people: others }],
-  }
-
-  plan.camps = [Camp { venue: hut, days: [at_hut] }, Camp { venue: hall, days: [at_hall] }]
-  var atlas = Atlas(district)
-  limits = Limits { team_days: 2, max_minutes: 30 }
-  passed_over(audit.approve(district, limits, plan), atlas.reach(limits))
+  verdict(district, Limits { team_days: 2, max_minutes: 30 }, [
+    HandCamp { venue: at_hill, guests: [(hill, served)] },
+    HandCamp { venue: at_town, guests: [(town, 4), (port_village, others)] },
+  ])
 }
 
 test "served in part, it may not wait while another camp could give it more seats" {
@@ -99,16 +92,10 @@ fn verdict_with_hiring(
     ["Hill,Town,30,road", "Port,Town,99,road"],
     ["Shed,Hill,no,yes,{served}", "Hall,Town,yes,yes,{hall_seats}", "Dock,Port,{power},yes,20"],
   )
-  var plan = Plan { camps: [], journeys: SideTable.filled(district.villages, none) }
-  for (village, people) in [(hill, served), (port_village, u32(20))] {
-    venue = VenueId(Int(village))
-    plan.journeys[village] = Journey { venue, route: [] }
-    plan.camps.push(Camp { venue, days: [Day { visits: [Visit { village, people }] }] })
-  }
-
-  var atlas = Atlas(district)
-  limits = Limits { team_days, max_minutes: 30, generator_days }
-  passed_over(audit.approve(district, limits, plan), atlas.reach(limits))
+  verdict(district, Limits { team_days, max_minutes: 30, generator_days }, [
+    HandCamp { venue: at_hill, guests: [(hill, served)] },
+    HandCamp { venue: at_port, guests: [(port_village, 20)] },
+  ])
 }
 
 test "waiting only for equipment, it doesn't stop others from getting team days" {
@@ -134,17 +121,10 @@ fn verdict_with_no_spare_day(generator_days: u32, dish_days: u32) -> VillageId? 
     ["Hill,Town,30,road"],
     ["Shed,Hill,no,yes,100", "Hall,Town,yes,no,90"],
   )
-  var plan = Plan { camps: [], journeys: SideTable.filled(district.villages, none) }
-  for (village, people, days) in [(hill, u32(100), 2), (town, u32(40), 1)] {
-    venue = VenueId(Int(village))
-    plan.journeys[village] = Journey { venue, route: [] }
-    day = Day { visits: [Visit { village, people }] }
-    plan.camps.push(Camp { venue, days: List.filled(days, day) })
-  }
-
-  var atlas = Atlas(district)
-  limits = Limits { team_days: 3, max_minutes: 30, generator_days, dish_days }
-  passed_over(audit.approve(district, limits, plan), atlas.reach(limits))
+  verdict(district, Limits { team_days: 3, max_minutes: 30, generator_days, dish_days }, [
+    HandCamp { venue: at_hill, guests: [(hill, 100)], days: 2 },
+    HandCamp { venue: at_town, guests: [(town, 40)] },
+  ])
 }
 
 test "out of hired days, it may not wait while its own team days would give it more elsewhere" {

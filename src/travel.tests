@@ -1,8 +1,7 @@
-import ./samples { Few, Sketch, district_of, is_plainly_usable, plain_minutes }
+import ./samples { Few, Sketch, district_of, is_plainly_usable, plain_minutes, reach_in }
 
 fn minutes_in_reach(district: District, max_minutes: GivenMinutes) -> List<List<Minutes>> {
-  var atlas = Atlas(district)
-  atlas.reach(Limits { team_days: 1, max_minutes }).items
+  reach_in(district, Limits { team_days: 1, max_minutes }).items
     .map(trips => trips.map(trip => trip.minutes))
 }
 
