@@ -166,7 +166,7 @@ pub fn plain_minutes(district: District, from: PlaceId, to: PlaceId) -> Minutes?
   best[to]
 }
 
-// Whether a venue is usable, in the ticket's words.
+// Whether a venue is usable, as README.md defines it.
 pub fn is_plainly_usable(district: District, limits: Limits, venue: Venue) -> Bool {
   roads = district.paths.filter(path => path.kind is :road)
   has_road = roads.any(road => road.from == venue.place or road.to == venue.place)
