@@ -32,19 +32,14 @@
 13. No line of a sheet is swallowed by another without a warning.
 
 ## Other rules that a user would notice
-- Priority is absolute, and is counted in people, not villages. One more person from a priority
-  village outweighs any number of others, even if that person costs a whole team day or hired day.
 - Seating the nearer people first may serve fewer people where that serves more priority people, but
   only where rule 6 demands it. A priority village that loses seats to a nearer one has to move if
   another camp would then give it more, and the seats that it leaves may stay empty.
-- A team day is saved before travel is, even with days to spare. So a generous limit gives few camps
-  and long trips.
 - A venue stays usable once a budget that it needs is spent.
-- Any listed road that ends at a venue's place will do for a generator, wherever the road leads.
 - "No path leads to a venue with power and signal" counts hired power and signal too, so it's only
   said of a village with no path to any usable venue.
-- A team day is one desk at one venue for one day, without the team's own travel or setting up. Days
-  are counted from 1 at each camp, with no dates or team rosters.
+- A team day leaves out the team's own travel and setting up. Days are counted from 1 at each camp, with
+  no dates or team rosters.
 - A trip of exactly the travel limit is within reach. Travel inside a village takes no time.
 - Of two villages that are equally near a camp, either may have the seats.
 - Footpaths and roads count alike for people's trips.
@@ -60,11 +55,8 @@
 - The first mistake in a sheet stops the run, with its file and line. A path from a place to itself
   is a mistake, and so is a missing `priority` column, or two columns with a heading that's read.
 - A line ends with LF or CR LF. A CR by itself is a mistake, or inside quotes just part of the cell.
-- A village on no path gets its warning whatever its demand, and even if it has a venue or really is
-  cut off. These warnings are in the order of villages.csv, and come before any about junctions.
-- A junction on just one path, with no venue, gets a warning as a likely misspelling.
+- A village on no path gets its warning whatever its demand, and even if it has a venue.
 - A village with no demand is neither sent to a camp nor listed as unserved, but routes may pass it.
-- A camp lasts as few days as hold its people, so a village may be split over consecutive days.
 - A sheet may be a link to another file in its folder, but not to one outside it.
 - Camps are listed in the order of venues.csv. Unserved villages are in the order of villages.csv,
   with the priority ones first.

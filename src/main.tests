@@ -55,8 +55,38 @@ test "the README's example" with scenarios {
   expect result.exit_code == 0
   expect result.stderr
     == "camp-sites: warning: the village \"Sana Tapu\" is on no path. Is it misspelled?\n"
-  expect result.stdout.starts_with("Served: 315 of 465 people\n")
-  expect result.stdout.ends_with("it could use Primary School at Tikiri (0 min)\n")
+  expect result.stdout == """
+    Served: 315 of 465 people
+    Served from priority villages (*): 60 of 60 people
+    Team days: 4 of 4, at 3 camps
+    Travel limit: 60 min each way
+
+    Camp 1: Panchayat Office at Ambapani. 2 days, 160 people, up to 80 a day
+    Day  Village      People  Minutes  Route
+      1  Ambapani         70        0  in the village
+      1  Gudari           10       55  road to Chandpur, road to Ambapani
+      2  Gudari           45       55  road to Chandpur, road to Ambapani
+      2  Bhalupada *      35       45  footpath to River Ford, road to Ambapani
+
+    Camp 2: High School at Chandpur. 1 day, 95 people, up to 100 a day
+    Day  Village   People  Minutes  Route
+      1  Chandpur      95        0  in the village
+
+    Camp 3: Health Centre at Dongar. 1 day, 60 people, up to 60 a day
+    Day  Village     People  Minutes  Route
+      1  Dongar          35        0  in the village
+      1  Jhirpani *      25       50  footpath to Dongar
+
+    Still unserved: 150 people in 6 villages
+    Village    Unserved  Demand  Reason
+    Dongar            5      40  out of team days: its camp, Health Centre at Dongar (0 min), is full
+    Gudari            5      60  out of team days: its camp, Panchayat Office at Ambapani (55 min), is full
+    Kusumi           45      45  no usable venue in reach: Anganwadi at Kusumi (0 min) has no signal
+    Nuagaon          30      30  too far: the nearest usable venue is Primary School at Tikiri (75 min)
+    Sana Tapu        15      15  no path leads to a venue with power and signal
+    Tikiri           50      50  out of team days: it could use Primary School at Tikiri (0 min)
+
+    """
 
   hiring = run_on(example, "--team-days 10 --max-travel 60 --generator-days 2 --dish-days 1")
   expect Set.of(hiring.stdout.lines()).has_all(Set.of([
