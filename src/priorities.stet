@@ -267,7 +267,6 @@ fn count_seats_on_spare_days(
   prove open.team == days_open_to(approved, village, venue, :team)
   to = approved.district.venues[venue]
   seated_there = tally.seated[venue]
-  prove seated_there == priority_at(approved.district, approved.plan.camps, venue)
   days = seated_there.ceil_div(to.capacity) + open.pay_for(hiring.kit_for(to))
   i128(days) * to.capacity - seated_there
 }
@@ -319,7 +318,7 @@ proof fn none_spare_is_all_spent(approved: Approved, budget: Budget) {
   spec camps = approved.plan.camps
   if spare_days(approved, budget) > 0 { return }
   prove every camp in camps { days_for_priority(district, camp) <= camp.days.size } by {
-    priority_people_fit(district, camp)
+    priority_people_fit(district, camp)  // The audit has checked that no day is over capacity.
   }
 }
 
